@@ -1,0 +1,83 @@
+// The month's open invoices, credit notes and payments, as they're read from CSV.
+import csv
+import time
+import unicode
+
+pub type Money = Decimal(2)
+pub type Name = Text where not it.is_blank(), "can't be blank"
+pub type Received = Money where it > 0, "has to be above zero"
+
+// An invoice, or a credit note if the amount is negative.
+pub data Document { number: Name, customer: Name, date: time.Date, amount: Money }
+pub data Payment { id: Name, customer: Name, date: time.Date, amount: Received, reference: Text }
+
+pub Document is csv.Csv
+pub Payment is csv.Csv
+
+// Both lists are oldest first, and other modules refer to their items by position. Each customer's
+// name has one spelling, so names can be compared with ==. No sum of the amounts can overflow.
+pub type Books { pub readonly documents: List<Document>, pub readonly payments: List<Payment> }
+
+pub type BooksError = repeated_number(Text) | repeated_id(Text) | too_much_money
+
+pub BooksError is Shown {
+  fn text(self) -> Text {
+    match self {
+      :repeated_number(number) => "two invoices or credit notes have the number {number}"
+      :repeated_id(id) => "two payments have the id {id}"
+      :too_much_money => "the amounts are too large to add up"
+    }
+  }
+}
+
+// Reads the rows of either file. Columns that aren't needed are ignored.
+pub fn read_rows<T: csv.Csv + Owned>(text: Str) -> List<T> {
+  var reader = csv.named_reader(text, ','), rows = List<T>()
+  reader.rename_columns(name => name.trim().lower_ascii())
+  while reader.next() {
+    rows.push(reader.decode<T>(csv.RecordOptions { trim_cells: true }))
+  }
+
+  rows
+}
+
+pub fn Books.new(take documents: List<Document>, take payments: List<Payment>) -> Books {
+  if first_repeat(documents.map(document => document.number)) is some(number) {
+    fail BooksError.repeated_number(number)
+  }
+
+  if first_repeat(payments.map(payment => payment.id)) is some(id) {
+    fail BooksError.repeated_id(id)
+  }
+
+  cents = documents.sum(document => i128(document.amount.units).abs())
+    + payments.sum(payment => i128(payment.amount.units))
+  if cents > Int.max_value() { fail BooksError.too_much_money }
+
+  var spellings = Map<Text, Name>()
+  for edit document in documents {
+    document.customer = first_spelling(edit spellings, document.customer)
+  }
+
+  for edit payment in payments {
+    payment.customer = first_spelling(edit spellings, payment.customer)
+  }
+
+  documents.sort_by(document => document.date)
+  payments.sort_by(payment => payment.date)
+  Books { documents, payments }
+}
+
+fn first_repeat(names: [Name]) -> Text? {
+  var seen = Set<Text>()
+  for name in names {
+    if not seen.add(unicode.name_key(name)) { return name }
+  }
+
+  none
+}
+
+// Banks often put a name in capitals, so names that differ only in case are one customer's.
+fn first_spelling(edit spellings: Map<Text, Name>, name: Name) -> Name {
+  spellings.get_or_insert(unicode.name_key(name), name)
+}

@@ -1,0 +1,49 @@
+import ./helpers { books_of }
+
+test "columns are found by name, in any case and order" {
+  text = "\u{feff}Amount, Date ,Note,Number,Customer\r\n -7.5 ,2027-01-02,x,CN-1,\"Ash, Ltd\"\r\n"
+  [document] = read_rows<Document>(text) else panic("there's one row")
+  expect document.number == "CN-1" and document.customer == "Ash, Ltd"
+  expect document.amount == -7.50 and "{document.date}" == "2027-01-02"
+}
+
+test "a bad cell is refused, with its line" {
+  row = each(
+    "P2,Ash,2027-01-05,1.005,",
+    "P2,Ash,2027-01-05,0,",
+    "P2,Ash,2027-01-05,-1,",
+    "P2,Ash,2027-02-30,1,",
+    "P2, ,2027-01-05,1,",
+    ",Ash,2027-01-05,1,",
+  )
+  expect books_of([], ["P1,Ash,2027-01-05,1,", row]) fails csv.RecordError { line: 3, .. }
+}
+
+test "rows are put oldest first, and those of one day keep their order" {
+  month = books_of(
+    ["C,Ash,2027-01-02,1", "B,Ash,2027-01-02,1", "A,Ash,2027-01-01,1"],
+    ["P1,Ash,2027-01-09,1,", "P2,Ash,2027-01-08,1,"],
+  )
+  expect month.documents.map(document => document.number) == ["A", "C", "B"]
+  expect month.payments.map(payment => payment.id) == ["P2", "P1"]
+}
+
+test "a customer's name may differ in case, but in nothing else" {
+  month = books_of(
+    ["A,Café Noir,2027-01-01,1"],
+    ["P1,CAFÉ NOIR,2027-01-02,1,", "P2,Cafe Noir,2027-01-02,1,"],
+  )
+  expect month.payments.map(payment => payment.customer) == ["Café Noir", "Cafe Noir"]
+}
+
+test "a repeated number or id is refused" {
+  expect books_of(["A,Ash,2027-01-01,1", "a,Elm,2027-01-01,2"], []) fails :repeated_number("a")
+  expect books_of([], ["P,Ash,2027-01-01,1,", "P,Elm,2027-01-01,2,"]) fails :repeated_id("P")
+}
+
+test "amounts that could overflow a sum are refused" {
+  expect books_of(
+    ["A,Ash,2027-01-01,-92233720368547758.07"],
+    ["P,Ash,2027-01-01,0.01,"],
+  ) fails :too_much_money
+}
