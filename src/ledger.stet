@@ -1,0 +1,82 @@
+// The matches that have been made. A search only proposes them, and `settle` decides.
+import ./books { Books, Payment }
+
+// `settled` has a list for each payment, with the positions of the documents that it settles. The
+// list is empty if the payment has no match. `settled_by` is the same thing, seen from each
+// document.
+pub type Ledger {
+  pub readonly books: Books,
+  pub readonly settled: List<List<Size>>,
+  settled_by: List<Size?>,
+}
+  claim @settled.size == @books.payments.size and @settled_by.size == @books.documents.size
+  claim every payment, documents in @settled {
+    documents.is_empty() or explains(@books, @books.payments[payment], documents)
+  }
+  claim every payment, documents in @settled {
+    every at in documents { @settled_by.get(at) == some(some(payment)) }
+  }
+  claim every at, holder in @settled_by {
+    if holder is some(payment) { payment < @settled.size and @settled[payment].has(at) }
+  }
+  // No invoice or credit note is in two matches.
+  claim every payment, documents in @settled {
+    every other, others in @settled {
+      other == payment or every at in documents { not others.has(at) }
+    }
+  }
+
+// The documents are the payer's own, none of them is there twice, and they add up to the cent.
+spec fn explains(books: Books, payment: Payment, documents: [Size]) -> Bool {
+  (every at in documents {
+    0 <= at < books.documents.size and books.documents[at].customer == payment.customer
+  })
+    and (every i in 0..documents.size { not documents[..i].has(documents[i]) })
+    and documents.sum(at => books.documents[at].amount.units) == payment.amount.units
+}
+
+pub fn can_explain(books: Books, payment: Payment, documents: [Size]) -> Bool {
+  claim result == explains(books, payment, documents)
+
+  var cents = 0
+  for i, at in documents {
+    document = books.documents.get(at) else return false
+    if document.customer != payment.customer or documents[..i].has(at) { return false }
+    cents += document.amount.units
+  }
+
+  cents == payment.amount.units
+}
+
+pub fn Ledger.new(take books: Books) -> Ledger {
+  claim result.books == old books and result.settled.all(documents => documents.is_empty())
+
+  Ledger {
+    settled: List.filled(books.payments.size, List<Size>()),
+    settled_by: List.filled(books.documents.size, none),
+    books,
+  }
+}
+
+// Records a match, or returns false and changes nothing if it would break a rule.
+pub fn Ledger.settle(edit self, payment: Size, documents: [Size]) -> Bool {
+  require payment < @settled.size
+  claim result
+    == old (@settled[payment].is_empty()
+      and explains(@books, @books.payments[payment], documents)
+      and every others in @settled {
+        every at in documents { not others.has(at) }
+      })
+
+  claim @books == old @books
+  claim if result { @settled[payment] == documents } else { @settled == old @settled }
+  claim every other, others in @settled { other == payment or others == (old @settled)[other] }
+
+  if not @settled[payment].is_empty() { return false }
+  if not can_explain(@books, @books.payments[payment], documents) { return false }
+  if documents.any(at => @settled_by[at] is not none) { return false }
+
+  for at in documents { @settled_by[at] = payment }
+  @settled[payment] = documents
+  true
+}
