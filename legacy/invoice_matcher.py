@@ -1,0 +1,60 @@
+"""A stand-in for the bookkeeper's old module, which didn't come with the specification."""
+import re
+from collections import defaultdict
+
+TOKEN = re.compile(r"[^\W\d_]+|\d+")
+DATE_OR_AMOUNT = re.compile(r"\b(\d{4}-\d\d-\d\d|\d\d?[./-]\d\d?[./-]\d{2,4}|\d\d?/\d{4}|[\d,]*\d\.\d\d)\b")
+INVOICE_WORDS = {"INV", "INVS", "INVOICE", "INVOICES"}
+LINKING_WORDS = {"AND", "FOR", "LESS", "PAYMENT", "REF"}
+
+
+def key_of(token):
+    return token.lstrip("0") or "0" if token.isdigit() else token.upper()
+
+
+class ReferenceReader:
+    """Finds known invoice numbers in what a customer wrote on a payment.
+
+    Case, punctuation and leading zeros don't matter, so "inv 0042" names INV-42. The digits alone will do, as in
+    "invoices 1041/1042", unless they look like something else. What could mean two invoices names neither.
+    """
+
+    def __init__(self, numbers):
+        self.by_tokens = defaultdict(list)
+        self.by_last_digits = defaultdict(list)
+        for number in numbers:
+            tokens = tuple(key_of(token) for token in TOKEN.findall(number))
+            if len(tokens) > 1:
+                self.by_tokens[tokens].append(number)
+            if tokens and tokens[-1].isdigit():
+                self.by_last_digits[tokens[-1]].append(number)
+        self.most_tokens = max(map(len, self.by_tokens), default=0)
+
+    def read(self, reference):
+        found = list(TOKEN.finditer(reference))
+        tokens = [key_of(match.group()) for match in found]
+        masked = DATE_OR_AMOUNT.sub(lambda match: " " * len(match.group()), reference)
+        named = []
+        at = 0
+        while at < len(tokens):
+            size, numbers = self.whole_number(tokens[at : at + self.most_tokens])
+            if not numbers and masked[found[at].start()].isdigit():
+                numbers = self.digits_alone(found[at].group(), tokens[at - 1] if at else "")
+            if len(numbers) == 1 and numbers[0] not in named:
+                named.append(numbers[0])
+            at += size
+        return named
+
+    def whole_number(self, tokens):
+        """Returns how many tokens to move on by, and the longest known numbers that the tokens begin with."""
+        for size in range(len(tokens), 1, -1):
+            if numbers := self.by_tokens.get(tuple(tokens[:size])):
+                return size, numbers
+        return 1, []
+
+    def digits_alone(self, digits, previous):
+        """After any other word, as in "order 1041" or "January 2027", digits aren't an invoice's."""
+        could_be_invoice = not previous or previous.isdigit() or previous in LINKING_WORDS
+        if previous in INVOICE_WORDS or (could_be_invoice and len(digits) >= 3):
+            return self.by_last_digits.get(key_of(digits), [])
+        return []

@@ -1,0 +1,1 @@
+# files: legacy/invoice_matcher.py

@@ -1,0 +1,7 @@
+"""The Python side of old_module.stet. To use another module than the stand-in, adapt the calls here."""
+import invoice_matcher
+
+
+def read_references(references, numbers):
+    reader = invoice_matcher.ReferenceReader(numbers)
+    return [reader.read(reference) for reference in references]

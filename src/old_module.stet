@@ -1,0 +1,42 @@
+// Calls the bookkeeper's Python module, legacy/invoice_matcher.py, by way of old_module.py.
+import glue
+import ./books { Books }
+
+pub port OldModule {
+  // Returns, for each reference, the numbers that it names.
+  read_references(references: [Text], numbers: [Text]) readonly -> List<List<Text>>
+    fails glue.LibraryError
+}
+
+pub type WrongAnswer = wrong_count | unknown_number(Text)
+
+pub WrongAnswer is Shown {
+  fn text(self) -> Text {
+    match self {
+      :wrong_count => "it didn't give one answer for each payment"
+      :unknown_number(number) => "it gave the number {number}, which isn't among the invoices"
+    }
+  }
+}
+
+// Returns, for each payment, the positions of the documents that its reference names, in order.
+pub fn named_documents(books: Books) -> List<List<Size>> {
+  references = books.payments.map(payment => payment.reference)
+  numbers: List<Text> = books.documents.map(document => document.number)
+  positions_of(books, OldModule.read_references(references, numbers))
+    .map(named => { Set.of(named).keys() })
+}
+
+// Turns the module's numbers for each payment into sorted positions.
+fn positions_of(books: Books, answers: [List<Text>]) -> List<List<Size>> {
+  if answers.size != books.payments.size { fail WrongAnswer.wrong_count }
+
+  var positions = Map<Text, Size>()
+  for at, document in books.documents { positions[document.number] = at }
+
+  answers.map(numbers => {
+    numbers
+      .map(number => positions.get(number) else fail WrongAnswer.unknown_number(number))
+      .sorted()
+  })
+}

@@ -1,0 +1,54 @@
+import ./helpers { books_of }
+
+fn read(reference: Str) -> Text {
+  numbers: List<Text> = [
+    "INV-1041", "INV-1042", "INV-2027", "INV-7", "CN-7", "2026/015", "88", "A-500", "B-500",
+  ]
+  OldModule.read_references([reference], numbers)[0].join(" ")
+}
+
+test "a number is read however it's punctuated" {
+  expect read(each("INV-1041", "inv1041", "Inv. 01041, thanks", "ASH INV 1041 INV 1041"))
+    == "INV-1041"
+  expect read("inv 7 less cn7") == "INV-7 CN-7"
+  expect read("2026-15") == "2026/015"
+}
+
+test "digits alone name an invoice" {
+  expect read(each("1041 1042", "INV-1041/1042", "invoices 1041 and 1042")) == "INV-1041 INV-1042"
+  expect read("invoice 88") == "88"
+}
+
+test "dates, amounts, orders and unclear digits name nothing" {
+  expect read(
+    each(
+      "",
+      "January 2027",
+      "2027-01-09",
+      "9/1/2027",
+      "01/2027",
+      "1041.00",
+      "order 1041",
+      "88",
+      "invoice 500",
+      "INV-10410",
+    )
+  ) == ""
+}
+
+fn one_payment() -> Books {
+  books_of(["A-1,Ash,2027-01-01,1", "A-2,Ash,2027-01-02,1"], ["P1,Ash,2027-01-05,2,a2 a1"])
+}
+
+test "what a reference names is given by position, once each" {
+  expect named_documents(one_payment()) == [[0, 1]]
+  OldModule.read_references.answer_next([["A-2", "A-2"]])
+  expect named_documents(one_payment()) == [[1]]
+}
+
+test "a reading that doesn't fit the books is refused" {
+  OldModule.read_references.answer_next([["A-3"]])
+  expect named_documents(one_payment()) fails :unknown_number("A-3")
+  OldModule.read_references.answer_next([])
+  expect named_documents(one_payment()) fails :wrong_count
+}
