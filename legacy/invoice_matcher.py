@@ -6,6 +6,7 @@ TOKEN = re.compile(r"[^\W\d_]+|\d+")
 DATE_OR_AMOUNT = re.compile(r"\b(\d{4}-\d\d-\d\d|\d\d?[./-]\d\d?[./-]\d{2,4}|\d\d?/\d{4}|[\d,]*\d\.\d\d)\b")
 INVOICE_WORDS = {"INV", "INVS", "INVOICE", "INVOICES"}
 LINKING_WORDS = {"AND", "FOR", "LESS", "PAYMENT", "REF"}
+MAX_TRIES = 100_000
 
 
 def key_of(token):
@@ -58,3 +59,50 @@ class ReferenceReader:
         if previous in INVOICE_WORDS or (could_be_invoice and len(digits) >= 3):
             return self.by_last_digits.get(key_of(digits), [])
         return []
+
+
+def match_payments(invoices, payments):
+    """Returns the invoice numbers that each payment settles. Both lists are oldest first.
+
+    Each payment in turn takes what its reference names, and then the oldest invoices that make up the rest. A choice
+    is never revisited, and a credit note is only used if it's named.
+    """
+    reader = ReferenceReader([invoice.number for invoice in invoices])
+    unpaid = defaultdict(dict)
+    for invoice in invoices:
+        unpaid[invoice.customer][invoice.number] = invoice
+
+    matches = []
+    for payment in payments:
+        own = unpaid[payment.customer]
+        named = [number for number in reader.read(payment.reference) if number in own]
+        rest = payment.amount - sum(own[number].amount for number in named)
+        others = [i for i in own.values() if i.amount > 0 and i.date <= payment.date and i.number not in named]
+        combination = first_combination(others, rest)
+        numbers = [] if combination is None else named + [invoice.number for invoice in combination]
+        for number in numbers:
+            del own[number]
+        matches.append(numbers)
+    return matches
+
+
+def first_combination(invoices, amount):
+    """Returns the first combination that adds up, preferring older invoices, or None if it finds none."""
+    chosen = []
+    at = 0
+    available = sum(invoice.amount for invoice in invoices)
+    for _ in range(MAX_TRIES):
+        if amount == 0:
+            return [invoices[index] for index, _ in chosen]
+        if 0 < amount <= available:
+            available -= invoices[at].amount
+            if invoices[at].amount <= amount:
+                chosen.append((at, available))
+                amount -= invoices[at].amount
+        elif chosen:
+            at, available = chosen.pop()
+            amount += invoices[at].amount
+        else:
+            break
+        at += 1
+    return None

@@ -5,3 +5,7 @@ import invoice_matcher
 def read_references(references, numbers):
     reader = invoice_matcher.ReferenceReader(numbers)
     return [reader.read(reference) for reference in references]
+
+
+def match_payments(documents, payments):
+    return invoice_matcher.match_payments(documents, payments)

@@ -1,10 +1,15 @@
 // Calls the bookkeeper's Python module, legacy/invoice_matcher.py, by way of old_module.py.
 import glue
-import ./books { Books }
+import ./books { Books, Document, Payment }
+import ./ledger { Ledger }
 
 pub port OldModule {
   // Returns, for each reference, the numbers that it names.
   read_references(references: [Text], numbers: [Text]) readonly -> List<List<Text>>
+    fails glue.LibraryError
+
+  // Returns, for each payment, the numbers that it settles.
+  match_payments(documents: [Document], payments: [Payment]) readonly -> List<List<Text>>
     fails glue.LibraryError
 }
 
@@ -25,6 +30,19 @@ pub fn named_documents(books: Books) -> List<List<Size>> {
   numbers: List<Text> = books.documents.map(document => document.number)
   positions_of(books, OldModule.read_references(references, numbers))
     .map(named => { Set.of(named).keys() })
+}
+
+// `refused` counts the module's matches that broke a rule, and so aren't in the ledger.
+pub data OldMatches { ledger: Ledger, refused: Int }
+
+pub fn old_matches(books: Books) -> OldMatches {
+  var ledger = Ledger(books), refused = 0
+  answers = OldModule.match_payments(books.documents, books.payments)
+  for payment, documents in positions_of(books, answers) {
+    if not documents.is_empty() and not ledger.settle(payment, documents) { refused += 1 }
+  }
+
+  OldMatches { ledger, refused }
 }
 
 // Turns the module's numbers for each payment into sorted positions.

@@ -52,3 +52,33 @@ test "a reading that doesn't fit the books is refused" {
   OldModule.read_references.answer_next([])
   expect named_documents(one_payment()) fails :wrong_count
 }
+
+test "the old module's oldest-first choice strands a later payment" {
+  old_way = old_matches(
+    books_of(
+      ["A,Ash,2027-01-01,60", "B,Ash,2027-01-02,40", "C,Ash,2027-01-03,100"],
+      ["P1,Ash,2027-01-10,100,", "P2,Ash,2027-01-11,60,"],
+    )
+  )
+  expect old_way.ledger.settled == [[0, 1], []] and old_way.refused == 0
+}
+
+test "the old module follows a reference, backs up if it must, and looks for no credit notes" {
+  old_way = old_matches(
+    books_of(
+      [
+        "A-1,Ash,2027-01-01,10.10", "A-2,Ash,2027-01-02,7", "A-3,Ash,2027-01-03,5",
+        "A-4,Ash,2027-01-04,10.10", "C-1,Ash,2027-01-05,-1",
+      ],
+      ["P1,Ash,2027-01-10,10.10,A-4", "P2,Ash,2027-01-11,12,", "P3,Ash,2027-01-12,9.10,"],
+    )
+  )
+  expect old_way.ledger.settled == [[3], [1, 2], []]
+}
+
+test "an old match that breaks a rule doesn't count" {
+  numbers: List<Text> = each(["A-1"], ["A-1", "A-1"])
+  OldModule.match_payments.answer_next([numbers])
+  old_way = old_matches(one_payment())
+  expect old_way.ledger.settled == [[]] and old_way.refused == 1
+}
