@@ -1,0 +1,75 @@
+// One customer's documents, and the candidates among them for each of that customer's payments.
+import ./books { Books, Payment }
+import ./combinations
+
+// The positions of documents that can stand in for each other, oldest first: those of one amount
+// that no reference names. A document that's named has a pool to itself.
+pub type Pool = List<Size>
+
+// `count` documents out of the oldest `limit` in a pool. The rest are dated after the payment.
+pub data Demand { pool: Size, count: Size, limit: Size }
+
+// One way to explain a payment, in order of pool.
+pub type Candidate = List<Demand>
+
+pub data Candidates { list: List<Candidate>, is_complete: Bool }
+
+pub type Account {
+  books: read Books,
+  pub readonly pools: List<Pool> = [],
+  unnamed: List<Size> = [],  // Oldest first.
+  pool_by_cents: Map<Int, Size> = Map(),
+  pool_by_named: Map<Size, Size> = Map(),
+}
+
+// `named` has the documents that the customer's references name. They're kept for those payments.
+pub fn Account.new(books: Books, documents: [Size], named: Set<Size>) -> Account {
+  var account = Account { books }
+  for at in documents {
+    next = account.pools.size
+    var pool = next
+    if named.has(at) {
+      account.pool_by_named[at] = next
+    } else {
+      account.unnamed.push(at)
+      pool = account.pool_by_cents.get_or_insert(account.cents(at), next)
+    }
+
+    if pool == next { account.pools.push([]) }
+    account.pools[pool].push(at)
+  }
+
+  account
+}
+
+fn Account.cents(self, at: Size) -> Int { @books.documents[at].amount.units }
+
+// Returns those of `documents`, which are oldest first, that existed when the payment was made.
+fn Account.issued_by(self, payment: Payment, documents: [Size]) -> [Size] {
+  documents[..documents.partition_point(at => @books.documents[at].date <= payment.date)]
+}
+
+// Every candidate has all that the payment's reference names, and unnamed documents for the rest.
+pub fn Account.candidates(self, payment: Payment, named: [Size], steps: Int) -> Candidates {
+  if named.any(at => not @pool_by_named.has(at)) {
+    return Candidates { list: [], is_complete: true }  // It names another customer's invoice.
+  }
+
+  rest = payment.amount.units - named.sum(at => @cents(at))
+  amounts = @issued_by(payment, @unnamed).map(at => @cents(at))
+  listing = combinations.adding_up_to(rest, amounts, steps)
+  Candidates {
+    list: listing.combinations.map(combination => @candidate(payment, named, combination)),
+    is_complete: listing.is_complete,
+  }
+}
+
+fn Account.candidate(self, payment: Payment, named: [Size], combination: [Int]) -> Candidate {
+  var demands = named.map(at => Demand { pool: @pool_by_named[at], count: 1, limit: 1 })
+  for equal in combination.chunks_by(cents => cents) {
+    pool = @pool_by_cents[equal[0]]
+    demands.push(Demand { pool, count: equal.size, limit: @issued_by(payment, @pools[pool]).size })
+  }
+
+  demands.sorted_by(demand => demand.pool)
+}
