@@ -1,0 +1,90 @@
+// Small random months, and a slow model that tries every way to match them. It's written from the
+// rules in README.md, and calls none of the program's matching.
+import random
+import ./books { Books }
+import ./helpers { books_of }
+
+pub data Month { books: Books, named: List<List<Size>> }
+
+// For each payment, the documents that it settles.
+pub type Plan = List<List<Size>>
+
+// Amounts and dates come from a few values, so that ties and clashes are common.
+pub fn random_month(seed: u64) -> Month {
+  var rng = random.new(seed), documents = List<Text>(), payments = List<Text>()
+  var named = List<List<Size>>()
+  spread = 3 + rng.below(12)
+  for n in 0..1 + rng.below(8) {
+    amount = if rng.below(5) == 0 { -rng.below(spread) } else { 1 + rng.below(spread) }
+    documents.push("D{n},{customer_and_date(edit rng, 1)},{amount}")
+  }
+
+  for n in 0..1 + rng.below(5) {
+    payments.push("P{n},{customer_and_date(edit rng, 2)},{1 + rng.below(spread * 3 / 2)},")
+    var names = Set<Size>()
+    while rng.below(5) == 0 { _ = names.add(rng.below(documents.size)) }
+    named.push(names.keys().sorted())
+  }
+
+  Month { books: books_of(documents.map(row => row[..]), payments.map(row => row[..])), named }
+}
+
+fn customer_and_date(edit rng: random.Rng, first_day: Int) -> Text {
+  "{if rng.below(8) == 0 { "Elm" } else { "Ash" }},2027-01-0{first_day + rng.below(4)}"
+}
+
+fn subsets(items: [Size]) -> List<List<Size>> {
+  var all: List<List<Size>> = [[]]
+  for item in items { all += all.map(subset => subset + [item]) }
+  all
+}
+
+fn Month.total(self, documents: [Size]) -> Int {
+  documents.sum(at => @books.documents[at].amount.units)
+}
+
+fn Month.is_reserved(self, at: Size) -> Bool {
+  any payer in 0..@named.size {
+    @named[payer].has(at) and @books.payments[payer].customer == @books.documents[at].customer
+  }
+}
+
+pub fn Month.allows(self, payer: Size, documents: [Size]) -> Bool {
+  payment = @books.payments[payer]
+  unnamed = documents.filter(at => not @named[payer].has(at))
+  @total(documents) == payment.amount.units
+    and documents.all(at => @books.documents[at].customer == payment.customer)
+    and @named[payer].all(at => documents.has(at))
+    and unnamed.all(at => @books.documents[at].date <= payment.date and not @is_reserved(at))
+    and subsets(unnamed).all(part => part.is_empty() or @total(part) != 0)
+}
+
+pub fn Month.explained(self, plan: Plan) -> Int {
+  var cents = 0
+  for payer, documents in plan {
+    if not documents.is_empty() { cents += @books.payments[payer].amount.units }
+  }
+
+  cents
+}
+
+pub fn Month.plans(self) -> List<Plan> {
+  all_sets = subsets(List.filled_by(@books.documents.size, at => Size(at)))
+  var plans: List<Plan> = [[]]
+  for payer in 0..@books.payments.size {
+    options = all_sets.filter(documents => documents.is_empty() or @allows(payer, documents))
+    plans = plans.flat_map(plan => {
+      options
+        .filter(documents => documents.all(at => plan.all(earlier => not earlier.has(at))))
+        .map(documents => plan + [documents])
+    })
+  }
+
+  plans
+}
+
+pub fn Month.best_plans(self) -> List<Plan> {
+  plans = @plans()
+  most = plans.map(plan => @explained(plan)).max()
+  plans.filter(plan => @explained(plan) == most)
+}
