@@ -1,5 +1,6 @@
 // Chooses among the candidates for all of one customer's payments together, so as to explain the
-// most money. It's a depth-first search that skips any branch that can't catch up with the best.
+// most money, and finds the payments that an equally good choice would treat differently. It's a
+// depth-first search that skips any branch that can't catch up with the best.
 //
 // The payments come oldest first, and each takes the oldest documents left in a pool. That loses
 // nothing, since a later payment may have any document in the pool that an earlier one may.
@@ -7,10 +8,11 @@ import ./account { Candidate, Pool }
 
 pub data Contender { cents: Int, candidates: List<Candidate> }
 
-// `documents` is empty if the payment is left without a match.
-pub data Explanation { documents: List<Size> }
+// `alternative` is what the payment settles in some other plan that explains as much money. Either
+// list is empty if its plan leaves the payment without a match.
+pub data Explanation { documents: List<Size>, alternative: List<Size>? }
 
-// `is_complete` is false if the steps ran out, so that there may be a better choice.
+// `is_complete` is false if the steps ran out, so that there may be a better choice or more ties.
 pub data Choice { explanations: List<Explanation>, is_complete: Bool }
 
 pub fn choose(pools: [Pool], payments: [Contender], steps: Int) -> Choice {
@@ -22,7 +24,7 @@ pub fn choose(pools: [Pool], payments: [Contender], steps: Int) -> Choice {
 // For each payment, the position of the candidate that it takes, if any.
 type Picks = List<Size?>
 
-type Plan { cents: Int, explanations: List<Explanation> }
+type Plan { cents: Int, picks: Picks, explanations: List<Explanation> }
 
 type Search {
   pools: [Pool],
@@ -31,7 +33,7 @@ type Search {
   is_complete: Bool = true,
   picks: Picks = [],  // For the payments that this branch has decided.
   taken: List<Int>,   // How many documents those picks take from each pool.
-  best: Plan = Plan { cents: -1, explanations: [] },
+  best: Plan = Plan { cents: -1, picks: [], explanations: [] },
 }
 
 // Tries the choices for the next payment. `cents` is what the picks so far explain. Every payment
@@ -88,30 +90,80 @@ fn Search.is_promising(edit self, cents: Int) -> Bool {
     if @next_fit(payment, 0) is not none { most += payment.cents }
   }
 
-  most > @best.cents
+  most > @best.cents or (most == @best.cents and @may_raise_doubt())
+}
+
+// There can be a vast number of ties, so one is only worth finding if it may change the match of a
+// payment that has no alternative yet.
+fn Search.may_raise_doubt(edit self) -> Bool {
+  for at, payment in @payments {
+    if @best.explanations[at].alternative is not none { continue }
+
+    best_pick = @best.picks[at]
+    pick = if at < @picks.size { @picks[at] } else { @next_fit(payment, 0) }
+    if pick != best_pick { return true }
+
+    same = pick else continue
+    if payment.candidates[same].any(demand => demand.count < demand.limit) { return true }
+    if at >= @picks.size and @next_fit(payment, same + 1) is not none { return true }
+  }
+
+  false
 }
 
 fn Search.consider(edit self, cents: Int) {
-  if cents <= @best.cents { return }
+  if cents < @best.cents { return }
 
   @steps_left -= @pools.size + @payments.size
-  @best = Plan { cents, explanations: deal(@pools, @payments, @picks) }
+  explanations = deal(@pools, @payments, @picks)
+  if cents > @best.cents {
+    @best = Plan { cents, picks: @picks, explanations }
+    return
+  }
+
+  for at, tied in explanations {
+    edit best = @best.explanations[at]
+    if best.alternative is not none { continue }
+    best.alternative = if tied.documents != best.documents {
+      tied.documents
+    } else {
+      tied.alternative
+    }
+  }
 }
 
-// Gives each payment the oldest documents left in the pools that its pick draws on.
+// How many of a pool's documents have been dealt, and the limit of the demand that took the last.
+data Dealt { count: Size = 0, limit: Size = 0 }
+
+// Gives each payment the oldest documents left in the pools that its pick draws on. The
+// alternatives here are those that only exchange a document for another of the same amount.
 fn deal(pools: [Pool], payments: [Contender], picks: Picks) -> List<Explanation> {
-  var taken = List.filled(pools.size, 0), explanations = List<Explanation>()
+  var dealt = List.filled(pools.size, Dealt {}), explanations = List<Explanation>()
   for at, payment in payments {
-    var documents = List<Size>()
+    var documents = List<Size>(), exchange: (Size, Size)? = none
     if picks[at] is some(pick) {
       for demand in payment.candidates[pick] {
-        start = taken[demand.pool]
-        taken[demand.pool] += demand.count
-        documents.extend(pools[demand.pool][start..start + demand.count])
+        pool = pools[demand.pool]
+        before = dealt[demand.pool]
+        (start, end) = (before.count, before.count + demand.count)
+        documents.extend(pool[start..end])
+        dealt[demand.pool] = Dealt { count: end, limit: demand.limit }
+
+        // The next document is free, or goes to a later payment, which may have this one instead.
+        // The previous one went to an earlier payment, whose own limit has to allow the exchange.
+        if end < demand.limit {
+          exchange = (pool[end - 1], pool[end])
+        } else if start < before.limit {
+          exchange = (pool[start], pool[start - 1])
+        }
       }
     }
 
-    explanations.push(Explanation { documents: documents.sorted() })
+    alternative = exchange.map(((given, gotten)) => {
+      documents.map(document => if document == given { gotten } else { document }).sorted()
+    })
+
+    explanations.push(Explanation { documents: documents.sorted(), alternative })
   }
 
   explanations

@@ -23,10 +23,90 @@ test "a reference holds, even where ignoring it would explain more" {
   expect month.ledger.settled == [[], [0]]
 }
 
+test "two combinations that are as good as each other make a match uncertain" {
+  month = reconciled(
+    ["A,Ash,2027-01-01,60", "B,Ash,2027-01-02,40", "C,Ash,2027-01-03,100"],
+    ["P1,Ash,2027-01-10,100,"],
+  )
+  expect month.ledger.settled == [[2]] and month.verdicts == [:uncertain([0, 1])]
+}
+
+test "equal invoices are a tie, unless their dates tell them apart" {
+  payments: List<Str> = ["P1,Ash,2027-01-05,85,", "P2,Ash,2027-01-12,85,"]
+  tied = reconciled(["A,Ash,2027-01-01,85", "B,Ash,2027-01-05,85"], payments)
+  expect tied.verdicts == [:uncertain([1]), :uncertain([0])]
+  apart = reconciled(["A,Ash,2027-01-01,85", "B,Ash,2027-01-06,85"], payments)
+  expect apart.verdicts == [:certain, :certain]
+}
+
+test "an invoice that's paid twice leaves both payments uncertain" {
+  month =
+    reconciled(["A-1,Ash,2027-01-01,85"], ["P1,Ash,2027-01-05,85,A-1", "P2,Ash,2027-01-06,85,A-1"])
+  expect month.ledger.settled == [[0], []] and month.verdicts == [:uncertain([]), :uncertain([0])]
+}
+
+test "a payment keeps its match but is uncertain if another's tie frees an equal invoice" {
+  month = reconciled(
+    [
+      "A,Ash,2027-01-01,10", "B,Ash,2027-01-01,7", "C,Ash,2027-01-01,8", "D,Ash,2027-01-01,5",
+      "E,Ash,2027-01-06,10",
+    ],
+    ["P1,Ash,2027-01-05,15,", "P2,Ash,2027-01-07,10,"],
+  )
+  expect month.ledger.settled == [[0, 3], [4]]
+  expect month.verdicts == [:uncertain([1, 2]), :uncertain([0])]
+}
+
+test "each unexplained payment has its reason" {
+  month = reconciled(
+    [
+      "A-1,Ash,2027-01-01,60", "A-2,Ash,2027-01-01,40", "A-3,Ash,2027-01-01,7",
+      "E-1,Elm,2027-01-01,40",
+    ],
+    [
+      "P1,Oak,2027-01-05,40,",
+      "P2,Ash,2027-01-05,40,E-1",
+      "P3,Ash,2027-01-05,40,A-3",
+      "P4,Ash,2027-01-05,40.01,",
+      "P5,Ash,2027-01-05,40,",
+      "P6,Ash,2027-01-05,100,",
+    ],
+  )
+  expect month.verdicts == Reason.all.map(reason => Verdict.unexplained(reason)) + [Verdict.certain]
+}
+
 test "small months agree with the model" {
   for seed in 0..3000 {
     month = model.random_month(u64(seed))
     found = Reconciliation(month.books, month.named, usual_effort)
-    expect month.best_plans().has(found.ledger.settled)
+    best = month.best_plans()
+    expect best.has(found.ledger.settled)
+    for payment, documents in found.ledger.settled {
+      others = best.map(plan => plan[payment]).filter(other => other != documents)
+      match found.verdicts[payment] {
+        :certain => expect others.is_empty() and not documents.is_empty()
+        :uncertain(other) => expect others.has(other)
+        :unexplained(_) => expect others.is_empty() and documents.is_empty()
+        :unconfirmed => panic("a small month needs few steps")
+      }
+    }
+  }
+}
+
+test "however early a search stops, what it calls certain or unexplained is so" {
+  for seed in 0..3000 {
+    month = model.random_month(u64(seed))
+    found = Reconciliation(month.books, month.named, Effort {
+      listing_steps: seed % 7,
+      choosing_steps: seed % 61,
+    })
+
+    best = month.best_plans()
+    for payment, documents in found.ledger.settled {
+      expect documents.is_empty() or month.allows(payment, documents)
+      if found.verdicts[payment] is :certain | :unexplained(_) {
+        expect best.all(plan => plan[payment] == documents)
+      }
+    }
   }
 }
