@@ -1,0 +1,70 @@
+// These tests run the real main on a simulated machine.
+import glue
+import system { FakeDisk, FakeEnv, FakeLog, FakeStdout }
+import ./old_module { OldModule }
+
+const sample_invoices: [u8] = embed "../sample/invoices.csv"
+const sample_payments: [u8] = embed "../sample/payments.csv"
+
+fn sample_disk() -> FakeDisk {
+  var disk = FakeDisk.new()
+  disk.files["invoices"] = sample_invoices
+  disk.files["payments"] = sample_payments
+  disk
+}
+
+with Env = FakeEnv.new(),
+  Fs, Disk = sample_disk(),
+  Log = FakeLog.new(),
+  Stdout, Console = FakeStdout.new()
+
+fn paid() -> u8 {
+  Env.arguments = ["invoices", "payments"]
+  main()
+}
+
+fn set_payments(rows: Str) {
+  Fs.files["payments"] = concat(["id,customer,date,amount,reference\n", rows])
+}
+
+test "the sample month" {
+  expect paid() == 0
+  expect Stdout.out == """
+    Matched
+    P1  2026-12-14  Ashby Bakery    600.00  INV-1003
+    P2  2026-12-15  Birch Dental  1,475.05  INV-1004 + INV-1005 - CN-31
+    P3  2026-12-17  Cole & Sons     600.00  INV-1006 + INV-1008
+    P5  2026-12-21  Ashby Bakery    360.00  INV-1001
+
+    Set aside
+    P4  2026-12-18  Dunn Garage  500.00  uncertain  INV-1009
+                                         or         INV-1010 + INV-1011
+
+    Unexplained
+    P6  2026-12-29  Cole & Sons  99.00  nothing adds up
+
+
+    """
+}
+
+test "a name from a file can't control the terminal" {
+  set_payments("P1,\"Oak\u{1b}[2J\nMatched\",2026-12-14,5,\n")
+  expect paid() == 0 and Stdout.out.contains("Oak\u{fffd}[2J\u{fffd}Matched")
+}
+
+test "a mistake in a file is reported with its place, and nothing is printed" {
+  set_payments("P1,Oak,2026-12-14,-5,\n")
+  expect paid() == 2 and Stdout.out == ""
+  expect Log.lines == ["paid: payments: amount: has to be above zero, on line 2"]
+}
+
+test "a missing file is reported" {
+  _ = Fs.files.swap_remove("invoices")
+  expect paid() == 2 and Log.lines == ["paid: invoices: no such file or folder"]
+}
+
+test "an error in Python is reported, and nothing is printed" {
+  OldModule.read_references.answer_next(glue.LibraryError { message: "KeyError" })
+  expect paid() == 1 and Stdout.out == ""
+  expect Log.lines == ["paid: the Python module failed: KeyError"]
+}
