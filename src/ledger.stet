@@ -58,6 +58,8 @@ pub fn Ledger.new(take books: Books) -> Ledger {
   }
 }
 
+pub fn Ledger.is_matched(self, payment: Size) -> Bool { not @settled[payment].is_empty() }
+
 // Records a match, or returns false and changes nothing if it would break a rule.
 pub fn Ledger.settle(edit self, payment: Size, documents: [Size]) -> Bool {
   require payment < @settled.size
@@ -72,7 +74,7 @@ pub fn Ledger.settle(edit self, payment: Size, documents: [Size]) -> Bool {
   claim if result { @settled[payment] == documents } else { @settled == old @settled }
   claim every other, others in @settled { other == payment or others == (old @settled)[other] }
 
-  if not @settled[payment].is_empty() { return false }
+  if @is_matched(payment) { return false }
   if not can_explain(@books, @books.payments[payment], documents) { return false }
   if documents.any(at => @settled_by[at] is not none) { return false }
 

@@ -34,7 +34,9 @@ fn read_rows<T: csv.Csv + Owned>(file: cli.File) -> List<T> {
 
 fn report_on(month: Books) -> Text {
   named = old_module.named_documents(month)
-  report.matches(Reconciliation(month, named, reconcile.usual_effort))
+  old_way = old_module.old_matches(month)
+  new_way = Reconciliation(month, named, reconcile.usual_effort)
+  report.matches(new_way) + report.comparison(new_way, old_way)
 }
 
 fn run(options: Options) {

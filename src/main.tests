@@ -43,8 +43,32 @@ test "the sample month" {
     Unexplained
     P6  2026-12-29  Cole & Sons  99.00  nothing adds up
 
+    What the old module chose instead
+    P1  2026-12-14  Ashby Bakery    600.00  INV-1001 + INV-1002
+    P2  2026-12-15  Birch Dental  1,475.05  no match
+    P5  2026-12-21  Ashby Bakery    360.00  no match
+
+    Comparison                   payments     money
+    Received                            6  3,634.05
+    Explained by the old module         3  1,700.00
+    Explained by this version           5  3,535.05
+      certain                           4  3,035.05
+      set aside                         1    500.00
+    Gain                                2  1,835.05
 
     """
+}
+
+test "a month with no payments has only the comparison" {
+  set_payments("")
+  expect paid() == 0 and Stdout.out.starts_with("Comparison")
+}
+
+test "an old match with another customer's invoice is left out of the comparison" {
+  set_payments("P1,Oak,2026-12-14,360,\n")
+  OldModule.match_payments.answer_next([["INV-1001"]])
+  expect paid() == 0 and Stdout.out.contains("Explained by the old module         0    0.00\n")
+  expect Stdout.out.ends_with("Not counted: 1 match by the old module that broke a rule.\n")
 }
 
 test "a name from a file can't control the terminal" {

@@ -1,6 +1,7 @@
 // Lays out the results for a bookkeeper to read.
 import unicode { Align }
 import ./books { Books, Money }
+import ./old_module { OldMatches }
 import ./reconcile { Reconciliation }
 
 type Row = List<Text>
@@ -30,6 +31,58 @@ pub fn matches(month: Reconciliation) -> Text {
 
   text + section("Unexplained", unexplained)
 }
+
+pub fn comparison(month: Reconciliation, old_way: OldMatches) -> Text {
+  var differences = List<Row>()
+  books = month.ledger.books
+  for at, documents in old_way.ledger.settled {
+    if documents != month.ledger.settled[at] {
+      differences.push(payment_row(books, at, [sum_of(books, documents)]))
+    }
+  }
+
+  before = tally(books, at => old_way.ledger.is_matched(at))
+  after = tally(books, at => month.ledger.is_matched(at))
+  certain = tally(books, at => month.verdicts[at] is :certain)
+  rows: List<Row> = [
+    ["Comparison", "payments", "money"],
+    tally(books, _ => true).row("Received"),
+    before.row("Explained by the old module"),
+    after.row("Explained by this version"),
+    certain.row("  certain"),
+    after.minus(certain).row("  set aside"),
+    after.minus(before).row("Gain"),
+  ]
+
+  var text = section("What the old module chose instead", differences)
+  text += unicode.format_table(rows, [:left, :right, :right])
+  if old_way.refused > 0 {
+    count = old_way.refused.with_noun("match", "matches")
+    text += "Not counted: {count} by the old module that broke a rule.\n"
+  }
+
+  text
+}
+
+data Tally { payments: Int = 0, amount: Money = 0 }
+
+fn tally(books: Books, is_counted: fn(Size) -> Bool) -> Tally {
+  var total = Tally {}
+  for at, payment in books.payments {
+    if is_counted(at) {
+      total.payments += 1
+      total.amount += payment.amount
+    }
+  }
+
+  total
+}
+
+fn Tally.minus(self, other: Tally) -> Tally {
+  Tally { payments: @payments - other.payments, amount: @amount - other.amount }
+}
+
+fn Tally.row(self, title: Str) -> Row { [title, @payments.with_commas(), money(@amount)] }
 
 fn section(title: Str, rows: [Row]) -> Text {
   if rows.is_empty() { "" } else { "{title}\n{unicode.format_table(rows, payment_columns)}\n" }
