@@ -57,25 +57,37 @@ fn Reconciliation.add_customer(
   named: [List<Size>],
   effort: Effort,
 ) {
-  account = Account(books, customer.documents, Set.of(customer.payments.flat_map(at => named[at])))
-  listed = customer.payments.map(
-    at => account.candidates(books.payments[at], named[at], effort.listing_steps)
-  )
-  contenders = List.filled_by(listed.size, i => {
-    Contender {
-      cents: books.payments[customer.payments[i]].amount.units,
-      candidates: listed[i].list,
+  var times_named = Map<Size, Int>()
+  for at in customer.payments {
+    for document in named[at] { times_named.increment(document) }
+  }
+
+  account = Account(books, customer.documents, Set.of(times_named.keys()))
+  var open = List<Size>(), contenders = List<Contender>(), is_all_listed = true
+  for at in customer.payments {
+    payment = books.payments[at]
+
+    // Nothing else can take these documents, so the match stands however the search ends.
+    is_only_claim = named[at].all(document => times_named[document] == 1)
+    if is_only_claim and ledger.can_explain(books, payment, named[at]) {
+      @record(at, Explanation { documents: named[at], alternative: none }, is_complete: true)
+      continue
     }
-  })
+
+    candidates = account.candidates(payment, named[at], effort.listing_steps)
+    if candidates.list.is_empty() and candidates.is_complete {
+      @verdicts[at] = :unexplained(why_no_candidates(customer, named[at]))
+      continue
+    }
+
+    open.push(at)
+    contenders.push(Contender { cents: payment.amount.units, candidates: candidates.list })
+    if not candidates.is_complete { is_all_listed = false }
+  }
 
   chosen = choice.choose(account.pools, contenders, effort.choosing_steps)
-  is_complete = chosen.is_complete and listed.all(candidates => candidates.is_complete)
-  for i, at in customer.payments {
-    if listed[i].list.is_empty() and listed[i].is_complete {
-      @verdicts[at] = :unexplained(why_no_candidates(customer, named[at]))
-    } else {
-      @record(at, chosen.explanations[i], is_complete)
-    }
+  for i, at in open {
+    @record(at, chosen.explanations[i], is_all_listed and chosen.is_complete)
   }
 }
 

@@ -75,6 +75,17 @@ test "each unexplained payment has its reason" {
   expect month.verdicts == Reason.all.map(reason => Verdict.unexplained(reason)) + [Verdict.certain]
 }
 
+const no_effort = Effort { listing_steps: 0, choosing_steps: 0 }
+
+test "a reference that adds up is certain, even if the customer's search is cut short" {
+  month = reconciled(
+    ["A-1,Ash,2027-01-01,60", "A-2,Ash,2027-01-02,40"],
+    ["P1,Ash,2027-01-10,40,", "P2,Ash,2027-01-11,60,A-1"],
+    no_effort,
+  )
+  expect month.verdicts == [:unconfirmed, :certain]
+}
+
 test "small months agree with the model" {
   for seed in 0..3000 {
     month = model.random_month(u64(seed))
