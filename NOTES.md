@@ -12,3 +12,6 @@
 4. When an equally good alternative is found, the match is marked as uncertain.
 5. No payment is stranded by an earlier choice: the matches explain as much money as any could.
 6. A match is never called certain if the search stopped before it could tell.
+
+## Other rules
+- When there are too many combinations to list, runs of consecutive invoices and credit notes are tried too. Such a run may have a part that cancels out, and its match is always set aside.

@@ -1,6 +1,6 @@
 // One customer's documents, and the candidates among them for each of that customer's payments.
 import ./books { Books, Payment }
-import ./combinations
+import ./combinations { Combination }
 
 // The positions of documents that can stand in for each other, oldest first: those of one amount
 // that no reference names. A document that's named has a pool to itself.
@@ -58,8 +58,15 @@ pub fn Account.candidates(self, payment: Payment, named: [Size], steps: Int) -> 
   rest = payment.amount.units - named.sum(at => @cents(at))
   amounts = @issued_by(payment, @unnamed).map(at => @cents(at))
   listing = combinations.adding_up_to(rest, amounts, steps)
+
+  // A list that's cut short lacks the longest combinations, and the likeliest of those is a run of
+  // invoices, such as a whole statement.
+  var found = Set<Combination>()
+  if not listing.is_complete { found.extend(combinations.runs_adding_up_to(rest, amounts)) }
+  found.extend(listing.combinations)
+
   Candidates {
-    list: listing.combinations.map(combination => @candidate(payment, named, combination)),
+    list: found.map(combination => @candidate(payment, named, combination)),
     is_complete: listing.is_complete,
   }
 }

@@ -23,6 +23,22 @@ pub fn adding_up_to(target: Int, amounts: [Int], steps: Int) -> Listing {
   Listing { combinations: search.found, is_complete: true }
 }
 
+// Lists the combinations of neighboring amounts that add up to `target`, earliest first. It's quick
+// however long they are, but unlike `adding_up_to`, it keeps those with a part that cancels out.
+pub fn runs_adding_up_to(target: Int, amounts: [Int]) -> List<Combination> {
+  var runs = Set<Combination>(), start_by_total = Map.of_pairs([(0, 0)]), total = 0
+  for at, amount in amounts {
+    total += amount
+    if start_by_total.get(total - target) is some(start) {
+      _ = runs.add(amounts[start..at + 1].sorted_by(each => -each))
+    }
+
+    start_by_total[total] = at + 1
+  }
+
+  runs.keys()
+}
+
 type Search {
   amounts: List<Int>,  // Largest first.
   totals: List<Int>,   // totals[n] is the sum of the first n amounts.

@@ -13,6 +13,9 @@ expect all_for(100, [100, 50, -50, 0]) == [[100]]
 expect all_for(100, []).is_empty()
 expect all_for(15, List.filled(2000, 5)) == [[5, 5, 5]]
 
+expect runs_adding_up_to(7, [1, 8, -2, 7, 3, 4, 3]) == [[8, 1, -2], [7], [4, 3]]
+expect runs_adding_up_to(7, [3, 1, 4]).is_empty()
+
 type Small = Int where -6 <= it <= 9
 type Few = List<Small> where it.size <= 8
 

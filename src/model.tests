@@ -56,7 +56,12 @@ pub fn Month.allows(self, payer: Size, documents: [Size]) -> Bool {
     and documents.all(at => @books.documents[at].customer == payment.customer)
     and @named[payer].all(at => documents.has(at))
     and unnamed.all(at => @books.documents[at].date <= payment.date and not @is_reserved(at))
-    and subsets(unnamed).all(part => part.is_empty() or @total(part) != 0)
+}
+
+// Some of the documents that the reference doesn't name cancel out.
+fn Month.is_padded(self, payer: Size, documents: [Size]) -> Bool {
+  unnamed = documents.filter(at => not @named[payer].has(at))
+  subsets(unnamed).any(part => not part.is_empty() and @total(part) == 0)
 }
 
 pub fn Month.explained(self, plan: Plan) -> Int {
@@ -72,7 +77,10 @@ pub fn Month.plans(self) -> List<Plan> {
   all_sets = subsets(List.filled_by(@books.documents.size, at => Size(at)))
   var plans: List<Plan> = [[]]
   for payer in 0..@books.payments.size {
-    options = all_sets.filter(documents => documents.is_empty() or @allows(payer, documents))
+    options = all_sets.filter(documents => {
+      documents.is_empty() or (@allows(payer, documents) and not @is_padded(payer, documents))
+    })
+
     plans = plans.flat_map(plan => {
       options
         .filter(documents => documents.all(at => plan.all(earlier => not earlier.has(at))))

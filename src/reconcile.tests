@@ -86,6 +86,18 @@ test "a reference that adds up is certain, even if the customer's search is cut 
   expect month.verdicts == [:unconfirmed, :certain]
 }
 
+test "a payment for a long statement is matched, but isn't called certain" {
+  amounts = List.filled_by(60, i => 1000 + i * i * 7919 % 90_000)
+  rows = List.filled_by(60, i => "N{i},Ash,2027-01-01,{amounts[i]}")
+  month = reconciled(
+    rows.map(row => row[..]),
+    ["P1,Ash,2027-01-10,{amounts[..40].sum()},"],
+    Effort { ..usual_effort, listing_steps: 1000 },
+  )
+  expect month.ledger.settled == [List.filled_by(40, i => Size(i))]
+  expect month.verdicts == [:unconfirmed]
+}
+
 test "small months agree with the model" {
   for seed in 0..3000 {
     month = model.random_month(u64(seed))
