@@ -71,6 +71,13 @@ pub fn Account.candidates(self, payment: Payment, named: [Size], steps: Int) -> 
   }
 }
 
+// Says whether a match from elsewhere follows the references and dates, as the candidates do.
+pub fn Account.permits(self, payment: Payment, named: [Size], documents: [Size]) -> Bool {
+  named.all(at => documents.has(at)) and documents.all(at => {
+    named.has(at) or (not @pool_by_named.has(at) and @books.documents[at].date <= payment.date)
+  })
+}
+
 fn Account.candidate(self, payment: Payment, named: [Size], combination: [Int]) -> Candidate {
   var demands = named.map(at => Demand { pool: @pool_by_named[at], count: 1, limit: 1 })
   for equal in combination.chunks_by(cents => cents) {

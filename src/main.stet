@@ -35,7 +35,7 @@ fn read_rows<T: csv.Csv + Owned>(file: cli.File) -> List<T> {
 fn report_on(month: Books) -> Text {
   named = old_module.named_documents(month)
   old_way = old_module.old_matches(month)
-  new_way = Reconciliation(month, named, reconcile.usual_effort)
+  new_way = Reconciliation(month, named, old_way.ledger.settled, reconcile.usual_effort)
   report.matches(new_way) + report.comparison(new_way, old_way)
 }
 

@@ -96,3 +96,19 @@ pub fn Month.best_plans(self) -> List<Plan> {
   most = plans.map(plan => @explained(plan)).max()
   plans.filter(plan => @explained(plan) == most)
 }
+
+// What an old module might answer: matches that add up, but take no notice of references or dates.
+pub fn Month.blind_plan(self) -> Plan {
+  var plan = Plan()
+  for payment in @books.payments {
+    own = List.filled_by(@books.documents.size, at => Size(at)).filter(at => {
+      @books.documents[at].customer == payment.customer and plan.all(earlier => not earlier.has(at))
+    })
+
+    plan.push(
+      subsets(own).first_where(documents => @total(documents) == payment.amount.units) else []
+    )
+  }
+
+  plan
+}

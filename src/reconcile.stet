@@ -26,11 +26,20 @@ pub table Reason    | text: Str {
 // There's a verdict for each payment.
 pub type Reconciliation { pub readonly ledger: Ledger, pub readonly verdicts: List<Verdict> }
 
-// `named` has, for each payment, the documents that its reference names.
-pub fn Reconciliation.new(books: Books, named: [List<Size>], effort: Effort) -> Reconciliation {
+// For each payment, `named` has the documents that its reference names, and `old_matches` has those
+// that the old module settled with it, as its ledger accepted them.
+pub fn Reconciliation.new(
+  books: Books,
+  named: [List<Size>],
+  old_matches: [List<Size>],
+  effort: Effort,
+) -> Reconciliation {
   verdicts = List.filled(books.payments.size, Verdict.unconfirmed)
   var month = Reconciliation { ledger: Ledger(books), verdicts }
-  for customer in customers(books) { month.add_customer(books, customer, named, effort) }
+  for customer in customers(books) {
+    month.add_customer(books, customer, named, old_matches, effort)
+  }
+
   month
 }
 
@@ -55,6 +64,7 @@ fn Reconciliation.add_customer(
   books: Books,
   customer: Customer,
   named: [List<Size>],
+  old_matches: [List<Size>],
   effort: Effort,
 ) {
   var times_named = Map<Size, Int>()
@@ -86,9 +96,28 @@ fn Reconciliation.add_customer(
   }
 
   chosen = choice.choose(account.pools, contenders, effort.choosing_steps)
+  is_complete = is_all_listed and chosen.is_complete
+
+  // A search that's cut short can do worse than the old module did.
+  fallback = open.map(at => {
+    is_permitted = account.permits(books.payments[at], named[at], old_matches[at])
+    Explanation { documents: if is_permitted { old_matches[at] } else { [] }, alternative: none }
+  })
+
+  falls_back =
+    not is_complete and explained(contenders, fallback) > explained(contenders, chosen.explanations)
   for i, at in open {
-    @record(at, chosen.explanations[i], is_all_listed and chosen.is_complete)
+    @record(at, if falls_back { fallback[i] } else { chosen.explanations[i] }, is_complete)
   }
+}
+
+fn explained(payments: [Contender], explanations: [Explanation]) -> Int {
+  var cents = 0
+  for i, payment in payments {
+    if not explanations[i].documents.is_empty() { cents += payment.cents }
+  }
+
+  cents
 }
 
 fn why_no_candidates(customer: Customer, named: [Size]) -> Reason {

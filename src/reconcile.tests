@@ -4,7 +4,8 @@ import ./old_module
 
 fn reconciled(documents: [Str], payments: [Str], effort: Effort = usual_effort) -> Reconciliation {
   month = books_of(documents, payments)
-  Reconciliation(month, old_module.named_documents(month), effort)
+  old_way = old_module.old_matches(month)
+  Reconciliation(month, old_module.named_documents(month), old_way.ledger.settled, effort)
 }
 
 test "an early payment leaves room for a later one" {
@@ -98,10 +99,30 @@ test "a payment for a long statement is matched, but isn't called certain" {
   expect month.verdicts == [:unconfirmed]
 }
 
+test "a search that's cut short falls back on the old module's matches" {
+  month = reconciled(
+    ["A,Ash,2027-01-01,60", "B,Ash,2027-01-02,7", "C,Ash,2027-01-03,40"],
+    ["P1,Ash,2027-01-10,100,"],
+    no_effort,
+  )
+  expect month.ledger.settled == [[0, 2]] and month.verdicts == [:unconfirmed]
+}
+
+test "however early a search stops, it explains as much as the old matches that are allowed" {
+  for seed in 0..3000 {
+    month = model.random_month(u64(seed))
+    plans = month.plans()
+    old_plan = plans[seed % plans.size]
+    effort = Effort { listing_steps: seed % 7, choosing_steps: seed % 61 }
+    found = Reconciliation(month.books, month.named, old_plan, effort)
+    expect month.explained(found.ledger.settled) >= month.explained(old_plan)
+  }
+}
+
 test "small months agree with the model" {
   for seed in 0..3000 {
     month = model.random_month(u64(seed))
-    found = Reconciliation(month.books, month.named, usual_effort)
+    found = Reconciliation(month.books, month.named, month.blind_plan(), usual_effort)
     best = month.best_plans()
     expect best.has(found.ledger.settled)
     for payment, documents in found.ledger.settled {
@@ -119,7 +140,7 @@ test "small months agree with the model" {
 test "however early a search stops, what it calls certain or unexplained is so" {
   for seed in 0..3000 {
     month = model.random_month(u64(seed))
-    found = Reconciliation(month.books, month.named, Effort {
+    found = Reconciliation(month.books, month.named, month.blind_plan(), Effort {
       listing_steps: seed % 7,
       choosing_steps: seed % 61,
     })
