@@ -24,6 +24,8 @@ pub type Account {
 
 // `named` has the documents that the customer's references name. They're kept for those payments.
 pub fn Account.new(books: Books, documents: [Size], named: Set<Size>) -> Account {
+  from books
+
   var account = Account { books }
   for at in documents {
     next = account.pools.size

@@ -1,4 +1,4 @@
-// paid INVOICES PAYMENTS
+// paid [--candidates] INVOICES PAYMENTS
 //
 // Reads a month's two CSV files, and prints which invoices each payment settled.
 import cli
@@ -15,6 +15,7 @@ data Options {
   // CSV with number, customer, date and amount, which is negative for a credit note
   invoices: cli.File,
   payments: cli.File,  // CSV with id, customer, date, amount and reference
+  candidates: Bool,    // list each payment's candidate combinations, and don't choose among them
 }
 
 Options is cli.Cli { invoices as "INVOICES", payments as "PAYMENTS" }
@@ -32,10 +33,13 @@ fn read_rows<T: csv.Csv + Owned>(file: cli.File) -> List<T> {
   books.read_rows<T>(text) catch e { fail Failure { stage: :input, message: "{file}: {e}" } }
 }
 
-fn report_on(month: Books) -> Text {
+fn report_on(month: Books, options: Options) -> Text {
   named = old_module.named_documents(month)
+  effort = reconcile.usual_effort
+  if options.candidates { return report.candidates(month, named, effort.listing_steps) }
+
   old_way = old_module.old_matches(month)
-  new_way = Reconciliation(month, named, old_way.ledger.settled, reconcile.usual_effort)
+  new_way = Reconciliation(month, named, old_way.ledger.settled, effort)
   report.matches(new_way) + report.comparison(new_way, old_way)
 }
 
@@ -43,7 +47,7 @@ fn run(options: Options) {
   documents = read_rows<Document>(options.invoices)
   payments = read_rows<Payment>(options.payments)
   month = Books(documents, payments) catch e { fail Failure { stage: :input, message: "{e}" } }
-  text = report_on(month) catch e {
+  text = report_on(month, options) catch e {
     fail Failure { stage: :python, message: "the Python module failed: {e}" }
   }
 

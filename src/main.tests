@@ -59,6 +59,34 @@ test "the sample month" {
     """
 }
 
+test "the sample month's candidates" {
+  Env.arguments = ["--candidates", "invoices", "payments"]
+  expect main() == 0
+  expect Stdout.out == """
+    P1  2026-12-14  Ashby Bakery  600.00
+      INV-1003
+      INV-1001 + INV-1002
+    P5  2026-12-21  Ashby Bakery  360.00
+      INV-1001
+    P2  2026-12-15  Birch Dental  1,475.05
+      INV-1004 + INV-1005 - CN-31
+    P3  2026-12-17  Cole & Sons  600.00
+      INV-1006 + INV-1008
+    P6  2026-12-29  Cole & Sons  99.00
+      (none)
+    P4  2026-12-18  Dunn Garage  500.00
+      INV-1009
+      INV-1010 + INV-1011
+
+    """
+}
+
+test "a candidate shows a choice among equal invoices" {
+  set_payments("P1,Cole & Sons,2026-12-31,600,\n")
+  Env.arguments = ["--candidates", "invoices", "payments"]
+  expect main() == 0 and Stdout.out.ends_with("\n  INV-1006 + 1 of (INV-1007, INV-1008)\n")
+}
+
 test "a month with no payments has only the comparison" {
   set_payments("")
   expect paid() == 0 and Stdout.out.starts_with("Comparison")

@@ -1,7 +1,7 @@
 // Matches a whole month's payments, one customer at a time.
-import ./account { Account }
 import ./books { Books }
 import ./choice { Contender, Explanation }
+import ./customers { Customer }
 import ./ledger { Ledger }
 
 // How many steps a search may take. Without a limit, a few dozen invoices could take years.
@@ -36,27 +36,11 @@ pub fn Reconciliation.new(
 ) -> Reconciliation {
   verdicts = List.filled(books.payments.size, Verdict.unconfirmed)
   var month = Reconciliation { ledger: Ledger(books), verdicts }
-  for customer in customers(books) {
+  for customer in customers.all(books, named) {
     month.add_customer(books, customer, named, old_matches, effort)
   }
 
   month
-}
-
-// Positions in the books, oldest first.
-data Customer { documents: List<Size> = [], payments: List<Size> = [] }
-
-fn customers(books: Books) -> List<Customer> {
-  var by_name = Map<Text, Customer>()
-  for at, payment in books.payments {
-    by_name.get_or_insert(payment.customer, Customer {}).payments.push(at)
-  }
-
-  for at, document in books.documents {
-    if edit by_name.get(document.customer) is some(customer) { customer.documents.push(at) }
-  }
-
-  by_name.values()
 }
 
 fn Reconciliation.add_customer(
@@ -67,18 +51,13 @@ fn Reconciliation.add_customer(
   old_matches: [List<Size>],
   effort: Effort,
 ) {
-  var times_named = Map<Size, Int>()
-  for at in customer.payments {
-    for document in named[at] { times_named.increment(document) }
-  }
-
-  account = Account(books, customer.documents, Set.of(times_named.keys()))
+  account = customer.account(books)
   var open = List<Size>(), contenders = List<Contender>(), is_all_listed = true
   for at in customer.payments {
     payment = books.payments[at]
 
     // Nothing else can take these documents, so the match stands however the search ends.
-    is_only_claim = named[at].all(document => times_named[document] == 1)
+    is_only_claim = named[at].all(document => customer.times_named[document] == 1)
     if is_only_claim and ledger.can_explain(books, payment, named[at]) {
       @record(at, Explanation { documents: named[at], alternative: none }, is_complete: true)
       continue

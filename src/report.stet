@@ -1,6 +1,8 @@
 // Lays out the results for a bookkeeper to read.
 import unicode { Align }
+import ./account { Candidate, Pool }
 import ./books { Books, Money }
+import ./customers
 import ./old_module { OldMatches }
 import ./reconcile { Reconciliation }
 
@@ -64,6 +66,34 @@ pub fn comparison(month: Reconciliation, old_way: OldMatches) -> Text {
   text
 }
 
+// Lists what each payment could be by itself, before any choice is made among the payments.
+pub fn candidates(books: Books, named: [List<Size>], steps: Int) -> Text {
+  var text = ""
+  for customer in customers.all(books, named) {
+    account = customer.account(books)
+    for at in customer.payments {
+      listed = account.candidates(books.payments[at], named[at], steps)
+      var rows: List<Row> =
+        listed.list.map(candidate => ["", choices_in(books, account.pools, candidate)])
+      if not listed.is_complete { rows.push(["", "(there may be more)"]) }
+      if rows.is_empty() { rows.push(["", "(none)"]) }
+      text += unicode.format_table([payment_row(books, at, [])], payment_columns)
+      text += unicode.format_table(rows, [])
+    }
+  }
+
+  text
+}
+
+// Writes a candidate as in "INV-1 + 2 of (INV-2, INV-3, INV-4) - CN-1".
+fn choices_in(books: Books, pools: [Pool], candidate: Candidate) -> Text {
+  signed_sum(candidate.flat_map(demand => {
+    terms = pools[demand.pool][..demand.limit].map(at => term_for(books, at))
+    if demand.count == demand.limit { return terms }
+    [Term { ..terms[0], text: "{demand.count} of ({terms.map(term => term.text).join(", ")})" }]
+  }))
+}
+
 data Tally { payments: Int = 0, amount: Money = 0 }
 
 fn tally(books: Books, is_counted: fn(Size) -> Bool) -> Tally {
@@ -98,15 +128,27 @@ fn money(amount: Money) -> Text { amount.text().with_commas() }
 
 // Writes documents as in "INV-1 + INV-2 - CN-1".
 fn sum_of(books: Books, positions: [Size]) -> Text {
-  if positions.is_empty() { return "no match" }
+  if positions.is_empty() {
+    "no match"
+  } else {
+    signed_sum(positions.map(at => term_for(books, at)))
+  }
+}
 
+data Term { text: Text, is_credit: Bool }
+
+fn term_for(books: Books, at: Size) -> Term {
+  Term { text: books.documents[at].number, is_credit: books.documents[at].amount < 0 }
+}
+
+fn signed_sum(terms: [Term]) -> Text {
   var text = ""
-  for document in positions.map(at => books.documents[at]).sorted_by(each => each.amount < 0) {
-    if not text.is_empty() {
-      text += if document.amount < 0 { " - " } else { " + " }
+  for i, term in terms.sorted_by(each => each.is_credit) {
+    if i > 0 {
+      text += if term.is_credit { " - " } else { " + " }
     }
 
-    text += document.number
+    text += term.text
   }
 
   text
