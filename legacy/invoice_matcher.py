@@ -13,6 +13,10 @@ def key_of(token):
     return token.lstrip("0") or "0" if token.isdigit() else token.upper()
 
 
+def keys_of(text):
+    return tuple(key_of(token) for token in TOKEN.findall(text))
+
+
 class ReferenceReader:
     """Finds known invoice numbers in what a customer wrote on a payment.
 
@@ -24,7 +28,7 @@ class ReferenceReader:
         self.by_tokens = defaultdict(list)
         self.by_last_digits = defaultdict(list)
         for number in numbers:
-            tokens = tuple(key_of(token) for token in TOKEN.findall(number))
+            tokens = keys_of(number)
             if len(tokens) > 1:
                 self.by_tokens[tokens].append(number)
             if tokens and tokens[-1].isdigit():
@@ -32,19 +36,22 @@ class ReferenceReader:
         self.most_tokens = max(map(len, self.by_tokens), default=0)
 
     def read(self, reference):
-        found = list(TOKEN.finditer(reference))
-        tokens = [key_of(match.group()) for match in found]
-        masked = DATE_OR_AMOUNT.sub(lambda match: " " * len(match.group()), reference)
+        tokens = TOKEN.findall(DATE_OR_AMOUNT.sub(self.mask, reference))
+        keys = [key_of(token) for token in tokens]
         named = []
         at = 0
         while at < len(tokens):
-            size, numbers = self.whole_number(tokens[at : at + self.most_tokens])
-            if not numbers and masked[found[at].start()].isdigit():
-                numbers = self.digits_alone(found[at].group(), tokens[at - 1] if at else "")
+            size, numbers = self.whole_number(keys[at : at + self.most_tokens])
+            if not numbers:
+                numbers = self.digits_alone(tokens[at], keys[at - 1] if at else "")
             if len(numbers) == 1 and numbers[0] not in named:
                 named.append(numbers[0])
             at += size
         return named
+
+    def mask(self, match):
+        """Hides a date or an amount, so that "2026-12-14" doesn't name 2026/012, unless it's all a known number."""
+        return match.group() if keys_of(match.group()) in self.by_tokens else " masked "
 
     def whole_number(self, tokens):
         """Returns how many tokens to move on by, and the longest known numbers that the tokens begin with."""

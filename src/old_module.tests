@@ -36,6 +36,11 @@ test "dates, amounts, orders and unclear digits name nothing" {
   ) == ""
 }
 
+test "part of a date isn't a number, but a number may look like a date" {
+  expect OldModule.read_references(["paid 2026-12-14", "2026-12-15"], ["2026/012", "2026-12-15"])
+    == [[], ["2026-12-15"]]
+}
+
 fn one_payment() -> Books {
   books_of(["A-1,Ash,2027-01-01,1", "A-2,Ash,2027-01-02,1"], ["P1,Ash,2027-01-05,2,a2 a1"])
 }
