@@ -58,6 +58,14 @@ test "a payment keeps its match but is uncertain if another's tie frees an equal
   expect month.verdicts == [:uncertain([1, 2]), :uncertain([0])]
 }
 
+test "a tie that frees an equal invoice is found even when its own payment is already uncertain" {
+  amounts = [100, 17, 9, 8, 41, 39, 37]
+  rows = amounts.map(amount => "N{amount},Ash,2027-01-01,{amount}") + ["LATE,Ash,2027-01-06,100"]
+  month = reconciled(rows.map(row => row[..]), ["P1,Ash,2027-01-05,117,", "P2,Ash,2027-01-07,100,"])
+  expect month.ledger.settled == [[0, 1], [7]]
+  expect month.verdicts == [:uncertain([0, 2, 3]), :uncertain([0])]
+}
+
 test "each unexplained payment has its reason" {
   month = reconciled(
     [
