@@ -73,14 +73,18 @@ pub fn Month.explained(self, plan: Plan) -> Int {
   cents
 }
 
-pub fn Month.plans(self) -> List<Plan> {
-  all_sets = subsets(List.filled_by(@books.documents.size, at => Size(at)))
+// Only a search that's cut short may show a match that's padded.
+pub fn Month.candidates(self, payer: Size, with_padded: Bool = false) -> List<List<Size>> {
+  subsets(List.filled_by(@books.documents.size, at => Size(at))).filter(documents => {
+    @allows(payer, documents) and (with_padded or not @is_padded(payer, documents))
+  })
+}
+
+pub fn Month.plans(self, with_padded: Bool = false) -> List<Plan> {
   var plans: List<Plan> = [[]]
   for payer in 0..@books.payments.size {
-    options = all_sets.filter(documents => {
-      documents.is_empty() or (@allows(payer, documents) and not @is_padded(payer, documents))
-    })
-
+    var options = @candidates(payer, with_padded)
+    options.insert(0, [])
     plans = plans.flat_map(plan => {
       options
         .filter(documents => documents.all(at => plan.all(earlier => not earlier.has(at))))

@@ -162,3 +162,37 @@ test "however early a search stops, what it calls certain or unexplained is so" 
     }
   }
 }
+
+test "however early a search stops, an alternative is from a plan that explains as much" {
+  var cut_short_ties = 0
+  for seed in 0..3000 {
+    month = model.random_month(u64(seed))
+    plans = month.plans(with_padded: true)
+    old_plan = plans[seed % plans.size]
+    efforts = [
+      Effort { ..usual_effort, listing_steps: seed % 7 },
+      Effort { ..usual_effort, choosing_steps: seed % 61 },
+      Effort { listing_steps: seed % 13, choosing_steps: seed % 151 },
+    ]
+    for effort in efforts {
+      found = Reconciliation(month.books, month.named, old_plan, effort)
+      cents = month.explained(found.ledger.settled)
+      as_good = plans.filter(plan => month.explained(plan) == cents)
+      for payment, verdict in found.verdicts {
+        :uncertain(other) = verdict else continue
+        expect other.is_empty() or month.allows(payment, other)
+        expect other != found.ledger.settled[payment]
+        expect as_good.any(plan => plan[payment] == other and keeps_certain_matches(plan, found))
+        if found.verdicts.has(:unconfirmed) { cut_short_ties += 1 }
+      }
+    }
+  }
+
+  expect cut_short_ties > 500
+}
+
+fn keeps_certain_matches(plan: model.Plan, found: Reconciliation) -> Bool {
+  every payment, verdict in found.verdicts {
+    verdict is not :certain or plan[payment] == found.ledger.settled[payment]
+  }
+}
