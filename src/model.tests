@@ -33,7 +33,7 @@ fn customer_and_date(edit rng: random.Rng, first_day: Int) -> Text {
   "{if rng.below(8) == 0 { "Elm" } else { "Ash" }},2027-01-0{first_day + rng.below(4)}"
 }
 
-fn subsets(items: [Size]) -> List<List<Size>> {
+pub fn subsets(items: [Size]) -> List<List<Size>> {
   var all: List<List<Size>> = [[]]
   for item in items { all += all.map(subset => subset + [item]) }
   all
