@@ -1,6 +1,7 @@
 import ./helpers { books_of }
 import ./model
 import ./old_module
+import ./wide_model
 
 fn reconciled(documents: [Str], payments: [Str], effort: Effort = usual_effort) -> Reconciliation {
   month = books_of(documents, payments)
@@ -134,14 +135,19 @@ test "small months agree with the model" {
     best = month.best_plans()
     expect best.has(found.ledger.settled)
     for payment, documents in found.ledger.settled {
-      others = best.map(plan => plan[payment]).filter(other => other != documents)
-      match found.verdicts[payment] {
-        :certain => expect others.is_empty() and not documents.is_empty()
-        :uncertain(other) => expect others.has(other)
-        :unexplained(_) => expect others.is_empty() and documents.is_empty()
-        :unconfirmed => panic("a small month needs few steps")
-      }
+      expect_verdict(found.verdicts[payment], documents, best.map(plan => plan[payment]))
     }
+  }
+}
+
+// `best` has every match that some best plan gives the payment.
+fn expect_verdict(verdict: Verdict, documents: [Size], best: [List<Size>]) {
+  others = best.filter(other => other != documents)
+  match verdict {
+    :certain => expect others.is_empty() and not documents.is_empty()
+    :uncertain(other) => expect others.has(other)
+    :unexplained(_) => expect others.is_empty() and documents.is_empty()
+    :unconfirmed => panic("the search had steps enough")
   }
 }
 
@@ -194,5 +200,56 @@ test "however early a search stops, an alternative is from a plan that explains 
 fn keeps_certain_matches(plan: model.Plan, found: Reconciliation) -> Bool {
   every payment, verdict in found.verdicts {
     verdict is not :certain or plan[payment] == found.ledger.settled[payment]
+  }
+}
+
+const unlimited = Effort { listing_steps: Int.max_value(), choosing_steps: Int.max_value() }
+
+fn without_old_matches(month: model.Month, effort: Effort) -> Reconciliation {
+  Reconciliation(month.books, month.named, month.named.map(_ => List<Size>()), effort)
+}
+
+test "customers with 15 to 30 documents agree with the wide model, tie for tie" {
+  set_time_limit(120s)
+  var certain = 0, uncertain = 0
+  for seed in 0..480 {
+    month = wide_model.random_month(seed)
+    found = without_old_matches(month, unlimited)
+    best = wide_model.best(month)
+    expect month.explained(found.ledger.settled) == best.cents
+    for payment, documents in found.ledger.settled {
+      expect best.matches[payment].has(documents)
+      expect_verdict(found.verdicts[payment], documents, best.matches[payment])
+    }
+
+    certain += found.verdicts.count(verdict => verdict is :certain)
+    uncertain += found.verdicts.count(verdict => verdict is :uncertain(_))
+  }
+
+  expect certain > 1000 and uncertain > 400
+}
+
+test "with 15 to 30 documents and limited steps, what's called certain or unexplained is so" {
+  set_time_limit(120s)
+  for seed in 480..720 {
+    month = wide_model.random_month(seed)
+    best = wide_model.best(month)
+    efforts = [
+      usual_effort,
+      Effort { ..usual_effort, listing_steps: 1 << (seed % 17) },
+      Effort { listing_steps: 100_000, choosing_steps: 1 << (seed % 13) },
+    ]
+    for effort in efforts {
+      found = without_old_matches(month, effort)
+      for payment, documents in found.ledger.settled {
+        expect documents.is_empty() or month.allows(payment, documents)
+        match found.verdicts[payment] {
+          :certain | :unexplained(_) => expect best.matches[payment] == [documents]
+          :uncertain(other) =>
+            expect other != documents and (other.is_empty() or month.allows(payment, other))
+          :unconfirmed => {}
+        }
+      }
+    }
   }
 }
