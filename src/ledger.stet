@@ -27,7 +27,7 @@ pub type Ledger {
   }
 
 // The documents are the payer's own, none of them is there twice, and they add up to the cent.
-spec fn explains(books: Books, payment: Payment, documents: [Size]) -> Bool {
+pub spec fn explains(books: Books, payment: Payment, documents: [Size]) -> Bool {
   (every at in documents {
     0 <= at < books.documents.size and books.documents[at].customer == payment.customer
   })
@@ -59,6 +59,23 @@ pub fn Ledger.new(take books: Books) -> Ledger {
 }
 
 pub fn Ledger.is_matched(self, payment: Size) -> Bool { not @settled[payment].is_empty() }
+
+// The documents could be posted in place of the payment's match. An empty list stands for no match.
+pub spec fn Ledger.is_alternative(self, payment: Size, documents: [Size]) -> Bool {
+  payment < @settled.size
+    and ((any at in documents { not @settled[payment].has(at) })
+      or any at in @settled[payment] { not documents.has(at) })
+    and (documents.is_empty() or explains(@books, @books.payments[payment], documents))
+}
+
+pub fn Ledger.accepts_alternative(self, payment: Size, documents: [Size]) -> Bool {
+  require payment < @settled.size
+  claim result == @is_alternative(payment, documents)
+
+  settled = @settled[payment]
+  differs = documents.any(at => not settled.has(at)) or settled.any(at => not documents.has(at))
+  differs and (documents.is_empty() or can_explain(@books, @books.payments[payment], documents))
+}
 
 // Records a match, or returns false and changes nothing if it would break a rule.
 pub fn Ledger.settle(edit self, payment: Size, documents: [Size]) -> Bool {

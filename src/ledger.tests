@@ -35,3 +35,16 @@ test "neither a document nor a payment is matched twice" {
   expect not ledger.settle(0, [4])
   expect ledger.settle(1, [4])
 }
+
+test "an alternative keeps the same rules, and differs from the match" {
+  var ledger = empty_ledger()
+  expect ledger.settle(0, [1, 2])
+  expect ledger.accepts_alternative(0, [4]) and ledger.accepts_alternative(0, [])
+  expect ledger.accepts_alternative(1, [1, 2])  // Two payments may compete for a match.
+  expect not ledger.accepts_alternative(0, [1, 2])
+  expect not ledger.accepts_alternative(0, [2, 1])
+  expect not ledger.accepts_alternative(1, [])
+  expect not ledger.accepts_alternative(2, [4])  // It's a cent short.
+  expect not ledger.accepts_alternative(0, [3])  // It's Elm's.
+  expect not ledger.accepts_alternative(0, [0, 0])
+}

@@ -23,8 +23,17 @@ pub table Reason    | text: Str {
   outbid            | "what adds up is needed for other payments"
 }
 
-// There's a verdict for each payment.
+// This is what the report is printed from.
 pub type Reconciliation { pub readonly ledger: Ledger, pub readonly verdicts: List<Verdict> }
+  claim @verdicts.size == @ledger.settled.size
+  claim every payment, verdict in @verdicts {
+    match verdict {
+      :certain => not @ledger.settled[payment].is_empty()
+      :uncertain(other) => @ledger.is_alternative(payment, other)
+      :unconfirmed => true
+      :unexplained(_) => @ledger.settled[payment].is_empty()
+    }
+  }
 
 // For each payment, `named` has the documents that its reference names, and `old_matches` has those
 // that the old module settled with it, as its ledger accepted them.
@@ -34,6 +43,8 @@ pub fn Reconciliation.new(
   old_matches: [List<Size>],
   effort: Effort,
 ) -> Reconciliation {
+  claim result.ledger.books == books
+
   verdicts = List.filled(books.payments.size, Verdict.unconfirmed)
   var month = Reconciliation { ledger: Ledger(books), verdicts }
   for customer in customers.all(books, named) {
@@ -51,6 +62,8 @@ fn Reconciliation.add_customer(
   old_matches: [List<Size>],
   effort: Effort,
 ) {
+  claim @ledger.books == old @ledger.books
+
   account = customer.account(books)
   var open = List<Size>(), contenders = List<Contender>(), is_all_listed = true
   for at in customer.payments {
@@ -59,13 +72,13 @@ fn Reconciliation.add_customer(
     // Nothing else can take these documents, so the match stands however the search ends.
     is_only_claim = named[at].all(document => customer.times_named[document] == 1)
     if is_only_claim and ledger.can_explain(books, payment, named[at]) {
-      @record(at, Explanation { documents: named[at], alternative: none }, is_complete: true)
+      @record(at, named[at], :certain)
       continue
     }
 
     candidates = account.candidates(payment, named[at], effort.listing_steps)
     if candidates.list.is_empty() and candidates.is_complete {
-      @verdicts[at] = :unexplained(why_no_candidates(customer, named[at]))
+      @record(at, [], :unexplained(why_no_candidates(customer, named[at])))
       continue
     }
 
@@ -86,7 +99,8 @@ fn Reconciliation.add_customer(
   falls_back =
     not is_complete and explained(contenders, fallback) > explained(contenders, chosen.explanations)
   for i, at in open {
-    @record(at, if falls_back { fallback[i] } else { chosen.explanations[i] }, is_complete)
+    explanation = if falls_back { fallback[i] } else { chosen.explanations[i] }
+    @record(at, explanation.documents, verdict_on(explanation, is_complete))
   }
 }
 
@@ -105,27 +119,47 @@ fn why_no_candidates(customer: Customer, named: [Size]) -> Reason {
   if named.is_empty() { :nothing_adds_up } else { :reference_differs }
 }
 
-fn Reconciliation.record(edit self, payment: Size, explanation: Explanation, is_complete: Bool) {
+fn verdict_on(explanation: Explanation, is_complete: Bool) -> Verdict {
   // **A match that has an equally good alternative is marked as uncertain.**
-  claim if explanation.alternative is some(other) {
-    @verdicts[payment] is :uncertain(shown) and shown == other
-  }
+  claim if explanation.alternative is some(other) { result is :uncertain(shown) and shown == other }
 
   // Only a match that a finished search found no alternative to is called certain.
-  claim (@verdicts[payment] is :certain)
+  claim (result is :certain)
     == (is_complete and explanation.alternative is none and not explanation.documents.is_empty())
-  claim if not explanation.documents.is_empty() {
-    @ledger.settled[payment] == explanation.documents
+
+  match explanation.alternative {
+    some(other) => :uncertain(other)
+    none if not is_complete => :unconfirmed
+    none => if explanation.documents.is_empty() { :unexplained(:outbid) } else { :certain }
+  }
+}
+
+// Only a bug in the search can make this panic, and then no report is better than a wrong one.
+fn Reconciliation.record(edit self, payment: Size, documents: [Size], take verdict: Verdict) {
+  require payment < @verdicts.size
+  claim @verdicts[payment] == old verdict and @ledger.settled[payment] == documents
+  claim @ledger.books == old @ledger.books
+  claim every other in 0..@verdicts.size {
+    other == payment
+      or (@verdicts[other] == (old @verdicts)[other]
+        and @ledger.settled[other] == (old @ledger.settled)[other])
   }
 
-  is_matched = not explanation.documents.is_empty()
-  if is_matched and not @ledger.settle(payment, explanation.documents) {
+  if @ledger.is_matched(payment) { panic("the search decided a payment twice") }
+  if not documents.is_empty() and not @ledger.settle(payment, documents) {
     panic("the search chose a match that breaks a rule")
   }
 
-  @verdicts[payment] = match explanation.alternative {
-    some(other) => :uncertain(other)
-    none if not is_complete => :unconfirmed
-    none => if is_matched { :certain } else { :unexplained(:outbid) }
+  fits = match verdict {
+    :certain => not documents.is_empty()
+    :uncertain(other) => @ledger.accepts_alternative(payment, other)
+    :unconfirmed => true
+    :unexplained(_) => documents.is_empty()
   }
+
+  if not fits {
+    panic("the search gave a verdict or an alternative that breaks a rule")
+  }
+
+  @verdicts[payment] = verdict
 }
