@@ -7,7 +7,7 @@ import ./books { Books, Payment }
 pub type Ledger {
   pub readonly books: Books,
   pub readonly settled: List<List<Size>>,
-  settled_by: List<Size?>,
+  pub readonly settled_by: List<Size?>,
 }
   claim @settled.size == @books.payments.size and @settled_by.size == @books.documents.size
   claim every payment, documents in @settled {

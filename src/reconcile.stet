@@ -24,7 +24,11 @@ pub table Reason    | text: Str {
 }
 
 // This is what the report is printed from.
-pub type Reconciliation { pub readonly ledger: Ledger, pub readonly verdicts: List<Verdict> }
+pub type Reconciliation {
+  pub readonly ledger: Ledger,
+  pub readonly verdicts: List<Verdict>,
+  offered: Set<Size> = Set(),  // The documents that are in some alternative.
+}
   claim @verdicts.size == @ledger.settled.size
   claim every payment, verdict in @verdicts {
     match verdict {
@@ -32,6 +36,19 @@ pub type Reconciliation { pub readonly ledger: Ledger, pub readonly verdicts: Li
       :uncertain(other) => @ledger.is_alternative(payment, other)
       :unconfirmed => true
       :unexplained(_) => @ledger.settled[payment].is_empty()
+    }
+  }
+  claim every verdict in @verdicts {
+    if verdict is :uncertain(other) {
+      every at in other { @offered.has(at) }
+    }
+  }
+  // A bookkeeper who posts all the certain matches, and then an "or" line, uses nothing twice.
+  claim every payment, documents in @ledger.settled {
+    every verdict in @verdicts {
+      if @verdicts[payment] is :certain and verdict is :uncertain(other) {
+        every at in other { not documents.has(at) }
+      }
     }
   }
 
@@ -145,21 +162,31 @@ fn Reconciliation.record(edit self, payment: Size, documents: [Size], take verdi
         and @ledger.settled[other] == (old @ledger.settled)[other])
   }
 
-  if @ledger.is_matched(payment) { panic("the search decided a payment twice") }
+  if @ledger.is_matched(payment) or @verdicts[payment] is not :unconfirmed {
+    panic("the search decided a payment twice")
+  }
+
   if not documents.is_empty() and not @ledger.settle(payment, documents) {
     panic("the search chose a match that breaks a rule")
   }
 
-  fits = match verdict {
-    :certain => not documents.is_empty()
-    :uncertain(other) => @ledger.accepts_alternative(payment, other)
+  if not @accepts(payment, verdict) { panic("the search gave a verdict that breaks a rule") }
+  if verdict is :uncertain(other) { @offered.extend(other) }
+  @verdicts[payment] = verdict
+}
+
+// Says whether a verdict fits the payment's match in the ledger, and the verdicts so far.
+fn Reconciliation.accepts(self, payment: Size, verdict: Verdict) -> Bool {
+  documents = @ledger.settled[payment]
+  match verdict {
+    :certain => not documents.is_empty() and not documents.any(at => @offered.has(at))
+    :uncertain(other) =>
+      @ledger.accepts_alternative(payment, other) and not other.any(at => @is_certainly_settled(at))
     :unconfirmed => true
     :unexplained(_) => documents.is_empty()
   }
+}
 
-  if not fits {
-    panic("the search gave a verdict or an alternative that breaks a rule")
-  }
-
-  @verdicts[payment] = verdict
+fn Reconciliation.is_certainly_settled(self, document: Size) -> Bool {
+  @ledger.settled_by[document] is some(payment) and @verdicts[payment] is :certain
 }

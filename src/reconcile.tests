@@ -85,6 +85,28 @@ test "each unexplained payment has its reason" {
   expect month.verdicts == Reason.all.map(reason => Verdict.unexplained(reason)) + [Verdict.certain]
 }
 
+// Either payment could be for either invoice, and nothing has been recorded.
+fn undecided() -> Reconciliation {
+  month = books_of(
+    ["A,Ash,2027-01-01,85", "B,Ash,2027-01-02,85"],
+    ["P1,Ash,2027-01-05,85,", "P2,Ash,2027-01-06,85,"],
+  )
+  Reconciliation { ledger: Ledger(month), verdicts: [:unconfirmed, :unconfirmed] }
+}
+
+test "an alternative can't take a document from a certain match" {
+  var month = undecided()
+  month.record(0, [0], :certain)
+  expect month.accepts(1, :uncertain([1])) and not month.accepts(1, :uncertain([0]))
+}
+
+test "a match can't be certain if an alternative has one of its documents" {
+  var month = undecided()
+  month.record(0, [0], :uncertain([1]))
+  month.record(1, [1], :unconfirmed)
+  expect month.accepts(1, :uncertain([0])) and not month.accepts(1, :certain)
+}
+
 const no_effort = Effort { listing_steps: 0, choosing_steps: 0 }
 
 test "a reference that adds up is certain, even if the customer's search is cut short" {
