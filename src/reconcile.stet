@@ -107,24 +107,52 @@ fn Reconciliation.add_customer(
   chosen = choice.choose(account.pools, contenders, effort.choosing_steps)
   is_complete = is_all_listed and chosen.is_complete
 
-  // A search that's cut short can do worse than the old module did.
-  fallback = open.map(at => {
-    is_permitted = account.permits(books.payments[at], named[at], old_matches[at])
-    Explanation { documents: if is_permitted { old_matches[at] } else { [] }, alternative: none }
+  old_plan: List<List<Size>> = open.map(at => {
+    if account.permits(books.payments[at], named[at], old_matches[at]) {
+      old_matches[at]
+    } else {
+      []
+    }
   })
 
-  falls_back =
-    not is_complete and explained(contenders, fallback) > explained(contenders, chosen.explanations)
+  explanations = if is_complete {
+    chosen.explanations
+  } else {
+    better_of(contenders, chosen.explanations, old_plan)
+  }
+
   for i, at in open {
-    explanation = if falls_back { fallback[i] } else { chosen.explanations[i] }
-    @record(at, explanation.documents, verdict_on(explanation, is_complete))
+    @record(at, explanations[i].documents, verdict_on(explanations[i], is_complete))
   }
 }
 
-fn explained(payments: [Contender], explanations: [Explanation]) -> Int {
+// A search that's cut short can do worse than the old module did, or miss that it did as well.
+fn better_of(
+  payments: [Contender],
+  chosen: [Explanation],
+  old_plan: [List<Size>],
+) -> List<Explanation> {
+  require chosen.size == payments.size and old_plan.size == payments.size
+
+  lead = explained(payments, chosen.map(each => each.documents)) - explained(payments, old_plan)
+  if lead < 0 {
+    return old_plan.map(documents => Explanation { documents, alternative: none })
+  }
+
+  var explanations = copy chosen
+  for i, documents in old_plan {
+    if lead == 0 and chosen[i].alternative is none and documents != chosen[i].documents {
+      explanations[i].alternative = documents
+    }
+  }
+
+  explanations
+}
+
+fn explained(payments: [Contender], plan: [List<Size>]) -> Int {
   var cents = 0
   for i, payment in payments {
-    if not explanations[i].documents.is_empty() { cents += payment.cents }
+    if not plan[i].is_empty() { cents += payment.cents }
   }
 
   cents

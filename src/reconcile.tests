@@ -139,6 +139,29 @@ test "a search that's cut short falls back on the old module's matches" {
   expect month.ledger.settled == [[0, 2]] and month.verdicts == [:unconfirmed]
 }
 
+test "an old match that ties with a cut-short search's is an alternative" {
+  month = reconciled(
+    ["A,Ash,2027-01-01,60", "B,Ash,2027-01-02,100", "C,Ash,2027-01-03,40"],
+    ["P1,Ash,2027-01-10,100,"],
+    no_effort,
+  )
+  expect month.ledger.settled == [[1]] and month.verdicts == [:uncertain([0, 2])]
+}
+
+test "however early a search stops, old matches that are as good make a payment uncertain" {
+  for seed in 0..3000 {
+    month = model.random_month(u64(seed))
+    effort = Effort { listing_steps: seed % 7, choosing_steps: seed % 61 }
+    for old_plan in month.plans() {
+      found = Reconciliation(month.books, month.named, old_plan, effort)
+      if month.explained(found.ledger.settled) != month.explained(old_plan) { continue }
+      for payment, documents in found.ledger.settled {
+        expect documents == old_plan[payment] or found.verdicts[payment] is :uncertain(_)
+      }
+    }
+  }
+}
+
 test "however early a search stops, it explains as much as the old matches that are allowed" {
   for seed in 0..3000 {
     month = model.random_month(u64(seed))
