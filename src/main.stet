@@ -6,6 +6,7 @@ import csv
 import io
 import system
 import ./books { Books, Document, Payment }
+import ./findings
 import ./old_module
 import ./reconcile { Reconciliation }
 import ./report
@@ -35,7 +36,7 @@ fn read_rows<T: csv.Csv + Owned>(file: cli.File) -> List<T> {
 
 fn report_on(month: Books, options: Options) -> Text {
   named = old_module.named_documents(month)
-  effort = reconcile.usual_effort
+  effort = findings.usual_effort
   if options.candidates { return report.candidates(month, named, effort.listing_steps) }
 
   old_way = old_module.old_matches(month)

@@ -1,13 +1,9 @@
 // Matches a whole month's payments, one customer at a time.
 import ./books { Books }
-import ./choice { Contender, Explanation }
+import ./choice { Explanation }
 import ./customers { Customer }
+import ./findings { Effort, Findings }
 import ./ledger { Ledger }
-
-// How many steps a search may take. Without a limit, a few dozen invoices could take years.
-pub data Effort { listing_steps: Int, choosing_steps: Int }
-
-pub const usual_effort = Effort { listing_steps: 2_000_000, choosing_steps: 50_000_000 }
 
 pub type Verdict =
   | certain
@@ -61,101 +57,89 @@ pub fn Reconciliation.new(
   effort: Effort,
 ) -> Reconciliation {
   claim result.ledger.books == books
+  claim every customer in customers.all(books, named) {
+    result.reports(Findings(books, customer, named, old_matches, effort), named)
+  }
 
+  payers = customers.all(books, named)
+  found = payers.map(customer => Findings(books, customer, named, old_matches, effort))
   verdicts = List.filled(books.payments.size, Verdict.unconfirmed)
   var month = Reconciliation { ledger: Ledger(books), verdicts }
-  for customer in customers.all(books, named) {
-    month.add_customer(books, customer, named, old_matches, effort)
+  for done, customer in payers {
+    invariant month.ledger.books == books
+    invariant every i in 0..done { month.reports(found[i], named) }
+
+    spec before = month
+    month.add_customer(customer, found[done], named)
+    prove every i in 0..done { month.reports(found[i], named) } by {
+      prove every at in payers[i].payments { not customer.payments.has(at) }
+      still_reports(before, month, found[i], named)
+    }
   }
 
   month
 }
 
+// The matches and verdicts for a customer's payments are just what the search found.
+spec fn Reconciliation.reports(self, found: Findings, named: [List<Size>]) -> Bool {
+  (every at in found.by_reference {
+    @verdicts.get(at) is some(:certain) and @ledger.settled.get(at) == named.get(at)
+  })
+    and (every at in found.without_candidates { @verdicts.get(at) is some(:unexplained(_)) })
+    and found.explanations.size == found.open.size
+    and every i, at in found.open { @shows(at, found.explanations[i], found.is_complete) }
+}
+
+spec fn Reconciliation.shows(self, at: Size, found: Explanation, is_complete: Bool) -> Bool {
+  at < @verdicts.size and @ledger.settled[at] == found.documents and match @verdicts[at] {
+    // **A match that has an equally good alternative is marked as uncertain.**
+    :uncertain(shown) => found.alternative == shown
+    :unconfirmed => found.alternative is none and not is_complete
+
+    // Only a search that finished, and found no alternative, can settle the question.
+    :certain | :unexplained(_) => found.alternative is none and is_complete
+  }
+}
+
+spec fn Reconciliation.agrees_on(self, payment: Int, other: Reconciliation) -> Bool {
+  @verdicts.get(payment) == other.verdicts.get(payment)
+    and @ledger.settled.get(payment) == other.ledger.settled.get(payment)
+}
+
+proof fn still_reports(
+  before: Reconciliation,
+  after: Reconciliation,
+  found: Findings,
+  named: [List<Size>],
+) {
+  require before.reports(found, named)
+  require every at in 0..before.verdicts.size {
+    if found.covers(at) { after.agrees_on(at, before) }
+  }
+
+  claim after.reports(found, named)
+}
+
 fn Reconciliation.add_customer(
   edit self,
-  books: Books,
   customer: Customer,
+  found: Findings,
   named: [List<Size>],
-  old_matches: [List<Size>],
-  effort: Effort,
 ) {
+  require found.explanations.size == found.open.size
+  claim if customers.is_rising(found.open) { @reports(found, named) }
   claim @ledger.books == old @ledger.books
+  claim every at in 0..@verdicts.size { found.covers(at) or @agrees_on(at, old self) }
 
-  account = customer.account(books)
-  var open = List<Size>(), contenders = List<Contender>(), is_all_listed = true
-  for at in customer.payments {
-    payment = books.payments[at]
-
-    // Nothing else can take these documents, so the match stands however the search ends.
-    is_only_claim = named[at].all(document => customer.times_named[document] == 1)
-    if is_only_claim and ledger.can_explain(books, payment, named[at]) {
-      @record(at, named[at], :certain)
-      continue
-    }
-
-    candidates = account.candidates(payment, named[at], effort.listing_steps)
-    if candidates.list.is_empty() and candidates.is_complete {
-      @record(at, [], :unexplained(why_no_candidates(customer, named[at])))
-      continue
-    }
-
-    open.push(at)
-    contenders.push(Contender { cents: payment.amount.units, candidates: candidates.list })
-    if not candidates.is_complete { is_all_listed = false }
+  for at in found.by_reference { @record(at, named[at], :certain) }
+  for at in found.without_candidates {
+    @record(at, [], :unexplained(why_no_candidates(customer, named[at])))
   }
 
-  chosen = choice.choose(account.pools, contenders, effort.choosing_steps)
-  is_complete = is_all_listed and chosen.is_complete
-
-  old_plan: List<List<Size>> = open.map(at => {
-    if account.permits(books.payments[at], named[at], old_matches[at]) {
-      old_matches[at]
-    } else {
-      []
-    }
-  })
-
-  explanations = if is_complete {
-    chosen.explanations
-  } else {
-    better_of(contenders, chosen.explanations, old_plan)
+  for i, at in found.open {
+    explanation = found.explanations[i]
+    @record(at, explanation.documents, verdict_on(explanation, found.is_complete))
   }
-
-  for i, at in open {
-    @record(at, explanations[i].documents, verdict_on(explanations[i], is_complete))
-  }
-}
-
-// A search that's cut short can do worse than the old module did, or miss that it did as well.
-fn better_of(
-  payments: [Contender],
-  chosen: [Explanation],
-  old_plan: [List<Size>],
-) -> List<Explanation> {
-  require chosen.size == payments.size and old_plan.size == payments.size
-
-  lead = explained(payments, chosen.map(each => each.documents)) - explained(payments, old_plan)
-  if lead < 0 {
-    return old_plan.map(documents => Explanation { documents, alternative: none })
-  }
-
-  var explanations = copy chosen
-  for i, documents in old_plan {
-    if lead == 0 and chosen[i].alternative is none and documents != chosen[i].documents {
-      explanations[i].alternative = documents
-    }
-  }
-
-  explanations
-}
-
-fn explained(payments: [Contender], plan: [List<Size>]) -> Int {
-  var cents = 0
-  for i, payment in payments {
-    if not plan[i].is_empty() { cents += payment.cents }
-  }
-
-  cents
 }
 
 fn why_no_candidates(customer: Customer, named: [Size]) -> Reason {
@@ -182,13 +166,10 @@ fn verdict_on(explanation: Explanation, is_complete: Bool) -> Verdict {
 // Only a bug in the search can make this panic, and then no report is better than a wrong one.
 fn Reconciliation.record(edit self, payment: Size, documents: [Size], take verdict: Verdict) {
   require payment < @verdicts.size
+  claim (old @verdicts)[payment] is :unconfirmed
   claim @verdicts[payment] == old verdict and @ledger.settled[payment] == documents
   claim @ledger.books == old @ledger.books
-  claim every other in 0..@verdicts.size {
-    other == payment
-      or (@verdicts[other] == (old @verdicts)[other]
-        and @ledger.settled[other] == (old @ledger.settled)[other])
-  }
+  claim every other in 0..@verdicts.size { other == payment or @agrees_on(other, old self) }
 
   if @ledger.is_matched(payment) or @verdicts[payment] is not :unconfirmed {
     panic("the search decided a payment twice")

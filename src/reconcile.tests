@@ -1,3 +1,4 @@
+import ./findings { usual_effort }
 import ./helpers { books_of }
 import ./model
 import ./old_module
