@@ -1,4 +1,6 @@
+import ./findings { Effort }
 import ./helpers { books_of }
+import ./ledger { Ledger }
 import ./model
 
 // Reads a sum such as "D1 + 1 of (D2, D3) - D4", and returns each set of documents that it could
@@ -77,4 +79,106 @@ test "a list of candidates that's cut short says so, even if it's empty" {
       (there may be more)
 
     """
+}
+
+// Returns the cells of each line in the section that begins with `title`.
+fn rows_under(text: Str, title: Str) -> List<Row> {
+  block = text.split_text("\n\n").first_where(each => each.starts_with(title)) else return []
+  block.lines()[1..].map(line => {
+    line.split_text("  ").map(cell => "{cell.trim()}").filter(cell => not cell.is_empty())
+  })
+}
+
+fn read_match(books: Books, text: Str) -> List<Size> {
+  if text == "no match" { return [] }
+  [documents] = read_sum(books, text) else panic("a match leaves no choice")
+  documents
+}
+
+test "each payment is printed once, with its own verdict, match and alternative" {
+  for seed in 0..2000 {
+    month = model.random_month(u64(seed))
+    effort = Effort { listing_steps: seed % 13, choosing_steps: seed % 151 }
+    found = Reconciliation(month.books, month.named, month.blind_plan(), effort)
+    text = matches(found)
+    matched = rows_under(text, "Matched")
+    set_aside = rows_under(text, "Set aside")
+    unexplained = rows_under(text, "Unexplained")
+    expect matched.size + set_aside.size + unexplained.size
+      == found.verdicts.size + found.verdicts.count(verdict => verdict is :uncertain(_))
+    expect text.contains("\nUnconfirmed means") == found.verdicts.has(:unconfirmed)
+
+    for at, payment in month.books.payments {
+      verdict = found.verdicts[at]
+      rows = match verdict {
+        :certain => matched
+        :uncertain(_) | :unconfirmed => set_aside
+        :unexplained(_) => unexplained
+      }
+
+      line = rows.find_where(row => row[0] == payment.id) else panic("it's in its section")
+      row = rows[line]
+      expect row[1..4] == ["{payment.date}", "{payment.customer}", "{payment.amount}"]
+      match verdict {
+        :certain => expect row.size == 5
+        :uncertain(other) => {
+          expect row[4] == "uncertain" and rows[line + 1][0] == "or"
+          expect read_match(month.books, rows[line + 1][1]) == other
+        }
+        :unconfirmed => expect row[4] == "unconfirmed"
+        :unexplained(reason) => {
+          expect row[4] == reason.text
+          continue
+        }
+      }
+
+      expect read_match(month.books, row[row.size - 1]) == found.ledger.settled[at]
+    }
+  }
+}
+
+// The comparison's row for the payments that count once, less those that count as -1.
+fn expected_row(title: Str, books: Books, weight: fn(Int) -> Int) -> Row {
+  var count = 0, amount: Money = 0
+  for at, payment in books.payments {
+    count += weight(at)
+    amount += payment.amount * weight(at)
+  }
+
+  [title, "{count}", "{amount}"]
+}
+
+test "the comparison counts each version's matches, and lists where they differ" {
+  for seed in 0..2000 {
+    month = model.random_month(u64(seed))
+    old_plan = month.blind_plan()
+    var ledger = Ledger(month.books)
+    for at, documents in old_plan { expect documents.is_empty() or ledger.settle(at, documents) }
+
+    effort = Effort { listing_steps: seed % 13, choosing_steps: seed % 151 }
+    found = Reconciliation(month.books, month.named, old_plan, effort)
+    text = comparison(found, OldMatches { ledger, refused: 0 })
+    before = old_plan.map(documents => min(documents.size, 1))
+    after = found.ledger.settled.map(documents => min(documents.size, 1))
+    certain = found.verdicts.map(verdict => if verdict is :certain { 1 } else { 0 })
+    expect rows_under(text, "Comparison") == [
+      expected_row("Received", month.books, _ => 1),
+      expected_row("Explained by the old module", month.books, at => before[at]),
+      expected_row("Explained by this version", month.books, at => after[at]),
+      expected_row("certain", month.books, at => certain[at]),
+      expected_row("set aside", month.books, at => after[at] - certain[at]),
+      expected_row("Gain", month.books, at => after[at] - before[at]),
+    ]
+
+    differences = rows_under(text, "What the old module chose instead")
+    for at, payment in month.books.payments {
+      shown =
+        differences.filter(row => row[0] == payment.id).map(row => read_match(month.books, row[4]))
+      if old_plan[at] == found.ledger.settled[at] {
+        expect shown.is_empty()
+      } else {
+        expect shown == [old_plan[at]]
+      }
+    }
+  }
 }

@@ -6,6 +6,8 @@ import re
 import subprocess
 from decimal import Decimal
 
+NUMBER = r"(?:INV|CN)-\d+"
+
 rng = random.Random(1)
 documents = {}  # number: (customer, day, amount)
 payments = {}  # id: (customer, day, amount, reference)
@@ -54,7 +56,7 @@ sections = {block.split("\n")[0]: block.split("\n")[1:] for block in output.spli
 
 
 def rows_of(title):
-    return [(line.split()[0], re.findall(r"(?:INV|CN)-\d+", line)) for line in sections.get(title, []) if line[0] == "P"]
+    return [(line.split()[0], re.findall(NUMBER, line)) for line in sections.get(title, []) if line[0] == "P"]
 
 
 def figure(title):
@@ -67,7 +69,17 @@ assert sorted(payment for payment, _ in certain + set_aside + unexplained) == so
 matches = [(payment, numbers) for payment, numbers in certain + set_aside if numbers]
 used = [number for _, numbers in matches for number in numbers]
 assert len(used) == len(set(used))
-for payment, numbers in matches:
+
+# A bookkeeper may post an "or" line, so it has to keep the same rules and leave the certain matches alone.
+pairs = re.findall(r"^(P\d+) .* uncertain .*\n +or +(.*)$", output, re.MULTILINE)
+alternatives = [(payment, re.findall(NUMBER, line)) for payment, line in pairs]
+assert len(alternatives) == output.count(" uncertain ")
+shown, posted = dict(set_aside), {number for _, numbers in certain for number in numbers}
+for payment, numbers in alternatives:
+    assert set(numbers) != set(shown[payment]), payment
+    assert len(numbers) == len(set(numbers)) and posted.isdisjoint(numbers), payment
+
+for payment, numbers in matches + [(payment, numbers) for payment, numbers in alternatives if numbers]:
     customer, _, amount, _ = payments[payment]
     assert sum(documents[number][2] for number in numbers) == amount, payment
     assert all(documents[number][0] == customer for number in numbers), payment
