@@ -57,8 +57,10 @@ The exit code is 0 if the report was printed, 1 if the Python module failed, 2 f
 |-|-|
 | matched | Every best way gives it this match. |
 | set aside as uncertain | An equally good way gives it another match, or none. One alternative is shown. Settle a customer's uncertain payments together, since they may compete for invoices. |
-| set aside as unconfirmed | There were too many combinations to try, which can happen from about 40 open invoices for one customer. The best match found is shown, if there is one. |
+| set aside as unconfirmed | There were too many combinations to try. The best match found is shown, if there is one. |
 | unexplained | No best way gives it a match. The reason is shown. |
+
+How soon a customer's search is cut short depends on the amounts and the payments too. It has been seen with 30 open invoices and credit notes and 4 payments, with 26 and 2 payments, with 20 invoices for round amounts, and with 15 that 50 payments compete for. A payment that's already known to have a tie is then shown as uncertain, so its two lines are as good as each other, but there may be a better match than either.
 
 ## The old module
 legacy/invoice_matcher.py is a stand-in, since the real module wasn't supplied. To use the real one, put it there, and adapt the two calls in src/old_module.py. It runs in a sandbox, with no access to your files or the network.
