@@ -120,3 +120,48 @@ test "an error in Python is reported, and nothing is printed" {
   expect paid() == 1 and Stdout.out == ""
   expect Log.lines == ["paid: the Python module failed: KeyError"]
 }
+
+test "books that can't be matched safely are refused, and nothing is printed" {
+  (rows, message) = each(
+    ("P1,Oak,2026-12-14,5,\np1,Oak,2026-12-15,6,\n", "two payments have the id p1"),
+    ("P1,Oak,2026-12-14,92233720368547758.07,\n", "the amounts are too large to add up"),
+  )
+  set_payments(rows)
+  expect paid() == 2 and Stdout.out == "" and Log.lines == ["paid: {message}"]
+}
+
+test "an answer from Python that doesn't fit the books is reported, and nothing is printed" {
+  OldModule.match_payments.answer_next([])
+  expect paid() == 1 and Stdout.out == ""
+  expect Log.lines == ["paid: the Python module failed: it didn't give one answer for each payment"]
+}
+
+test "a report that's lost isn't taken for a success" {
+  Stdout.lost = true
+  expect paid() == 3
+}
+
+test "the largest amounts that are accepted are matched to the cent" {
+  Fs.files["invoices"] = concat([
+    "number,customer,date,amount\n",
+    "A,Oak,2026-12-01,46116860184273879.03\nCN,Oak,2026-12-02,-0.01\n",
+  ])
+  set_payments("P1,Oak,9999-12-31,46116860184273879.02,\n")
+  expect paid() == 0
+  expect Stdout.out.starts_with("Matched\nP1  9999-12-31  Oak  46,116,860,184,273,879.02  A - CN\n")
+}
+
+test "a customer with too many combinations gets the old module's match, as unconfirmed" {
+  // The payment is for the first 40 invoices except the second, which is too large, so it isn't a
+  // run. The old module finds it at once.
+  amounts = List.filled_by(60, i => if i == 1 { 1 << 50 } else { (i + 3).pow(9) % 999_999_999_989 })
+  rows = List.filled_by(60, i => "N{i},Oak,2026-12-01,{amounts[i]}\n")
+  Fs.files["invoices"] = concat(["number,customer,date,amount\n", rows.join("")])
+  set_payments("P1,Oak,2026-12-14,{amounts[..40].sum() - amounts[1]},\n")
+  expect paid() == 0 and Stdout.out.starts_with("Set aside\n")
+  expect Stdout.out.contains("  unconfirmed  N0 + N2 + N3 + ")
+  expect Stdout.out.contains(" + N39\n\nUnconfirmed means")
+
+  Env.arguments = ["--candidates", "invoices", "payments"]
+  expect main() == 0 and Stdout.out.ends_with("\n  (there may be more)\n")
+}
