@@ -48,6 +48,21 @@ test "an invoice that's paid twice leaves both payments uncertain" {
   expect month.ledger.settled == [[0], []] and month.verdicts == [:uncertain([]), :uncertain([0])]
 }
 
+test "a reference isn't certain however many other payments name its invoice" {
+  rows = List.filled_by(each(3, 4), i => "P{i},Ash,2027-01-05,85,A-1")
+  month = reconciled(["A-1,Ash,2027-01-01,85"], rows.map(row => row[..]))
+  expect month.verdicts[0] == :uncertain([])
+  expect month.verdicts[1..].all(verdict => verdict == :uncertain([0]))
+}
+
+test "one invoice of another customer's spoils a reference, even if the rest of it adds up" {
+  month = reconciled(
+    ["A-1,Ash,2027-01-01,60", "E-1,Elm,2027-01-01,40"],
+    ["P1,Ash,2027-01-05,{each(60, 100)},A-1 E-1"],
+  )
+  expect month.verdicts == [:unexplained(:foreign_reference)]
+}
+
 test "a payment keeps its match but is uncertain if another's tie frees an equal invoice" {
   month = reconciled(
     [
