@@ -33,8 +33,6 @@ pub fn all(books: Books, named: [List<Size>]) -> List<Customer> {
   }
 
   for at, document in books.documents {
-    invariant lists_payments(by_name, books, books.payments.size)
-
     if edit by_name.get(document.customer) is some(customer) { customer.documents.push(at) }
   }
 

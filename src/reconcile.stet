@@ -66,9 +66,9 @@ pub fn Reconciliation.new(
   verdicts = List.filled(books.payments.size, Verdict.unconfirmed)
   var month = Reconciliation { ledger: Ledger(books), verdicts }
   for done, customer in payers {
-    invariant month.ledger.books == books
     invariant every i in 0..done { month.reports(found[i], named) }
 
+    // No two customers share a payment, so this leaves the earlier verdicts alone.
     spec before = month
     month.add_customer(customer, found[done], named)
     prove every i in 0..done { month.reports(found[i], named) } by {
