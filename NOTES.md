@@ -12,6 +12,7 @@
 4. When an equally good alternative is found, the match is marked as uncertain.
 5. No payment is stranded by an earlier choice: unless the search is cut short, the matches explain as much money as any could that follow the references and dates.
 6. A match is never called certain if the search stopped before it could tell.
+7. A bookkeeper may post an alternative, so it differs from the match shown. Unless it's "no match", it adds up, is the payer's own, has nothing twice and takes nothing from a certain match.
 
 ## Other rules
 - When there are too many combinations to list, runs of consecutive invoices and credit notes are tried too. Such a run may have a part that cancels out, and its match is always set aside.

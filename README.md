@@ -66,8 +66,26 @@ How soon a customer's search is cut short depends on the amounts and the payment
 legacy/invoice_matcher.py is a stand-in, since the real module wasn't supplied. To use the real one, put it there, and adapt the two calls in src/old_module.py. It runs in a sandbox, with no access to your files or the network.
 
 ## What's proved, and what's tested
-**Proved,** of the ledger that both versions' matches are printed from: each match adds up to the cent, no invoice or credit note is used twice, and a payment never settles another customer's invoice. The ledger checks every match that's proposed to it, and is proved to refuse just those that break one of these rules or match a payment again. The alternatives and candidates that are shown don't go through it.
+The proofs start after the files and references are read, and stop at the finished result that the report is printed from.
 
-It's also proved that the step that records a match marks it as uncertain if it's given an alternative, and as certain only if it's told that the search finished without one.
+**Checked on every run, by checks that are proved.** The search only proposes. If it proposed something that breaks one of these rules, the program would stop with a panic, and print no report. That it never does is only tested.
+- Each match adds up to the cent, no invoice or credit note is in two matches or twice in one, and a payment never settles another customer's invoice. The ledger refuses just the matches that break one of these rules or match a payment again. The old module's go through a ledger too, and those that it refuses aren't counted.
+- An "or" line differs from the match above it. Unless it's "no match", it adds up to the cent, is the payer's own, has nothing twice, and has nothing that a certain match uses. It may still clash with another payment that's set aside.
+- A certain payment has a match, and an unexplained one has none.
 
-**Only tested:** that the search explains the most money, finds the alternatives and knows when it was cut short. That's compared with trying every possibility on 3,000 small months, and with the true matches of a month of 6,000 payments. Reading the files and references, telling customers apart by name, the comparison and the printing are also only tested.
+**Proved,** of how the search's answers reach the finished result:
+- Every payment gets one verdict, and recording one payment never changes another's verdict or match.
+- If the search gives an alternative, the payment is uncertain, with that alternative. The one exception is when the search was cut short, and its matches give way to the old module's, which explain more.
+- A match is certain only if the search gave no alternative and said that it had finished, both listing that customer's candidates and choosing among them. The one exception is a match that's just what its reference names. That no other payment of the customer's names any of it is only tested.
+- A payment is unexplained only if its list of candidates was finished and empty, or a finished search gave it no match and no alternative.
+
+**Only tested:**
+
+| What | How |
+|-|-|
+| The search follows references and dates, explains the most money and finds every tie, and an alternative is equally good | Against trying every possibility, on 3,000 small months and on 480 customers with 15 to 30 documents |
+| The search knows when it was cut short, so what's certain or unexplained is so | The same way, with few steps allowed, on 3,000 small months and 240 of those larger customers |
+| After it's cut short, an alternative is as good as the match shown, and the old module's matches are used if they do better or tie | On 3,000 small months |
+| `--candidates` prints every candidate and nothing else. If it says that there may be more, those that it prints still add up and follow the references and dates. They don't go through the ledger | Its lines are read back, on 3,000 small months |
+| The report and the comparison show the finished result | They're read back, on 2,000 small months, and on a month of 6,000 payments whose true matches are known |
+| Reading the files and references, telling customers apart by name, the reason that a payment is unexplained, and the exit codes | Examples |
