@@ -165,3 +165,9 @@ test "a customer with too many combinations gets the old module's match, as unco
   Env.arguments = ["--candidates", "invoices", "payments"]
   expect main() == 0 and Stdout.out.ends_with("\n  (there may be more)\n")
 }
+
+test "a file without its heading row is refused, even if it has one line or none" {
+  file = each("invoices", "payments")
+  Fs.files[file] = concat([each("", "P1,Oak,2026-12-14,5,\n", "Your session has expired\n")])
+  expect paid() == 2 and Stdout.out == ""
+}
