@@ -47,3 +47,38 @@ test "amounts that could overflow a sum are refused" {
     ["P,Ash,2027-01-01,0.01,"],
   ) fails :too_much_money
 }
+
+const needed: List<Text> = ["number", "customer", "date", "amount"]
+
+// Returns an invoices file with these headings, and `count` rows that fit them.
+fn file_with(headings: [Text], count: Int) -> Text {
+  cells = headings.map(heading => {
+    match heading.trim().lower_ascii() {
+      "number" => "A-1"
+      "customer" => "Ash"
+      "date" => "2027-01-02"
+      "amount" => "7.50"
+      else => "other"
+    }
+  })
+
+  "{headings.join(",")}\n" + "{cells.join(",")}\n".repeat(count)
+}
+
+// Returns how many rows were read, or none if the file was refused.
+fn rows_read(text: Str) -> Int? {
+  documents = read_rows<Document>(text) catch _ { return none }
+  for document in documents {
+    expect "{document.number} {document.customer} {document.date} {document.amount}"
+      == "A-1 Ash 2027-01-02 7.50"
+  }
+
+  documents.size
+}
+
+test "a file is read just when it has every heading, however few rows follow" {
+  headings = needed.filter(_ => each(true, false))
+  count = each(0..3)
+  expect rows_read(file_with(headings + ["note"], count))
+    == if headings == needed { some(count) } else { none }
+}
