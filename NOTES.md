@@ -22,4 +22,4 @@
 - A payment whose reference names another customer's invoice is left unexplained. A number that isn't in the invoices file is ignored, so the payment is matched as if it hadn't been given.
 - Customers' names that differ only in case, outer spaces or how an accent is encoded are one customer, shown as first spelled. Invoice numbers or payment ids that differ only so are refused as repeats.
 - A payment of zero or less is refused, and so are files whose amounts together don't fit in 64 bits of cents.
-- The files are the month: no row is left out for its date. Nothing is matched to part of an invoice.
+- The files are the month: no row is left out for its date, and only a row of empty cells is skipped. Nothing is matched to part of an invoice.

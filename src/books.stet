@@ -32,13 +32,19 @@ pub BooksError is Shown {
 
 // Reads the rows of either file. Columns that aren't needed are ignored.
 pub fn read_rows<T: csv.Csv + Owned>(text: Str) -> List<T> {
-  var reader = csv.named_reader(text, ','), rows = List<T>()
-  reader.rename_columns(name => name.trim().lower_ascii())
-  while reader.next() {
-    rows.push(reader.decode<T>(csv.RecordOptions { trim_cells: true }))
+  csv.decode<T>(with_plain_headings(text), ',', csv.RecordOptions { trim_cells: true })
+}
+
+// Returns the file with its headings in lower case, and without spaces around them.
+fn with_plain_headings(text: Str) -> Text {
+  var reader = csv.reader(text, ','), changes = List<csv.Change>()
+  if not reader.next() { return text }
+
+  for column, heading in reader.row {
+    changes.push(:set(reader.row_number, column, heading.trim().lower_ascii()))
   }
 
-  rows
+  csv.with_changes(text, csv.Writer.for_programs(','), changes)
 }
 
 pub fn Books.new(take documents: List<Document>, take payments: List<Payment>) -> Books {

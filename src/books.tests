@@ -82,3 +82,8 @@ test "a file is read just when it has every heading, however few rows follow" {
   expect rows_read(file_with(headings + ["note"], count))
     == if headings == needed { some(count) } else { none }
 }
+
+test "a spreadsheet's blank rows are skipped, and still count as lines" {
+  expect rows_read("\n" + file_with(needed, 1) + ",,,\n") == 1
+  expect books_of(["", ",,,", "A,Ash,,1"], []) fails csv.RecordError { line: 4, .. }
+}
