@@ -87,3 +87,7 @@ test "a spreadsheet's blank rows are skipped, and still count as lines" {
   expect rows_read("\n" + file_with(needed, 1) + ",,,\n") == 1
   expect books_of(["", ",,,", "A,Ash,,1"], []) fails csv.RecordError { line: 4, .. }
 }
+
+test "two other columns may have the same heading" {
+  expect rows_read("number,customer,note,date,amount,note\nA-1,Ash,x,2027-01-02,7.50,y\n") == 1
+}
