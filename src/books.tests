@@ -1,3 +1,4 @@
+import random
 import ./helpers { books_of }
 
 test "columns are found by name, in any case and order" {
@@ -90,4 +91,15 @@ test "a spreadsheet's blank rows are skipped, and still count as lines" {
 
 test "two other columns may have the same heading" {
   expect rows_read("number,customer,note,date,amount,note\nA-1,Ash,x,2027-01-02,7.50,y\n") == 1
+}
+
+test "other columns never matter, but a needed one that's there twice is refused" (seed: u64) {
+  others: List<Text> = ["note", " Note", "", " ", "\"a,b\"", "amount due"]
+  var rng = random.new(seed), headings = needed.map(name => "{name.upper_ascii()} ")
+  for _ in 0..rng.below(8) { headings.push(others[rng.below(others.size)]) }
+  rng.shuffle(edit headings)
+  expect rows_read(file_with(headings, 2)) == 2
+
+  headings.insert(rng.below(headings.size + 1), needed[rng.below(needed.size)])
+  expect rows_read(file_with(headings, 2)) is none
 }
