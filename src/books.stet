@@ -32,16 +32,20 @@ pub BooksError is Shown {
 
 // Reads the rows of either file. Columns that aren't needed are ignored.
 pub fn read_rows<T: csv.Csv + Owned>(text: Str) -> List<T> {
-  csv.decode<T>(with_plain_headings(text), ',', csv.RecordOptions { trim_cells: true })
+  plain = with_plain_headings(text, csv.column_names<T>())
+  csv.decode<T>(plain, ',', csv.RecordOptions { trim_cells: true })
 }
 
-// Returns the file with its headings in lower case, and without spaces around them.
-fn with_plain_headings(text: Str) -> Text {
-  var reader = csv.reader(text, ','), changes = List<csv.Change>()
+// Returns the file with its headings in lower case, and without spaces around them. csv refuses a
+// repeated heading, so that's left blank unless it's `needed`.
+fn with_plain_headings(text: Str, needed: [Text]) -> Text {
+  var reader = csv.reader(text, ','), changes = List<csv.Change>(), seen = Set<Text>()
   if not reader.next() { return text }
 
   for column, heading in reader.row {
-    changes.push(:set(reader.row_number, column, heading.trim().lower_ascii()))
+    name = heading.trim().lower_ascii()
+    is_kept = seen.add(name) or needed.has(name)
+    changes.push(:set(reader.row_number, column, if is_kept { name } else { "" }))
   }
 
   csv.with_changes(text, csv.Writer.for_programs(','), changes)

@@ -49,7 +49,7 @@ test "amounts that could overflow a sum are refused" {
   ) fails :too_much_money
 }
 
-const needed: List<Text> = ["number", "customer", "date", "amount"]
+const invoice_headings: List<Text> = ["number", "customer", "date", "amount"]
 
 // Returns an invoices file with these headings, and `count` rows that fit them.
 fn file_with(headings: [Text], count: Int) -> Text {
@@ -78,14 +78,14 @@ fn rows_read(text: Str) -> Int? {
 }
 
 test "a file is read just when it has every heading, however few rows follow" {
-  headings = needed.filter(_ => each(true, false))
+  headings = invoice_headings.filter(_ => each(true, false))
   count = each(0..3)
   expect rows_read(file_with(headings + ["note"], count))
-    == if headings == needed { some(count) } else { none }
+    == if headings == invoice_headings { some(count) } else { none }
 }
 
 test "a spreadsheet's blank rows are skipped, and still count as lines" {
-  expect rows_read("\n" + file_with(needed, 1) + ",,,\n") == 1
+  expect rows_read("\n" + file_with(invoice_headings, 1) + ",,,\n") == 1
   expect books_of(["", ",,,", "A,Ash,,1"], []) fails csv.RecordError { line: 4, .. }
 }
 
@@ -95,11 +95,11 @@ test "two other columns may have the same heading" {
 
 test "other columns never matter, but a needed one that's there twice is refused" (seed: u64) {
   others: List<Text> = ["note", " Note", "", " ", "\"a,b\"", "amount due"]
-  var rng = random.new(seed), headings = needed.map(name => "{name.upper_ascii()} ")
+  var rng = random.new(seed), headings = invoice_headings.map(name => "{name.upper_ascii()} ")
   for _ in 0..rng.below(8) { headings.push(others[rng.below(others.size)]) }
   rng.shuffle(edit headings)
   expect rows_read(file_with(headings, 2)) == 2
 
-  headings.insert(rng.below(headings.size + 1), needed[rng.below(needed.size)])
+  headings.insert(rng.below(headings.size + 1), invoice_headings[rng.below(invoice_headings.size)])
   expect rows_read(file_with(headings, 2)) is none
 }
