@@ -171,3 +171,9 @@ test "a file without its heading row is refused, even if it has one line or none
   Fs.files[file] = concat([each("", "P1,Oak,2026-12-14,5,\n", "Your session has expired\n")])
   expect paid() == 2 and Stdout.out == ""
 }
+
+test "a date in the year 0 is a mistake in the file" {
+  set_payments("P1,Oak,0000-12-14,5,\n")
+  expect paid() == 2 and Stdout.out == ""
+  expect Log.lines == ["paid: payments: date: has to be in the years 1 to 9999, on line 2"]
+}
