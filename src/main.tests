@@ -1,6 +1,7 @@
 // These tests run the real main on a simulated machine.
 import glue
 import system { FakeDisk, FakeEnv, FakeLog, FakeStdout }
+import time
 import ./old_module { OldModule }
 
 const sample_invoices: [u8] = embed "../sample/invoices.csv"
@@ -176,4 +177,23 @@ test "a date in the year 0 is a mistake in the file" {
   set_payments("P1,Oak,0000-12-14,5,\n")
   expect paid() == 2 and Stdout.out == ""
   expect Log.lines == ["paid: payments: date: has to be in the years 1 to 9999, on line 2"]
+}
+
+// Every cell is passed to Python, which can't hold all the values that Stet can.
+test "a row is either reported on or refused as a mistake, whatever it holds" (
+  name: Text,
+  date: time.Date,
+  amount: books.Money,
+) {
+  var row = csv.Writer.for_programs(',')
+  row.write_row([name, name, "{date}", "{amount}", name])
+  file = each("invoices", "payments")
+  Fs.files[file] = concat([
+    if file == "invoices" { "number" } else { "id" },
+    ",customer,date,amount,reference\n",
+    row.take_text(),
+  ])
+
+  code = paid()
+  expect (code == 0 and Stdout.out.contains("\nGain")) or (code == 2 and Stdout.out == "")
 }
