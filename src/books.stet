@@ -7,9 +7,12 @@ pub type Money = Decimal(2)
 pub type Name = Text where not it.is_blank(), "can't be blank"
 pub type Received = Money where it > 0, "has to be above zero"
 
+// These are the dates that Python can hold.
+pub type Date = time.Date where 1 <= it.year <= 9999, "has to be in the years 1 to 9999"
+
 // An invoice, or a credit note if the amount is negative.
-pub data Document { number: Name, customer: Name, date: time.Date, amount: Money }
-pub data Payment { id: Name, customer: Name, date: time.Date, amount: Received, reference: Text }
+pub data Document { number: Name, customer: Name, date: Date, amount: Money }
+pub data Payment { id: Name, customer: Name, date: Date, amount: Received, reference: Text }
 
 pub Document is csv.Csv
 pub Payment is csv.Csv
