@@ -87,3 +87,8 @@ test "an old match that breaks a rule doesn't count" {
   old_way = old_matches(one_payment())
   expect old_way.ledger.settled == [[]] and old_way.refused == 1
 }
+
+test "a number that isn't open doesn't name another with the same last digits" {
+  expect read(each("INV-2025-015", "2025/015")) == ""
+  expect OldModule.read_references(["INV-31"], ["INV-40", "CN-31"]) == [[]]
+}
