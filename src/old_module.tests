@@ -1,3 +1,4 @@
+import random
 import ./helpers { books_of }
 
 fn read(reference: Str) -> Text {
@@ -91,4 +92,28 @@ test "an old match that breaks a rule doesn't count" {
 test "a number that isn't open doesn't name another with the same last digits" {
   expect read(each("INV-2025-015", "2025/015")) == ""
   expect OldModule.read_references(["INV-31"], ["INV-40", "CN-31"]) == [[]]
+}
+
+// Ways to number invoices and credit notes, with # for a count. A business may have two at once.
+const series: List<(Text, Text)> = [
+  ("INV-#", "CN-#"),
+  ("INV#", "CR#"),
+  ("INV-2025-#", "INV-2026-#"),
+  ("INV-2026-#", "CN-2026-#"),
+  ("2025/#", "2026/#"),
+  ("25-#", "26-#"),
+  ("A-#", "B-#"),
+]
+
+test "a reference names just the open numbers that it spells out" (seed: u64) {
+  var rng = random.new(seed)
+  separator = each(" ", ", ", " and ")
+  for (first, second) in series {
+    counts = [1 + rng.below(12), 13 + rng.below(87), 100 + rng.below(1900)]
+    all = counts.flat_map(count => [first, second].map(form => form.replace("#", "{count}")))
+    open = all.filter(_ => rng.below(2) == 0)
+    quoted = all.filter(_ => rng.below(3) == 0)
+    reference = quoted.join(separator)
+    expect OldModule.read_references([reference], open) == [quoted.filter(one => open.has(one))]
+  }
 }
