@@ -5,6 +5,7 @@ from collections import defaultdict
 TOKEN = re.compile(r"[^\W\d_]+|\d+")
 DATE_OR_AMOUNT = re.compile(r"\b(\d{4}-\d\d-\d\d|\d\d?[./-]\d\d?[./-]\d{2,4}|\d\d?/\d{4}|[\d,]*\d\.\d\d)\b")
 INVOICE_WORDS = {"INV", "INVS", "INVOICE", "INVOICES"}
+CREDIT_WORDS = {"CM", "CN", "CR", "CRN", "CREDIT"}
 LINKING_WORDS = {"AND", "FOR", "LESS", "PAYMENT", "REF"}
 MAX_TRIES = 100_000
 
@@ -15,6 +16,22 @@ def key_of(token):
 
 def keys_of(text):
     return tuple(key_of(token) for token in TOKEN.findall(text))
+
+
+def is_joined(token):
+    """Says whether a hyphen or a slash joins the token to the next."""
+    return token.string.startswith(("-", "/"), token.end())
+
+
+def could_be_short_for(number, word, follows_unknown):
+    """Says whether a number's last digits stand for it, when they come after `word` and perhaps unknown digits.
+
+    They may belong to a number that's no longer open: "INV-31" isn't CN-31, and "2025/015" isn't 2026/015.
+    """
+    start = keys_of(number)[:-1]
+    if follows_unknown and start and start[-1].isdigit():
+        return False
+    return word == "LESS" or (word in CREDIT_WORDS) == any(key in CREDIT_WORDS for key in start)
 
 
 class ReferenceReader:
@@ -36,16 +53,27 @@ class ReferenceReader:
         self.most_tokens = max(map(len, self.by_tokens), default=0)
 
     def read(self, reference):
-        tokens = TOKEN.findall(DATE_OR_AMOUNT.sub(self.mask, reference))
-        keys = [key_of(token) for token in tokens]
+        tokens = list(TOKEN.finditer(DATE_OR_AMOUNT.sub(self.mask, reference)))
+        keys = [key_of(token.group()) for token in tokens]
         named = []
+        numbers = []
+        word = ""
         at = 0
         while at < len(tokens):
+            previous = keys[at - 1] if at else ""
+            follows_unknown = previous.isdigit() and not numbers
             size, numbers = self.whole_number(keys[at : at + self.most_tokens])
+            if follows_unknown and keys[at].isdigit() and is_joined(tokens[at - 1]) and not is_joined(tokens[at]):
+                size, numbers = 1, []  # The digits end that number, so "25-26 26-150" doesn't name 26-26.
             if not numbers:
-                numbers = self.digits_alone(tokens[at], keys[at - 1] if at else "")
+                numbers = self.digits_alone(tokens[at].group(), previous)
+                if len(numbers) == 1 and not could_be_short_for(numbers[0], word, follows_unknown):
+                    numbers = []
             if len(numbers) == 1 and numbers[0] not in named:
                 named.append(numbers[0])
+            for key in keys[at : at + size]:
+                if not key.isdigit() and key != "AND":
+                    word = key
             at += size
         return named
 

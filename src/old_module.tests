@@ -117,3 +117,22 @@ test "a reference names just the open numbers that it spells out" (seed: u64) {
     expect OldModule.read_references([reference], open) == [quoted.filter(one => open.has(one))]
   }
 }
+
+test "the end of a number that isn't open doesn't begin another" {
+  expect OldModule.read_references(["25-26 26-150"], ["26-26", "26-150"]) == [["26-150"]]
+}
+
+test "a list may shorten its later numbers, and keeps to invoices or to credit notes" {
+  numbers: List<Text> = ["INV-101", "CN-102", "2026/103", "2026/104"]
+  expect OldModule.read_references(
+    ["invoices 100/101/102", "CN-100/101/102", "101 less 102", "2026/103/104", "inv 103, 104"],
+    numbers,
+  )
+    == [
+      ["INV-101"],
+      ["CN-102"],
+      ["INV-101", "CN-102"],
+      ["2026/103", "2026/104"],
+      ["2026/103", "2026/104"],
+    ]
+}
