@@ -136,3 +136,7 @@ test "a list may shorten its later numbers, and keeps to invoices or to credit n
       ["2026/103", "2026/104"],
     ]
 }
+
+test "a number is read even if part of it looks like a date" {
+  expect OldModule.read_references(["FV 15/2026"], ["FV 15/2026", "FV 16/2026"]) == [["FV 15/2026"]]
+}
