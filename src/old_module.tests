@@ -103,6 +103,10 @@ const series: List<(Text, Text)> = [
   ("2025/#", "2026/#"),
   ("25-#", "26-#"),
   ("A-#", "B-#"),
+  ("FV #/2025", "FV #/2026"),
+  ("R #/11/2026", "R #/12/2026"),
+  ("INV-2026-11-#", "INV-2026-12-#"),
+  ("F25.#", "F 26.#"),
 ]
 
 test "a reference names just the open numbers that it spells out" (seed: u64) {
