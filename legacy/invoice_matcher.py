@@ -18,6 +18,15 @@ def keys_of(text):
     return tuple(key_of(token) for token in TOKEN.findall(text))
 
 
+def dates_and_amounts(reference):
+    """Returns the positions of the characters that are in a date or an amount."""
+    return {at for match in DATE_OR_AMOUNT.finditer(reference) for at in range(*match.span())}
+
+
+def cuts(dates, at):
+    return at - 1 in dates and at in dates
+
+
 def is_joined(token):
     """Says whether a hyphen or a slash joins the token to the next."""
     return token.string.startswith(("-", "/"), token.end())
@@ -53,8 +62,9 @@ class ReferenceReader:
         self.most_tokens = max(map(len, self.by_tokens), default=0)
 
     def read(self, reference):
-        tokens = list(TOKEN.finditer(DATE_OR_AMOUNT.sub(self.mask, reference)))
+        tokens = list(TOKEN.finditer(reference))
         keys = [key_of(token.group()) for token in tokens]
+        dates = dates_and_amounts(reference)
         named = []
         numbers = []
         word = ""
@@ -62,10 +72,10 @@ class ReferenceReader:
         while at < len(tokens):
             previous = keys[at - 1] if at else ""
             follows_unknown = previous.isdigit() and not numbers
-            size, numbers = self.whole_number(keys[at : at + self.most_tokens])
+            size, numbers = self.whole_number(tokens[at : at + self.most_tokens], dates)
             if follows_unknown and keys[at].isdigit() and is_joined(tokens[at - 1]) and not is_joined(tokens[at]):
                 size, numbers = 1, []  # The digits end that number, so "25-26 26-150" doesn't name 26-26.
-            if not numbers:
+            if not numbers and not any(token.start() in dates for token in tokens[max(at - 1, 0) : at + 1]):
                 numbers = self.digits_alone(tokens[at].group(), previous)
                 if len(numbers) == 1 and not could_be_short_for(numbers[0], word, follows_unknown):
                     numbers = []
@@ -77,14 +87,15 @@ class ReferenceReader:
             at += size
         return named
 
-    def mask(self, match):
-        """Hides a date or an amount, so that "2026-12-14" doesn't name 2026/012, unless it's all a known number."""
-        return match.group() if keys_of(match.group()) in self.by_tokens else " masked "
+    def whole_number(self, tokens, dates):
+        """Returns how many tokens to move on by, and the longest known numbers that the tokens begin with.
 
-    def whole_number(self, tokens):
-        """Returns how many tokens to move on by, and the longest known numbers that the tokens begin with."""
+        A number may have a date or an amount in it, as FV 15/2026 does, but not part of one: "2026-12-14" doesn't
+        name 2026/012.
+        """
         for size in range(len(tokens), 1, -1):
-            if numbers := self.by_tokens.get(tuple(tokens[:size])):
+            numbers = self.by_tokens.get(tuple(key_of(token.group()) for token in tokens[:size]))
+            if numbers and not cuts(dates, tokens[0].start()) and not cuts(dates, tokens[size - 1].end()):
                 return size, numbers
         return 1, []
 
