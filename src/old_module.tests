@@ -144,3 +144,7 @@ test "a list may shorten its later numbers, and keeps to invoices or to credit n
 test "a number is read even if part of it looks like a date" {
   expect OldModule.read_references(["FV 15/2026"], ["FV 15/2026", "FV 16/2026"]) == [["FV 15/2026"]]
 }
+
+test "the last three digits of an amount aren't a number" {
+  expect OldModule.read_references(["paid 1,250"], ["INV-250"]) == [[]]
+}
