@@ -148,3 +148,22 @@ test "a number is read even if part of it looks like a date" {
 test "the last three digits of an amount aren't a number" {
   expect OldModule.read_references(["paid 1,250"], ["INV-250"]) == [[]]
 }
+
+// From 100,000 to 999,999, whole amounts are left out: "101,102" is just as likely two invoices.
+test "what was paid, and when, adds nothing to what a reference names" (seed: u64) {
+  var rng = random.new(seed)
+  open: List<Text> = List.filled_by(2100, count => "INV-{count}")
+  whole = if rng.below(2) == 0 { rng.below(100_000) } else { 1_000_000 + rng.below(99_000_000) }
+  (day, month) = (1 + rng.below(28), 1 + rng.below(12))
+  remarks: List<Text> = [
+    "{whole}",
+    whole.with_commas(),
+    "{whole}.50",
+    "{whole.with_commas()}.50",
+    "{day}/{month}/2026",
+    "{month}/2026",
+    "2026-{month.zero_pad(2)}-{day.zero_pad(2)}",
+  ]
+  references: List<Text> = remarks.map(remark => "INV-1041 paid {remark}")
+  expect OldModule.read_references(references, open).all(named => named == ["INV-1041"])
+}
