@@ -4,6 +4,7 @@ from collections import defaultdict
 
 TOKEN = re.compile(r"[^\W\d_]+|\d+")
 DATE_OR_AMOUNT = re.compile(r"\b(\d{4}-\d\d-\d\d|\d\d?[./-]\d\d?[./-]\d{2,4}|\d\d?/\d{4}|[\d,]*\d\.\d\d)\b")
+THOUSANDS = re.compile(r"\b\d\d?(,\d{3})+\b")
 INVOICE_WORDS = {"INV", "INVS", "INVOICE", "INVOICES"}
 CREDIT_WORDS = {"CM", "CN", "CR", "CRN", "CREDIT"}
 LINKING_WORDS = {"AND", "FOR", "LESS", "PAYMENT", "REF"}
@@ -18,9 +19,9 @@ def keys_of(text):
     return tuple(key_of(token) for token in TOKEN.findall(text))
 
 
-def dates_and_amounts(reference):
-    """Returns the positions of the characters that are in a date or an amount."""
-    return {at for match in DATE_OR_AMOUNT.finditer(reference) for at in range(*match.span())}
+def positions_in(pattern, text):
+    """Returns the positions of the characters that the pattern's matches cover."""
+    return {at for match in pattern.finditer(text) for at in range(*match.span())}
 
 
 def cuts(dates, at):
@@ -64,7 +65,8 @@ class ReferenceReader:
     def read(self, reference):
         tokens = list(TOKEN.finditer(reference))
         keys = [key_of(token.group()) for token in tokens]
-        dates = dates_and_amounts(reference)
+        dates = positions_in(DATE_OR_AMOUNT, reference)
+        thousands = positions_in(THOUSANDS, reference)
         named = []
         numbers = []
         word = ""
@@ -75,7 +77,9 @@ class ReferenceReader:
             size, numbers = self.whole_number(tokens[at : at + self.most_tokens], dates)
             if follows_unknown and keys[at].isdigit() and is_joined(tokens[at - 1]) and not is_joined(tokens[at]):
                 size, numbers = 1, []  # The digits end that number, so "25-26 26-150" doesn't name 26-26.
-            if not numbers and not any(token.start() in dates for token in tokens[max(at - 1, 0) : at + 1]):
+            is_at_date = any(token.start() in dates for token in tokens[max(at - 1, 0) : at + 1])
+            is_in_amount = follows_unknown and tokens[at].start() in thousands
+            if not (numbers or is_at_date or is_in_amount):
                 numbers = self.digits_alone(tokens[at].group(), previous)
                 if len(numbers) == 1 and not could_be_short_for(numbers[0], word, follows_unknown):
                     numbers = []

@@ -167,3 +167,8 @@ test "what was paid, and when, adds nothing to what a reference names" (seed: u6
   references: List<Text> = remarks.map(remark => "INV-1041 paid {remark}")
   expect OldModule.read_references(references, open).all(named => named == ["INV-1041"])
 }
+
+test "a list of open invoices is read even if it looks like an amount" {
+  expect OldModule.read_references(["invoices 99,100"], ["INV-99", "INV-100"])
+    == [["INV-99", "INV-100"]]
+}
