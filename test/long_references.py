@@ -3,7 +3,9 @@
 import os
 import subprocess
 
-references = ["1," * 40_000]
+# Each is a long run of the characters that numbers, dates and amounts are made of.
+pieces = [digits + mark for digits in ["1", "111", "A1"] for mark in ["", ",", ".", "-", "/", " "]]
+references = [piece * (80_000 // len(piece)) for piece in pieces]
 
 with open("invoices.csv", "w") as file:
     print("number,customer,date,amount", file=file)
