@@ -3,7 +3,8 @@ import re
 from collections import defaultdict
 
 TOKEN = re.compile(r"[^\W\d_]+|\d+")
-DATE_OR_AMOUNT = re.compile(r"\b(\d{4}-\d\d-\d\d|\d\d?[./-]\d\d?[./-]\d{2,4}|\d\d?/\d{4}|[\d,]*\d\.\d\d)\b")
+# Without a limit on an amount's length, a long run of digits and commas would be scanned again from each digit.
+DATE_OR_AMOUNT = re.compile(r"\b(\d{4}-\d\d-\d\d|\d\d?[./-]\d\d?[./-]\d{2,4}|\d\d?/\d{4}|[\d,]{0,30}\d\.\d\d)\b")
 THOUSANDS = re.compile(r"\b\d\d?(,\d{3})+\b")
 INVOICE_WORDS = {"INV", "INVS", "INVOICE", "INVOICES"}
 CREDIT_WORDS = {"CM", "CN", "CR", "CRN", "CREDIT"}
