@@ -1,6 +1,7 @@
 """A stand-in for the bookkeeper's old module, which didn't come with the specification."""
 import re
 from collections import defaultdict
+from dataclasses import dataclass
 
 TOKEN = re.compile(r"[^\W\d_]+|\d+")
 # Without a limit on an amount's length, a long run of digits and commas would be scanned again from each digit.
@@ -25,13 +26,39 @@ def positions_in(pattern, text):
     return {at for match in pattern.finditer(text) for at in range(*match.span())}
 
 
-def cuts(dates, at):
-    return at - 1 in dates and at in dates
+@dataclass
+class Token:
+    """A run of letters or digits in a reference."""
+
+    key: str = ""
+    length: int = 0
+    word: str = ""  # The last word before it, other than "and".
+    is_joined: bool = False  # A hyphen or a slash follows it.
+    is_in_thousands: bool = False  # As in "1,250", which may also be two numbers.
+    is_in_date: bool = False  # Here and below, an amount with cents counts as a date.
+    continues_date: bool = False
+    is_date_unfinished: bool = False
 
 
-def is_joined(token):
-    """Says whether a hyphen or a slash joins the token to the next."""
-    return token.string.startswith(("-", "/"), token.end())
+def tokens_in(reference):
+    dates = positions_in(DATE_OR_AMOUNT, reference)
+    thousands = positions_in(THOUSANDS, reference)
+    word = ""
+    for match in TOKEN.finditer(reference):
+        start, end = match.span()
+        key = key_of(match.group())
+        yield Token(
+            key=key,
+            length=end - start,
+            word=word,
+            is_joined=reference.startswith(("-", "/"), end),
+            is_in_thousands=start in thousands,
+            is_in_date=start in dates,
+            continues_date=start in dates and start - 1 in dates,
+            is_date_unfinished=start in dates and end in dates,
+        )
+        if not key.isdigit() and key != "AND":
+            word = key
 
 
 def could_be_short_for(number, word, follows_unknown):
@@ -64,52 +91,47 @@ class ReferenceReader:
         self.most_tokens = max(map(len, self.by_tokens), default=0)
 
     def read(self, reference):
-        tokens = list(TOKEN.finditer(reference))
-        keys = [key_of(token.group()) for token in tokens]
-        dates = positions_in(DATE_OR_AMOUNT, reference)
-        thousands = positions_in(THOUSANDS, reference)
+        tokens = list(tokens_in(reference))
         named = []
         numbers = []
-        word = ""
         at = 0
         while at < len(tokens):
-            previous = keys[at - 1] if at else ""
-            follows_unknown = previous.isdigit() and not numbers
-            size, numbers = self.whole_number(tokens[at : at + self.most_tokens], dates)
-            if follows_unknown and keys[at].isdigit() and is_joined(tokens[at - 1]) and not is_joined(tokens[at]):
-                size, numbers = 1, []  # The digits end that number, so "25-26 26-150" doesn't name 26-26.
-            is_at_date = any(token.start() in dates for token in tokens[max(at - 1, 0) : at + 1])
-            is_in_amount = follows_unknown and tokens[at].start() in thousands
-            if not (numbers or is_at_date or is_in_amount):
-                numbers = self.digits_alone(tokens[at].group(), previous)
-                if len(numbers) == 1 and not could_be_short_for(numbers[0], word, follows_unknown):
-                    numbers = []
+            token, previous = tokens[at], tokens[at - 1] if at else Token()
+            follows_unknown = previous.key.isdigit() and not numbers
+
+            # The end of an unknown number doesn't begin another, so "25-26 26-150" doesn't name 26-26.
+            ends_unknown = follows_unknown and previous.is_joined and token.key.isdigit() and not token.is_joined
+            size, numbers = (1, []) if ends_unknown else self.whole_number(tokens[at : at + self.most_tokens])
+            if not numbers:
+                numbers = self.digits_alone(token, previous, follows_unknown)
             if len(numbers) == 1 and numbers[0] not in named:
                 named.append(numbers[0])
-            for key in keys[at : at + size]:
-                if not key.isdigit() and key != "AND":
-                    word = key
             at += size
         return named
 
-    def whole_number(self, tokens, dates):
+    def whole_number(self, tokens):
         """Returns how many tokens to move on by, and the longest known numbers that the tokens begin with.
 
         A number may have a date or an amount in it, as FV 15/2026 does, but not part of one: "2026-12-14" doesn't
         name 2026/012.
         """
         for size in range(len(tokens), 1, -1):
-            numbers = self.by_tokens.get(tuple(key_of(token.group()) for token in tokens[:size]))
-            if numbers and not cuts(dates, tokens[0].start()) and not cuts(dates, tokens[size - 1].end()):
+            numbers = self.by_tokens.get(tuple(token.key for token in tokens[:size]))
+            if numbers and not tokens[0].continues_date and not tokens[size - 1].is_date_unfinished:
                 return size, numbers
         return 1, []
 
-    def digits_alone(self, digits, previous):
+    def digits_alone(self, token, previous, follows_unknown):
         """After any other word, as in "order 1041" or "January 2027", digits aren't an invoice's."""
-        could_be_invoice = not previous or previous.isdigit() or previous in LINKING_WORDS
-        if previous in INVOICE_WORDS or (could_be_invoice and len(digits) >= 3):
-            return self.by_last_digits.get(key_of(digits), [])
-        return []
+        if token.is_in_date or previous.is_in_date or (follows_unknown and token.is_in_thousands):
+            return []
+        could_be_invoice = not previous.key or previous.key.isdigit() or previous.key in LINKING_WORDS
+        if not (previous.key in INVOICE_WORDS or (could_be_invoice and token.length >= 3)):
+            return []
+        numbers = self.by_last_digits.get(token.key, [])
+        if len(numbers) == 1 and not could_be_short_for(numbers[0], token.word, follows_unknown):
+            return []
+        return numbers
 
 
 def match_payments(invoices, payments):
