@@ -182,3 +182,17 @@ test "the comparison counts each version's matches, and lists where they differ"
     }
   }
 }
+
+const stopped_early = "(the search stopped early, so there may be a better match)"
+
+test "a tie from a search that was cut short says so" {
+  // The search stops before it lists A + B + D for P2, which is worth more than either match for
+  // P1.
+  month = books_of(
+    ["A,Ash,2027-01-01,100", "B,Ash,2027-01-02,100", "C,Ash,2027-01-03,7", "D,Ash,2027-01-04,3"],
+    ["P1,Ash,2027-01-10,100,", "P2,Ash,2027-01-11,203,"],
+  )
+  effort = Effort { listing_steps: 1, choosing_steps: 1000 }
+  text = matches(Reconciliation(month, [[], []], [[], []], effort))
+  expect lines_below(text, "P1") == ["or           B", stopped_early]
+}
