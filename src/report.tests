@@ -196,3 +196,33 @@ test "a tie from a search that was cut short says so" {
   text = matches(Reconciliation(month, [[], []], [[], []], effort))
   expect lines_below(text, "P1") == ["or           B", stopped_early]
 }
+
+test "unless the report says that a search stopped, all that it shows is from some best plan" {
+  var warned = 0, trusted = 0
+  for seed in 0..3000 {
+    month = model.random_month(u64(seed))
+    effort = Effort { listing_steps: seed % 13, choosing_steps: seed % 151 }
+    found = Reconciliation(month.books, month.named, month.blind_plan(), effort)
+    text = matches(found)
+    best = month.best_plans()
+    for at, payment in month.books.payments {
+      if found.verdicts[at] is :unconfirmed { continue }
+
+      var shown: List<List<Size>> = [found.ledger.settled[at]]
+      below = lines_below(text, payment.id)
+      if below.has(stopped_early) {
+        warned += 1
+        continue
+      }
+
+      for line in below {
+        shown.push(read_match(month.books, line.trim_prefix("or").trim()))
+        trusted += 1
+      }
+
+      expect shown.all(documents => best.any(plan => plan[at] == documents))
+    }
+  }
+
+  expect warned > 100 and trusted > 100
+}
