@@ -60,7 +60,7 @@ The exit code is 0 if the report was printed, 1 if the Python module failed, 2 f
 | set aside as unconfirmed | There were too many combinations to try. The best match found is shown, if there is one. |
 | unexplained | No best way gives it a match. The reason is shown. |
 
-How soon a customer's search is cut short depends on the amounts and the payments too. It has been seen with 30 open invoices and credit notes and 4 payments, with 26 and 2 payments, with 20 invoices for round amounts, and with 15 that 50 payments compete for. A payment that's already known to have a tie is then shown as uncertain, so its two lines are as good as each other, but there may be a better match than either.
+How soon a customer's search is cut short depends on the amounts and the payments too. It has been seen with 30 open invoices and credit notes and 4 payments, with 26 and 2 payments, with 20 invoices for round amounts, and with 15 that 50 payments compete for. A payment that's known to have a tie is then shown as uncertain, with a third line which says that the search stopped early. Its two matches are as good as each other, but there may be a better one than either.
 
 ## The old module
 legacy/invoice_matcher.py is a stand-in, since the real module wasn't supplied. To use the real one, put it there, and adapt the two calls in src/old_module.py. It runs in a sandbox, with no access to your files or the network.

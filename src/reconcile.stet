@@ -7,9 +7,12 @@ import ./ledger { Ledger }
 
 pub type Verdict =
   | certain
-  | uncertain(alternative: List<Size>)  // It's empty if the alternative is to have no match.
-  | unconfirmed                         // A search ran out of steps before it could tell.
+  | uncertain(alternative: List<Size>, Ending)  // An empty alternative is to have no match.
+  | unconfirmed                                 // A search ran out of steps before it could tell.
   | unexplained(Reason)
+
+// If the search was cut short, there may be a better match than either of those that tie.
+pub type Ending = finished | cut_short
 
 pub table Reason    | text: Str {
   unknown_customer  | "the customer has no invoices"
@@ -29,20 +32,20 @@ pub type Reconciliation {
   claim every payment, verdict in @verdicts {
     match verdict {
       :certain => not @ledger.settled[payment].is_empty()
-      :uncertain(other) => @ledger.is_alternative(payment, other)
+      :uncertain(other, _) => @ledger.is_alternative(payment, other)
       :unconfirmed => true
       :unexplained(_) => @ledger.settled[payment].is_empty()
     }
   }
   claim every verdict in @verdicts {
-    if verdict is :uncertain(other) {
+    if verdict is :uncertain(other, _) {
       every at in other { @offered.has(at) }
     }
   }
   // A bookkeeper who posts all the certain matches, and then an "or" line, uses nothing twice.
   claim every payment, documents in @ledger.settled {
     every verdict in @verdicts {
-      if @verdicts[payment] is :certain and verdict is :uncertain(other) {
+      if @verdicts[payment] is :certain and verdict is :uncertain(other, _) {
         every at in other { not documents.has(at) }
       }
     }
@@ -93,7 +96,7 @@ spec fn Reconciliation.reports(self, found: Findings, named: [List<Size>]) -> Bo
 spec fn Reconciliation.shows(self, at: Size, found: Explanation, is_complete: Bool) -> Bool {
   at < @verdicts.size and @ledger.settled[at] == found.documents and match @verdicts[at] {
     // **A match that has an equally good alternative is marked as uncertain.**
-    :uncertain(shown) => found.alternative == shown
+    :uncertain(shown, ending) => found.alternative == shown and (ending is :finished) == is_complete
     :unconfirmed => found.alternative is none and not is_complete
 
     // Only a search that finished, and found no alternative, can settle the question.
@@ -150,14 +153,16 @@ fn why_no_candidates(customer: Customer, named: [Size]) -> Reason {
 
 fn verdict_on(explanation: Explanation, is_complete: Bool) -> Verdict {
   // **A match that has an equally good alternative is marked as uncertain.**
-  claim if explanation.alternative is some(other) { result is :uncertain(shown) and shown == other }
+  claim if explanation.alternative is some(other) {
+    result is :uncertain(shown, _) and shown == other
+  }
 
   // Only a match that a finished search found no alternative to is called certain.
   claim (result is :certain)
     == (is_complete and explanation.alternative is none and not explanation.documents.is_empty())
 
   match explanation.alternative {
-    some(other) => :uncertain(other)
+    some(other) => :uncertain(other, if is_complete { :finished } else { :cut_short })
     none if not is_complete => :unconfirmed
     none => if explanation.documents.is_empty() { :unexplained(:outbid) } else { :certain }
   }
@@ -180,7 +185,7 @@ fn Reconciliation.record(edit self, payment: Size, documents: [Size], take verdi
   }
 
   if not @accepts(payment, verdict) { panic("the search gave a verdict that breaks a rule") }
-  if verdict is :uncertain(other) { @offered.extend(other) }
+  if verdict is :uncertain(other, _) { @offered.extend(other) }
   @verdicts[payment] = verdict
 }
 
@@ -189,7 +194,7 @@ fn Reconciliation.accepts(self, payment: Size, verdict: Verdict) -> Bool {
   documents = @ledger.settled[payment]
   match verdict {
     :certain => not documents.is_empty() and not documents.any(at => @offered.has(at))
-    :uncertain(other) =>
+    :uncertain(other, _) =>
       @ledger.accepts_alternative(payment, other) and not other.any(at => @is_certainly_settled(at))
     :unconfirmed => true
     :unexplained(_) => documents.is_empty()

@@ -31,13 +31,13 @@ test "two combinations that are as good as each other make a match uncertain" {
     ["A,Ash,2027-01-01,60", "B,Ash,2027-01-02,40", "C,Ash,2027-01-03,100"],
     ["P1,Ash,2027-01-10,100,"],
   )
-  expect month.ledger.settled == [[2]] and month.verdicts == [:uncertain([0, 1])]
+  expect month.ledger.settled == [[2]] and month.verdicts == [:uncertain([0, 1], :finished)]
 }
 
 test "equal invoices are a tie, unless their dates tell them apart" {
   payments: List<Str> = ["P1,Ash,2027-01-05,85,", "P2,Ash,2027-01-12,85,"]
   tied = reconciled(["A,Ash,2027-01-01,85", "B,Ash,2027-01-05,85"], payments)
-  expect tied.verdicts == [:uncertain([1]), :uncertain([0])]
+  expect tied.verdicts == [:uncertain([1], :finished), :uncertain([0], :finished)]
   apart = reconciled(["A,Ash,2027-01-01,85", "B,Ash,2027-01-06,85"], payments)
   expect apart.verdicts == [:certain, :certain]
 }
@@ -45,14 +45,15 @@ test "equal invoices are a tie, unless their dates tell them apart" {
 test "an invoice that's paid twice leaves both payments uncertain" {
   month =
     reconciled(["A-1,Ash,2027-01-01,85"], ["P1,Ash,2027-01-05,85,A-1", "P2,Ash,2027-01-06,85,A-1"])
-  expect month.ledger.settled == [[0], []] and month.verdicts == [:uncertain([]), :uncertain([0])]
+  expect month.ledger.settled == [[0], []]
+    and month.verdicts == [:uncertain([], :finished), :uncertain([0], :finished)]
 }
 
 test "a reference isn't certain however many other payments name its invoice" {
   rows = List.filled_by(each(3, 4), i => "P{i},Ash,2027-01-05,85,A-1")
   month = reconciled(["A-1,Ash,2027-01-01,85"], rows.map(row => row[..]))
-  expect month.verdicts[0] == :uncertain([])
-  expect month.verdicts[1..].all(verdict => verdict == :uncertain([0]))
+  expect month.verdicts[0] == :uncertain([], :finished)
+  expect month.verdicts[1..].all(verdict => verdict == :uncertain([0], :finished))
 }
 
 test "one invoice of another customer's spoils a reference, even if the rest of it adds up" {
@@ -72,7 +73,7 @@ test "a payment keeps its match but is uncertain if another's tie frees an equal
     ["P1,Ash,2027-01-05,15,", "P2,Ash,2027-01-07,10,"],
   )
   expect month.ledger.settled == [[0, 3], [4]]
-  expect month.verdicts == [:uncertain([1, 2]), :uncertain([0])]
+  expect month.verdicts == [:uncertain([1, 2], :finished), :uncertain([0], :finished)]
 }
 
 test "a tie that frees an equal invoice is found even when its own payment is already uncertain" {
@@ -80,7 +81,7 @@ test "a tie that frees an equal invoice is found even when its own payment is al
   rows = amounts.map(amount => "N{amount},Ash,2027-01-01,{amount}") + ["LATE,Ash,2027-01-06,100"]
   month = reconciled(rows.map(row => row[..]), ["P1,Ash,2027-01-05,117,", "P2,Ash,2027-01-07,100,"])
   expect month.ledger.settled == [[0, 1], [7]]
-  expect month.verdicts == [:uncertain([0, 2, 3]), :uncertain([0])]
+  expect month.verdicts == [:uncertain([0, 2, 3], :finished), :uncertain([0], :finished)]
 }
 
 test "each unexplained payment has its reason" {
@@ -113,14 +114,15 @@ fn undecided() -> Reconciliation {
 test "an alternative can't take a document from a certain match" {
   var month = undecided()
   month.record(0, [0], :certain)
-  expect month.accepts(1, :uncertain([1])) and not month.accepts(1, :uncertain([0]))
+  expect month.accepts(1, :uncertain([1], :finished))
+    and not month.accepts(1, :uncertain([0], :finished))
 }
 
 test "a match can't be certain if an alternative has one of its documents" {
   var month = undecided()
-  month.record(0, [0], :uncertain([1]))
+  month.record(0, [0], :uncertain([1], :finished))
   month.record(1, [1], :unconfirmed)
-  expect month.accepts(1, :uncertain([0])) and not month.accepts(1, :certain)
+  expect month.accepts(1, :uncertain([0], :finished)) and not month.accepts(1, :certain)
 }
 
 const no_effort = Effort { listing_steps: 0, choosing_steps: 0 }
@@ -161,7 +163,7 @@ test "an old match that ties with a cut-short search's is an alternative" {
     ["P1,Ash,2027-01-10,100,"],
     no_effort,
   )
-  expect month.ledger.settled == [[1]] and month.verdicts == [:uncertain([0, 2])]
+  expect month.ledger.settled == [[1]] and month.verdicts == [:uncertain([0, 2], :cut_short)]
 }
 
 test "however early a search stops, old matches that are as good make a payment uncertain" {
@@ -172,7 +174,7 @@ test "however early a search stops, old matches that are as good make a payment 
       found = Reconciliation(month.books, month.named, old_plan, effort)
       if month.explained(found.ledger.settled) != month.explained(old_plan) { continue }
       for payment, documents in found.ledger.settled {
-        expect documents == old_plan[payment] or found.verdicts[payment] is :uncertain(_)
+        expect documents == old_plan[payment] or found.verdicts[payment] is :uncertain(_, _)
       }
     }
   }
@@ -206,7 +208,7 @@ fn expect_verdict(verdict: Verdict, documents: [Size], best: [List<Size>]) {
   others = best.filter(other => other != documents)
   match verdict {
     :certain => expect others.is_empty() and not documents.is_empty()
-    :uncertain(other) => expect others.has(other)
+    :uncertain(other, ending) => expect others.has(other) and ending is :finished
     :unexplained(_) => expect others.is_empty() and documents.is_empty()
     :unconfirmed => panic("the search had steps enough")
   }
@@ -246,7 +248,7 @@ test "however early a search stops, an alternative is from a plan that explains 
       cents = month.explained(found.ledger.settled)
       as_good = plans.filter(plan => month.explained(plan) == cents)
       for payment, verdict in found.verdicts {
-        :uncertain(other) = verdict else continue
+        :uncertain(other, _) = verdict else continue
         expect other.is_empty() or month.allows(payment, other)
         expect other != found.ledger.settled[payment]
         expect as_good.any(plan => plan[payment] == other and keeps_certain_matches(plan, found))
@@ -284,7 +286,7 @@ test "customers with 15 to 30 documents agree with the wide model, tie for tie" 
     }
 
     certain += found.verdicts.count(verdict => verdict is :certain)
-    uncertain += found.verdicts.count(verdict => verdict is :uncertain(_))
+    uncertain += found.verdicts.count(verdict => verdict is :uncertain(_, _))
   }
 
   expect certain > 1000 and uncertain > 400
@@ -306,7 +308,7 @@ test "with 15 to 30 documents and limited steps, what's called certain or unexpl
         expect documents.is_empty() or month.allows(payment, documents)
         match found.verdicts[payment] {
           :certain | :unexplained(_) => expect best.matches[payment] == [documents]
-          :uncertain(other) =>
+          :uncertain(other, _) =>
             expect other != documents and (other.is_empty() or month.allows(payment, other))
           :unconfirmed => {}
         }

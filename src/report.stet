@@ -17,9 +17,13 @@ pub fn matches(month: Reconciliation) -> Text {
     settled = sum_of(books, month.ledger.settled[at])
     match verdict {
       :certain => matched.push(payment_row(books, at, [settled]))
-      :uncertain(alternative) => {
+      :uncertain(alternative, ending) => {
         set_aside.push(payment_row(books, at, ["uncertain", settled]))
         set_aside.push(["", "", "", "", "or", sum_of(books, alternative)])
+        if ending is :cut_short {
+          warning = "(the search stopped early, so there may be a better match)"
+          set_aside.push(["", "", "", "", "", warning])
+        }
       }
       :unconfirmed => set_aside.push(payment_row(books, at, ["unconfirmed", settled]))
       :unexplained(reason) => unexplained.push(payment_row(books, at, [reason.text]))

@@ -105,14 +105,16 @@ test "each payment is printed once, with its own verdict, match and alternative"
     set_aside = rows_under(text, "Set aside")
     unexplained = rows_under(text, "Unexplained")
     expect matched.size + set_aside.size + unexplained.size
-      == found.verdicts.size + found.verdicts.count(verdict => verdict is :uncertain(_))
+      == found.verdicts.size
+        + found.verdicts.count(verdict => verdict is :uncertain(_, _))
+        + found.verdicts.count(verdict => verdict is :uncertain(_, :cut_short))
     expect text.contains("\nUnconfirmed means") == found.verdicts.has(:unconfirmed)
 
     for at, payment in month.books.payments {
       verdict = found.verdicts[at]
       rows = match verdict {
         :certain => matched
-        :uncertain(_) | :unconfirmed => set_aside
+        :uncertain(_, _) | :unconfirmed => set_aside
         :unexplained(_) => unexplained
       }
 
@@ -121,7 +123,8 @@ test "each payment is printed once, with its own verdict, match and alternative"
       expect row[1..4] == ["{payment.date}", "{payment.customer}", "{payment.amount}"]
       match verdict {
         :certain => expect row.size == 5
-        :uncertain(other) => {
+        :uncertain(other, ending) => {
+          expect (lines_below(text, payment.id).has(stopped_early)) == (ending is :cut_short)
           expect row[4] == "uncertain" and rows[line + 1][0] == "or"
           expect read_match(month.books, rows[line + 1][1]) == other
         }
