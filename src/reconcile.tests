@@ -166,6 +166,19 @@ test "an old match that ties with a cut-short search's is an alternative" {
   expect month.ledger.settled == [[1]] and month.verdicts == [:uncertain([0, 2], :cut_short)]
 }
 
+test "falling back on the old module's matches loses no tie or match that doesn't clash with them" {
+  month = reconciled(
+    [
+      "A,Ash,2027-01-01,60", "B,Ash,2027-01-02,7", "C,Ash,2027-01-03,40", "X,Ash,2027-01-04,20",
+      "Y,Ash,2027-01-05,20", "Z,Ash,2027-01-06,35", "CN,Ash,2027-01-07,-2",
+    ],
+    ["P1,Ash,2027-01-10,100,", "P2,Ash,2027-01-11,20,", "P3,Ash,2027-01-12,33,"],
+    no_effort,
+  )
+  expect month.verdicts == [:unconfirmed, :uncertain([4], :cut_short), :unconfirmed]
+  expect month.ledger.settled == [[0, 2], [3], [5, 6]]
+}
+
 test "however early a search stops, old matches that are as good make a payment uncertain" {
   for seed in 0..3000 {
     month = model.random_month(u64(seed))
