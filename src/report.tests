@@ -229,3 +229,40 @@ test "unless the report says that a search stopped, all that it shows is from so
 
   expect warned > 100 and trusted > 100
 }
+
+fn amounts_in(books: Books, plan: model.Plan) -> List<List<Int>> {
+  plan.map(documents => documents.map(at => books.documents[at].amount.units).sorted())
+}
+
+test "however early a search stops, a known match that no other payment needs isn't overlooked" {
+  set_time_limit(120s)
+  var rivals = 0
+  for seed in 0..3000 {
+    month = model.random_month(u64(seed))
+    plans = month.plans()
+    old_plan = plans[seed % plans.size]
+    effort = Effort { listing_steps: seed % 13, choosing_steps: seed % 151 }
+    found = Reconciliation(month.books, month.named, old_plan, effort)
+    shown = found.ledger.settled
+    listed = candidates(month.books, month.named, effort.listing_steps)
+
+    // These only exchange documents for others of the same amounts.
+    twins = plans.filter(plan => amounts_in(month.books, plan) == amounts_in(month.books, shown))
+    for payer, payment in month.books.payments {
+      known = lines_below(listed, payment.id)
+        .filter(line => not line.starts_with("("))
+        .flat_map(line => read_sum(month.books, line))
+      free = (known + [old_plan[payer]]).filter(documents => {
+        documents.all(at => (found.ledger.settled_by[at] else payer) == payer)
+      })
+
+      for documents in free + twins.map(plan => plan[payer]) {
+        if documents.is_empty() or documents == shown[payer] { continue }
+        expect not shown[payer].is_empty() and found.verdicts[payer] is :uncertain(_, _)
+        rivals += 1
+      }
+    }
+  }
+
+  expect rivals > 500
+}
