@@ -11,13 +11,14 @@
 3. A payment never settles another customer's invoice.
 4. When an equally good alternative is found, the match is marked as uncertain.
 5. No payment is stranded by an earlier choice: unless the search is cut short, the matches explain as much money as any could that follow the references and dates.
-6. A match is never called certain if the search stopped before it could tell.
+6. A match is never called certain if the search stopped before it could tell, and a tie from such a search says that it stopped.
 7. A bookkeeper may post an alternative, so it differs from the match shown. Unless it's "no match", it adds up, is the payer's own, has nothing twice and takes nothing from a certain match.
 
 ## Other rules
 - When there are too many combinations to list, runs of consecutive invoices and credit notes are tried too. Such a run may have a part that cancels out, and its match is always set aside.
 - A search stops after a fixed number of steps, so the same files always give the same report. If it stops early but has found a tie with its best so far, that payment is uncertain and not unconfirmed.
-- If a search that's cut short explains less of a customer's money than those of the old module's matches that follow the references and dates, those are shown instead, as unconfirmed. If it explains just as much, a payment that they treat differently is uncertain.
+- A search that's cut short also tries those of the old module's matches that follow the references and dates, so it explains at least as much. If it explains just as much, a payment that they treat differently is uncertain.
+- However early a search stops, a payment isn't left without a match, or without an "or" line, while the old module or `--candidates` has one for it that no other payment's match needs.
 - The gain can be negative, since the old module may match a payment against a reference or a date. An old match that breaks rule 1, 2 or 3 isn't counted.
 - A payment whose reference names another customer's invoice is left unexplained. A number that isn't in the invoices file is ignored, so the payment is matched as if it hadn't been given.
 - Customers' names that differ only in case, outer spaces or how an accent is encoded are one customer, shown as first spelled. Invoice numbers or payment ids that differ only so are refused as repeats.

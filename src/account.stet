@@ -14,6 +14,11 @@ pub type Candidate = List<Demand>
 
 pub data Candidates { list: List<Candidate>, is_complete: Bool }
 
+// Says whether `whole` takes all that `part` does.
+pub fn includes(whole: Candidate, part: Candidate) -> Bool {
+  part.all(demand => whole.any(other => other.pool == demand.pool and other.count >= demand.count))
+}
+
 pub type Account {
   books: read Books,
   pub readonly pools: List<Pool> = [],
@@ -73,11 +78,21 @@ pub fn Account.candidates(self, payment: Payment, named: [Size], steps: Int) -> 
   }
 }
 
-// Says whether a match from elsewhere follows the references and dates, as the candidates do.
-pub fn Account.permits(self, payment: Payment, named: [Size], documents: [Size]) -> Bool {
-  named.all(at => documents.has(at)) and documents.all(at => {
-    named.has(at) or (not @pool_by_named.has(at) and @books.documents[at].date <= payment.date)
-  })
+// Returns a match from elsewhere as a candidate, if it follows the references and dates.
+pub fn Account.as_candidate(
+  self,
+  payment: Payment,
+  named: [Size],
+  documents: [Size],
+) -> Candidate? {
+  if documents.is_empty() or not named.all(at => documents.has(at)) { return none }
+
+  rest = documents.filter(at => not named.has(at))
+  if rest.any(at => @pool_by_named.has(at) or @books.documents[at].date > payment.date) {
+    return none
+  }
+
+  @candidate(payment, named, rest.map(at => @cents(at)).sorted())
 }
 
 fn Account.candidate(self, payment: Payment, named: [Size], combination: [Int]) -> Candidate {

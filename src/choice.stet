@@ -6,7 +6,9 @@
 // nothing, since a later payment may have any document in the pool that an earlier one may.
 import ./account { Candidate, Pool }
 
-pub data Contender { cents: Int, candidates: List<Candidate> }
+// `fallback` is the position of a candidate to try if the steps run out. There has to be room for
+// all the payments' fallbacks together.
+pub data Contender { cents: Int, candidates: List<Candidate>, fallback: Size? }
 
 // `alternative` is what the payment settles in some other plan that explains as much money. Either
 // list is empty if its plan leaves the payment without a match.
@@ -18,6 +20,11 @@ pub data Choice { explanations: List<Explanation>, is_complete: Bool }
 pub fn choose(pools: [Pool], payments: [Contender], steps: Int) -> Choice {
   var search = Search { pools, payments, steps_left: steps, taken: List.filled(pools.size, 0) }
   search.visit(0)
+  if not search.is_complete {
+    search.try_fallbacks()
+    search.try_single_changes()
+  }
+
   Choice { explanations: search.best.explanations, is_complete: search.is_complete }
 }
 
@@ -111,7 +118,77 @@ fn Search.may_raise_doubt(edit self) -> Bool {
   false
 }
 
+// Tries the plan in which each payment takes its fallback, and those without one take what's left.
+fn Search.try_fallbacks(edit self) {
+  @set_picks(@payments.map(payment => payment.fallback))
+  var cents = 0
+  for at, payment in @payments {
+    if payment.fallback is none {
+      pick = @next_fit(payment, 0) else continue
+      @picks[at] = pick
+      for demand in payment.candidates[pick] { @taken[demand.pool] += demand.count }
+    }
+
+    cents += payment.cents
+  }
+
+  @consider(cents)
+}
+
+// Finds the ties that change one payment's candidate, and leave the rest of the best plan alone.
+fn Search.try_single_changes(edit self) {
+  @set_picks(@best.picks)
+  for at, payment in @payments {
+    if @best.explanations[at].alternative is not none { continue }
+
+    pick = @picks[at] else continue
+    @picks[at] = @other_fit(payment, pick) else continue
+    @consider(@best.cents)
+    @picks[at] = pick
+  }
+}
+
+fn Search.set_picks(edit self, take picks: Picks) {
+  @taken = List.filled(@pools.size, 0)
+  for at, pick in picks {
+    if pick is some(position) {
+      for demand in @payments[at].candidates[position] { @taken[demand.pool] += demand.count }
+    }
+  }
+
+  @picks = picks
+}
+
+// Returns a candidate that needs only what the payment's own pick takes, and what no pick does.
+fn Search.other_fit(self, payment: Contender, pick: Size) -> Size? {
+  held = Map.of(payment.candidates[pick], demand => (demand.pool, demand.count))
+  for other, candidate in payment.candidates {
+    has_room = candidate.all(demand => {
+      extra = demand.count - (held.get(demand.pool) else 0)
+      extra <= 0 or @taken[demand.pool] + extra <= demand.limit
+    })
+
+    if has_room and other != pick { return other }
+  }
+
+  none
+}
+
+// Compares the plan that the picks make with the best so far.
 fn Search.consider(edit self, cents: Int) {
+  claim @best.cents == max(old @best.cents, cents)
+
+  // Only a better plan changes a match, or takes away an alternative.
+  claim if cents <= old @best.cents { keeps(@best.explanations, old @best.explanations) }
+
+  // A plan that's as good gives an alternative to each payment that it treats differently.
+  claim if cents == old @best.cents {
+    every at, tied in deal(@pools, @payments, @picks) {
+      tied.documents == @best.explanations[at].documents
+        or @best.explanations[at].alternative is not none
+    }
+  }
+
   if cents < @best.cents { return }
 
   @steps_left -= @pools.size + @payments.size
@@ -129,6 +206,14 @@ fn Search.consider(edit self, cents: Int) {
     } else {
       tied.alternative
     }
+  }
+}
+
+// The matches are the same, and no alternative is lost.
+spec fn keeps(after: [Explanation], before: [Explanation]) -> Bool {
+  after.size == before.size and every i, was in before {
+    after[i].documents == was.documents
+      and (was.alternative is none or after[i].alternative == was.alternative)
   }
 }
 

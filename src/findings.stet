@@ -1,4 +1,5 @@
 // Runs the searches for one customer. What they find is only proposed, until reconcile records it.
+import ./account { Candidate, includes }
 import ./books { Books }
 import ./choice { Contender, Explanation }
 import ./customers { Customer }
@@ -54,21 +55,23 @@ pub fn Findings.new(
     and every i, at in result.open {
       listed =
         customer.account(books).candidates(books.payments[at], named[at], effort.listing_steps)
-      contenders[i].cents == books.payments[at].amount.units
-        and contenders[i].candidates == listed.list
+      contenders[i].cents == books.payments[at].amount.units and offers(contenders[i], listed.list)
     }
 
-  // If it was cut short, that's passed on. So are its alternatives, unless old matches do better.
-  claim last choice.choose(_, contenders, _) returned chosen
+  // Its matches and alternatives are all passed on, and so is whether it was cut short.
+  claim last choice.choose(_, _, _) returned chosen
+    and result.explanations == chosen.explanations
     and (chosen.is_complete or not result.is_complete)
-    and (keeps(result.explanations, chosen.explanations)
-      or (not result.is_complete
-        and explained(contenders, result.explanations)
-          > explained(contenders, chosen.explanations)))
 
   account = customer.account(books)
   var found = Findings {}, contenders = List<Contender>()
   for at in customer.payments {
+    invariant contenders.size == found.open.size and every i, open in found.open {
+      listed = account.candidates(books.payments[open], named[open], effort.listing_steps)
+      contenders[i].cents == books.payments[open].amount.units
+        and offers(contenders[i], listed.list)
+    }
+
     if reference_settles(books, customer, named, at) {
       found.by_reference.push(at)
       continue
@@ -81,27 +84,15 @@ pub fn Findings.new(
     }
 
     found.open.push(at)
-    contenders.push(Contender {
-      cents: books.payments[at].amount.units,
-      candidates: candidates.list,
-    })
-
+    old_match = account.as_candidate(books.payments[at], named[at], old_matches[at])
+    contenders.push(contender(books.payments[at].amount.units, candidates.list, old_match))
     if not candidates.is_complete { found.is_complete = false }
   }
 
   chosen = choice.choose(account.pools, contenders, effort.choosing_steps)
   if chosen.explanations.size != contenders.size { panic("the choice left out a payment") }
-  if found.is_complete and chosen.is_complete {
-    return Findings { ..found, explanations: chosen.explanations }
-  }
-
-  fallback = found.open.map(at => {
-    is_permitted = account.permits(books.payments[at], named[at], old_matches[at])
-    Explanation { documents: if is_permitted { old_matches[at] } else { [] }, alternative: none }
-  })
-
-  explanations = better_of(contenders, chosen.explanations, fallback)
-  Findings { ..found, explanations, is_complete: false }
+  is_complete = found.is_complete and chosen.is_complete
+  Findings { ..found, explanations: chosen.explanations, is_complete }
 }
 
 // What the reference names adds up, and nothing else can take it, so the match stands however the
@@ -111,57 +102,20 @@ fn reference_settles(books: Books, customer: Customer, named: [List<Size>], at: 
     and ledger.can_explain(books, books.payments[at], named[at])
 }
 
-// The matches are the same, and no alternative is lost.
-spec fn keeps(after: [Explanation], before: [Explanation]) -> Bool {
-  after.size == before.size and every i, was in before {
-    after[i].documents == was.documents
-      and (was.alternative is none or after[i].alternative == was.alternative)
+// The old module's match is the fallback, so a search that's cut short does at least as well. It's
+// only added to a list that was cut short, since a whole one has it, less any part that cancels
+// out.
+fn contender(cents: Int, listed: [Candidate], old_match: Candidate?) -> Contender {
+  claim result.cents == cents and offers(result, listed)
+
+  known = old_match else return Contender { cents, candidates: listed, fallback: none }
+  if listed.find_where(candidate => includes(known, candidate)) is some(pick) {
+    return Contender { cents, candidates: listed, fallback: pick }
   }
+
+  Contender { cents, candidates: listed + [known], fallback: listed.size }
 }
 
-// A search that's cut short can do worse than the old module did, or miss that it did as well.
-fn better_of(
-  payments: [Contender],
-  chosen: [Explanation],
-  fallback: [Explanation],
-) -> List<Explanation> {
-  require chosen.size == payments.size and fallback.size == payments.size
-  claim if explained(payments, fallback) > explained(payments, chosen) {
-    result == fallback
-  } else {
-    keeps(result, chosen)
-  }
-
-  claim if explained(payments, fallback) == explained(payments, chosen) {
-    every i, other in fallback {
-      other.documents == result[i].documents or result[i].alternative is not none
-    }
-  }
-
-  lead = explained(payments, chosen) - explained(payments, fallback)
-  if lead < 0 { return fallback }
-  if lead > 0 { return chosen }
-
-  var explanations = copy chosen
-  for i, other in fallback {
-    if chosen[i].alternative is none and other.documents != chosen[i].documents {
-      explanations[i].alternative = other.documents
-    }
-  }
-
-  explanations
-}
-
-fn explained(payments: [Contender], explanations: [Explanation]) -> Int {
-  require explanations.size == payments.size
-  claim result == range_list(0, payments.size).sum(i => {
-    if explanations[i].documents.is_empty() { 0 } else { payments[i].cents }
-  })
-
-  var cents = 0
-  for i, payment in payments {
-    if not explanations[i].documents.is_empty() { cents += payment.cents }
-  }
-
-  cents
+spec fn offers(payment: Contender, listed: [Candidate]) -> Bool {
+  payment.candidates.first_items(listed.size) == listed
 }

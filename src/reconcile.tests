@@ -196,11 +196,12 @@ test "however early a search stops, old matches that are as good make a payment 
 test "however early a search stops, it explains as much as the old matches that are allowed" {
   for seed in 0..3000 {
     month = model.random_month(u64(seed))
-    plans = month.plans()
-    old_plan = plans[seed % plans.size]
-    effort = Effort { listing_steps: seed % 7, choosing_steps: seed % 61 }
-    found = Reconciliation(month.books, month.named, old_plan, effort)
-    expect month.explained(found.ledger.settled) >= month.explained(old_plan)
+    for plans in [month.plans(), month.plans(with_padded: true)] {
+      old_plan = plans[seed % plans.size]
+      effort = Effort { listing_steps: seed % 7, choosing_steps: seed % 61 }
+      found = Reconciliation(month.books, month.named, old_plan, effort)
+      expect month.explained(found.ledger.settled) >= month.explained(old_plan)
+    }
   }
 }
 
