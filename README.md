@@ -46,7 +46,7 @@ Both files are UTF-8 CSV with a heading row, and other columns are ignored. Date
 | Invoices | `number`, `customer`, `date` and `amount`, which is what's still open. It's negative for a credit note. |
 | Payments | `id`, `customer`, `date`, `amount` and `reference`, which may be empty |
 
-The exit code is 0 if the report was printed, 1 if the Python module failed, 2 for a mistake in the command or the files, and 3 if output was lost. No file is changed.
+The exit code is 0 if the report was printed, 1 if the Python module failed, 2 for a mistake in the command or the files, and 3 if output was lost. It's 101 after a panic, which is also how it ends if Python crashes or returns something other than lists of numbers. No file is changed.
 
 ## How it chooses
 - A match has everything that the payment's reference names. What a customer's reference names is kept from that customer's other payments.
@@ -63,7 +63,7 @@ The exit code is 0 if the report was printed, 1 if the Python module failed, 2 f
 How soon a customer's search is cut short depends on the amounts and the payments too. It has been seen with 30 open invoices and credit notes and 4 payments, with 26 and 2 payments, with 20 invoices for round amounts, and with 15 that 50 payments compete for. A payment that's known to have a tie is then shown as uncertain, with a third line which says that the search stopped early. Its two matches are as good as each other, but there may be a better one than either.
 
 ## The old module
-legacy/invoice_matcher.py is a stand-in, since the real module wasn't supplied. To use the real one, put it there, and adapt the two calls in src/old_module.py. It runs in a sandbox, with no access to your files or the network.
+legacy/invoice_matcher.py is a stand-in, since the real module wasn't supplied. To use the real one, put it there, and adapt the two calls in src/old_module.py. The tests in src/old_module.tests then show where it reads a reference differently. It runs in a sandbox, with no access to your files or the network.
 
 ## What's proved, and what's tested
 The proofs start after the files and references are read, and stop at the finished result that the report is printed from.
@@ -88,4 +88,5 @@ The proofs start after the files and references are read, and stop at the finish
 | After it's cut short, an alternative is as good as the match shown, the old module's matches are used if they do better or tie, and no known match that's free is overlooked | On 3,000 small months |
 | `--candidates` prints every candidate and nothing else. If it says that there may be more, those that it prints still add up and follow the references and dates. They don't go through the ledger | Its lines are read back, on 3,000 small months |
 | The report and the comparison show the finished result | They're read back, on 2,000 small months, and on a month of 6,000 payments whose true matches are known |
-| Reading the files and references, telling customers apart by name, the reason that a payment is unexplained, and the exit codes | Examples |
+| Headings, the values that a row can hold, and the stand-in's reading of references | Examples, and drawn cases |
+| The rest of reading the files, telling customers apart by name, the reason that a payment is unexplained, and the exit codes | Examples |
