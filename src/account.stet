@@ -1,6 +1,7 @@
 // One customer's documents, and the candidates among them for each of that customer's payments.
 import ./books { Books, Payment }
 import ./combinations { Combination }
+import ./references { Reference }
 
 // The positions of documents that can stand in for each other, oldest first: those of one amount
 // that no reference names. A document that's named has a pool to itself.
@@ -57,7 +58,8 @@ fn Account.issued_by(self, payment: Payment, documents: [Size]) -> [Size] {
 }
 
 // Every candidate has all that the payment's reference names, and unnamed documents for the rest.
-pub fn Account.candidates(self, payment: Payment, named: [Size], steps: Int) -> Candidates {
+pub fn Account.candidates(self, payment: Payment, reference: Reference, steps: Int) -> Candidates {
+  named = reference.named
   if named.any(at => not @pool_by_named.has(at)) {
     return Candidates { list: [], is_complete: true }  // It names another customer's invoice.
   }
@@ -82,9 +84,10 @@ pub fn Account.candidates(self, payment: Payment, named: [Size], steps: Int) -> 
 pub fn Account.as_candidate(
   self,
   payment: Payment,
-  named: [Size],
+  reference: Reference,
   documents: [Size],
 ) -> Candidate? {
+  named = reference.named
   if documents.is_empty() or not named.all(at => documents.has(at)) { return none }
 
   rest = documents.filter(at => not named.has(at))

@@ -16,7 +16,7 @@ fn candidates_for(amount: Str, named: [Size]) -> List<Text> {
     ["P,Ash,2027-01-10,{amount},"],
   )
   account = Account(month, [0, 1, 2, 3, 4, 5], Set.of<Size>([4]))
-  account.candidates(month.payments[0], named, 1000).list.map(candidate => {
+  account.candidates(month.payments[0], Reference { named }, 1000).list.map(candidate => {
     candidate
       .map(demand => {
         pool = account.pools[demand.pool][..demand.limit]

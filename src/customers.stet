@@ -1,6 +1,7 @@
 // Splits the books by customer, since no match crosses from one to another.
 import ./account { Account }
 import ./books { Books }
+import ./references { Reference }
 
 // Everything here is a position in the books, and the lists are oldest first.
 pub data Customer {
@@ -10,7 +11,7 @@ pub data Customer {
 }
 
 // Returns the customers who have paid something.
-pub fn all(books: Books, named: [List<Size>]) -> List<Customer> {
+pub fn all(books: Books, references: [Reference]) -> List<Customer> {
   // Every payment is listed, and only once.
   claim every at in 0..books.payments.size {
     any customer in result { customer.payments.has(at) }
@@ -29,7 +30,7 @@ pub fn all(books: Books, named: [List<Size>]) -> List<Customer> {
 
     edit customer = by_name.get_or_insert(payment.customer, Customer {})
     customer.payments.push(at)
-    for document in named[at] { customer.times_named.increment(document) }
+    for document in references[at].named { customer.times_named.increment(document) }
   }
 
   for at, document in books.documents {

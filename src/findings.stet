@@ -4,6 +4,7 @@ import ./books { Books }
 import ./choice { Contender, Explanation }
 import ./customers { Customer }
 import ./ledger
+import ./references { Reference }
 
 // How many steps a search may take. Without a limit, a few dozen invoices could take years.
 pub data Effort { listing_steps: Int, choosing_steps: Int }
@@ -26,26 +27,27 @@ pub spec fn Findings.covers(self, payment: Size) -> Bool {
 pub fn Findings.new(
   books: Books,
   customer: Customer,
-  named: [List<Size>],
+  references: [Reference],
   old_matches: [List<Size>],
   effort: Effort,
 ) -> Findings {
   claim result.by_reference
-    == customer.payments.filter(at => reference_settles(books, customer, named, at))
+    == customer.payments.filter(at => reference_settles(books, customer, references, at))
   claim every at: Size { result.covers(at) == customer.payments.has(at) }
   claim if customers.is_rising(customer.payments) { customers.is_rising(result.open) }
   claim result.explanations.size == result.open.size
 
   // A list of candidates that was cut short is never taken for a whole one.
   claim every at in result.without_candidates {
-    listed = customer.account(books).candidates(books.payments[at], named[at], effort.listing_steps)
+    listed =
+      customer.account(books).candidates(books.payments[at], references[at], effort.listing_steps)
     listed.is_complete and listed.list.is_empty()
   }
 
   claim if result.is_complete {
     every at in result.open {
       customer.account(books)
-        .candidates(books.payments[at], named[at], effort.listing_steps).is_complete
+        .candidates(books.payments[at], references[at], effort.listing_steps).is_complete
     }
   }
 
@@ -54,7 +56,7 @@ pub fn Findings.new(
     and contenders.size == result.open.size
     and every i, at in result.open {
       listed =
-        customer.account(books).candidates(books.payments[at], named[at], effort.listing_steps)
+        customer.account(books).candidates(books.payments[at], references[at], effort.listing_steps)
       contenders[i].cents == books.payments[at].amount.units and offers(contenders[i], listed.list)
     }
 
@@ -67,24 +69,24 @@ pub fn Findings.new(
   var found = Findings {}, contenders = List<Contender>()
   for at in customer.payments {
     invariant contenders.size == found.open.size and every i, open in found.open {
-      listed = account.candidates(books.payments[open], named[open], effort.listing_steps)
+      listed = account.candidates(books.payments[open], references[open], effort.listing_steps)
       contenders[i].cents == books.payments[open].amount.units
         and offers(contenders[i], listed.list)
     }
 
-    if reference_settles(books, customer, named, at) {
+    if reference_settles(books, customer, references, at) {
       found.by_reference.push(at)
       continue
     }
 
-    candidates = account.candidates(books.payments[at], named[at], effort.listing_steps)
+    candidates = account.candidates(books.payments[at], references[at], effort.listing_steps)
     if candidates.list.is_empty() and candidates.is_complete {
       found.without_candidates.push(at)
       continue
     }
 
     found.open.push(at)
-    old_match = account.as_candidate(books.payments[at], named[at], old_matches[at])
+    old_match = account.as_candidate(books.payments[at], references[at], old_matches[at])
     contenders.push(contender(books.payments[at].amount.units, candidates.list, old_match))
     if not candidates.is_complete { found.is_complete = false }
   }
@@ -97,9 +99,10 @@ pub fn Findings.new(
 
 // What the reference names adds up, and nothing else can take it, so the match stands however the
 // search ends.
-fn reference_settles(books: Books, customer: Customer, named: [List<Size>], at: Size) -> Bool {
-  named[at].all(document => customer.times_named[document] == 1)
-    and ledger.can_explain(books, books.payments[at], named[at])
+fn reference_settles(books: Books, customer: Customer, references: [Reference], at: Size) -> Bool {
+  named = references[at].named
+  named.all(document => customer.times_named[document] == 1)
+    and ledger.can_explain(books, books.payments[at], named)
 }
 
 // The old module's match is the fallback, so a search that's cut short does at least as well. It's

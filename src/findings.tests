@@ -3,11 +3,11 @@ import random
 import ./helpers { books_of }
 import ./wide_model
 
-fn finishes(month: Books, named: [List<Size>]) -> Bool {
-  old_matches = named.map(_ => List<Size>())
+fn finishes(month: Books, references: [Reference]) -> Bool {
+  old_matches = references.map(_ => List<Size>())
   customers
-    .all(month, named)
-    .all(customer => Findings(month, customer, named, old_matches, usual_effort).is_complete)
+    .all(month, references)
+    .all(customer => Findings(month, customer, references, old_matches, usual_effort).is_complete)
 }
 
 // The payments come after all the documents, and have no references.
@@ -15,13 +15,13 @@ fn finishes_amounts(documents: [Int], payments: [Int]) -> Bool {
   document_rows = List.filled_by(documents.size, i => "D{i},Ash,2027-01-01,{documents[i]}")
   payment_rows = List.filled_by(payments.size, i => "P{i},Ash,2027-01-02,{payments[i]},")
   month = books_of(document_rows.map(row => row[..]), payment_rows.map(row => row[..]))
-  finishes(month, payments.map(_ => List<Size>()))
+  finishes(month, payments.map(_ => Reference {}))
 }
 
 test "the usual steps are enough for the drawn months with up to 25 documents" {
   for seed in 0..480 {
     month = wide_model.random_month(seed)
-    expect month.books.documents.size > 25 or finishes(month.books, month.named)
+    expect month.books.documents.size > 25 or finishes(month.books, month.references)
   }
 }
 

@@ -9,6 +9,7 @@ import ./books { Books, Document, Payment }
 import ./findings
 import ./old_module
 import ./reconcile { Reconciliation }
+import ./references
 import ./report
 
 // Works out which invoices a month's payments settled.
@@ -35,12 +36,14 @@ fn read_rows<T: csv.Csv + Owned>(file: cli.File) -> List<T> {
 }
 
 fn report_on(month: Books, options: Options) -> Text {
-  named = old_module.named_documents(month)
+  quoted = references.all(month, old_module.named_documents(month))
   effort = findings.usual_effort
-  if options.candidates { return report.candidates(month, named, effort.listing_steps) }
+  if options.candidates {
+    return report.candidates(month, quoted, effort.listing_steps)
+  }
 
   old_way = old_module.old_matches(month)
-  new_way = Reconciliation(month, named, old_way.ledger.settled, effort)
+  new_way = Reconciliation(month, quoted, old_way.ledger.settled, effort)
   report.matches(new_way) + report.comparison(new_way, old_way)
 }
 

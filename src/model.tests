@@ -3,8 +3,9 @@
 import random
 import ./books { Books }
 import ./helpers { books_of }
+import ./references { Reference }
 
-pub data Month { books: Books, named: List<List<Size>> }
+pub data Month { books: Books, references: List<Reference> }
 
 // For each payment, the documents that it settles.
 pub type Plan = List<List<Size>>
@@ -12,7 +13,7 @@ pub type Plan = List<List<Size>>
 // Amounts and dates come from a few values, so that ties and clashes are common.
 pub fn random_month(seed: u64) -> Month {
   var rng = random.new(seed), documents = List<Text>(), payments = List<Text>()
-  var named = List<List<Size>>()
+  var references = List<Reference>()
   spread = 3 + rng.below(12)
   for n in 0..1 + rng.below(8) {
     amount = if rng.below(5) == 0 { -rng.below(spread) } else { 1 + rng.below(spread) }
@@ -23,10 +24,10 @@ pub fn random_month(seed: u64) -> Month {
     payments.push("P{n},{customer_and_date(edit rng, 2)},{1 + rng.below(spread * 3 / 2)},")
     var names = Set<Size>()
     while rng.below(5) == 0 { _ = names.add(rng.below(documents.size)) }
-    named.push(names.keys().sorted())
+    references.push(Reference { named: names.keys().sorted() })
   }
 
-  Month { books: books_of(documents.map(row => row[..]), payments.map(row => row[..])), named }
+  Month { books: books_of(documents.map(row => row[..]), payments.map(row => row[..])), references }
 }
 
 fn customer_and_date(edit rng: random.Rng, first_day: Int) -> Text {
@@ -44,23 +45,24 @@ fn Month.total(self, documents: [Size]) -> Int {
 }
 
 fn Month.is_reserved(self, at: Size) -> Bool {
-  any payer in 0..@named.size {
-    @named[payer].has(at) and @books.payments[payer].customer == @books.documents[at].customer
+  any payer in 0..@references.size {
+    @references[payer].named.has(at)
+      and @books.payments[payer].customer == @books.documents[at].customer
   }
 }
 
 pub fn Month.allows(self, payer: Size, documents: [Size]) -> Bool {
   payment = @books.payments[payer]
-  unnamed = documents.filter(at => not @named[payer].has(at))
+  unnamed = documents.filter(at => not @references[payer].named.has(at))
   @total(documents) == payment.amount.units
     and documents.all(at => @books.documents[at].customer == payment.customer)
-    and @named[payer].all(at => documents.has(at))
+    and @references[payer].named.all(at => documents.has(at))
     and unnamed.all(at => @books.documents[at].date <= payment.date and not @is_reserved(at))
 }
 
 // Some of the documents that the reference doesn't name cancel out.
 fn Month.is_padded(self, payer: Size, documents: [Size]) -> Bool {
-  unnamed = documents.filter(at => not @named[payer].has(at))
+  unnamed = documents.filter(at => not @references[payer].named.has(at))
   subsets(unnamed).any(part => not part.is_empty() and @total(part) == 0)
 }
 

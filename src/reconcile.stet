@@ -4,6 +4,7 @@ import ./choice { Explanation }
 import ./customers { Customer }
 import ./findings { Effort, Findings }
 import ./ledger { Ledger }
+import ./references { Reference }
 
 pub type Verdict =
   | certain
@@ -51,32 +52,32 @@ pub type Reconciliation {
     }
   }
 
-// For each payment, `named` has the documents that its reference names, and `old_matches` has those
-// that the old module settled with it, as its ledger accepted them.
+// For each payment, `old_matches` has the documents that the old module settled with it, as its
+// ledger accepted them.
 pub fn Reconciliation.new(
   books: Books,
-  named: [List<Size>],
+  references: [Reference],
   old_matches: [List<Size>],
   effort: Effort,
 ) -> Reconciliation {
   claim result.ledger.books == books
-  claim every customer in customers.all(books, named) {
-    result.reports(Findings(books, customer, named, old_matches, effort), named)
+  claim every customer in customers.all(books, references) {
+    result.reports(Findings(books, customer, references, old_matches, effort), references)
   }
 
-  payers = customers.all(books, named)
-  found = payers.map(customer => Findings(books, customer, named, old_matches, effort))
+  payers = customers.all(books, references)
+  found = payers.map(customer => Findings(books, customer, references, old_matches, effort))
   verdicts = List.filled(books.payments.size, Verdict.unconfirmed)
   var month = Reconciliation { ledger: Ledger(books), verdicts }
   for done, customer in payers {
-    invariant every i in 0..done { month.reports(found[i], named) }
+    invariant every i in 0..done { month.reports(found[i], references) }
 
     // No two customers share a payment, so this leaves the earlier verdicts alone.
     spec before = month
-    month.add_customer(customer, found[done], named)
-    prove every i in 0..done { month.reports(found[i], named) } by {
+    month.add_customer(customer, found[done], references)
+    prove every i in 0..done { month.reports(found[i], references) } by {
       prove every at in payers[i].payments { not customer.payments.has(at) }
-      still_reports(before, month, found[i], named)
+      still_reports(before, month, found[i], references)
     }
   }
 
@@ -84,9 +85,9 @@ pub fn Reconciliation.new(
 }
 
 // The matches and verdicts for a customer's payments are just what the search found.
-spec fn Reconciliation.reports(self, found: Findings, named: [List<Size>]) -> Bool {
+spec fn Reconciliation.reports(self, found: Findings, references: [Reference]) -> Bool {
   (every at in found.by_reference {
-    @verdicts.get(at) is some(:certain) and @ledger.settled.get(at) == named.get(at)
+    @verdicts.get(at) is some(:certain) and @ledger.settled.get(at) == references.get(at)?.named
   })
     and (every at in found.without_candidates { @verdicts.get(at) is some(:unexplained(_)) })
     and found.explanations.size == found.open.size
@@ -113,30 +114,30 @@ proof fn still_reports(
   before: Reconciliation,
   after: Reconciliation,
   found: Findings,
-  named: [List<Size>],
+  references: [Reference],
 ) {
-  require before.reports(found, named)
+  require before.reports(found, references)
   require every at in 0..before.verdicts.size {
     if found.covers(at) { after.agrees_on(at, before) }
   }
 
-  claim after.reports(found, named)
+  claim after.reports(found, references)
 }
 
 fn Reconciliation.add_customer(
   edit self,
   customer: Customer,
   found: Findings,
-  named: [List<Size>],
+  references: [Reference],
 ) {
   require found.explanations.size == found.open.size
-  claim if customers.is_rising(found.open) { @reports(found, named) }
+  claim if customers.is_rising(found.open) { @reports(found, references) }
   claim @ledger.books == old @ledger.books
   claim every at in 0..@verdicts.size { found.covers(at) or @agrees_on(at, old self) }
 
-  for at in found.by_reference { @record(at, named[at], :certain) }
+  for at in found.by_reference { @record(at, references[at].named, :certain) }
   for at in found.without_candidates {
-    @record(at, [], :unexplained(why_no_candidates(customer, named[at])))
+    @record(at, [], :unexplained(why_no_candidates(customer, references[at].named)))
   }
 
   for i, at in found.open {

@@ -7,7 +7,8 @@ import ./wide_model
 fn reconciled(documents: [Str], payments: [Str], effort: Effort = usual_effort) -> Reconciliation {
   month = books_of(documents, payments)
   old_way = old_module.old_matches(month)
-  Reconciliation(month, old_module.named_documents(month), old_way.ledger.settled, effort)
+  quoted = references.all(month, old_module.named_documents(month))
+  Reconciliation(month, quoted, old_way.ledger.settled, effort)
 }
 
 test "an early payment leaves room for a later one" {
@@ -184,7 +185,7 @@ test "however early a search stops, old matches that are as good make a payment 
     month = model.random_month(u64(seed))
     effort = Effort { listing_steps: seed % 7, choosing_steps: seed % 61 }
     for old_plan in month.plans() {
-      found = Reconciliation(month.books, month.named, old_plan, effort)
+      found = Reconciliation(month.books, month.references, old_plan, effort)
       if month.explained(found.ledger.settled) != month.explained(old_plan) { continue }
       for payment, documents in found.ledger.settled {
         expect documents == old_plan[payment] or found.verdicts[payment] is :uncertain(_, _)
@@ -199,7 +200,7 @@ test "however early a search stops, it explains as much as the old matches that 
     for plans in [month.plans(), month.plans(with_padded: true)] {
       old_plan = plans[seed % plans.size]
       effort = Effort { listing_steps: seed % 7, choosing_steps: seed % 61 }
-      found = Reconciliation(month.books, month.named, old_plan, effort)
+      found = Reconciliation(month.books, month.references, old_plan, effort)
       expect month.explained(found.ledger.settled) >= month.explained(old_plan)
     }
   }
@@ -208,7 +209,7 @@ test "however early a search stops, it explains as much as the old matches that 
 test "small months agree with the model" {
   for seed in 0..3000 {
     month = model.random_month(u64(seed))
-    found = Reconciliation(month.books, month.named, month.blind_plan(), usual_effort)
+    found = Reconciliation(month.books, month.references, month.blind_plan(), usual_effort)
     best = month.best_plans()
     expect best.has(found.ledger.settled)
     for payment, documents in found.ledger.settled {
@@ -231,7 +232,7 @@ fn expect_verdict(verdict: Verdict, documents: [Size], best: [List<Size>]) {
 test "however early a search stops, what it calls certain or unexplained is so" {
   for seed in 0..3000 {
     month = model.random_month(u64(seed))
-    found = Reconciliation(month.books, month.named, month.blind_plan(), Effort {
+    found = Reconciliation(month.books, month.references, month.blind_plan(), Effort {
       listing_steps: seed % 7,
       choosing_steps: seed % 61,
     })
@@ -258,7 +259,7 @@ test "however early a search stops, an alternative is from a plan that explains 
       Effort { listing_steps: seed % 13, choosing_steps: seed % 151 },
     ]
     for effort in efforts {
-      found = Reconciliation(month.books, month.named, old_plan, effort)
+      found = Reconciliation(month.books, month.references, old_plan, effort)
       cents = month.explained(found.ledger.settled)
       as_good = plans.filter(plan => month.explained(plan) == cents)
       for payment, verdict in found.verdicts {
@@ -283,7 +284,7 @@ fn keeps_certain_matches(plan: model.Plan, found: Reconciliation) -> Bool {
 const unlimited = Effort { listing_steps: Int.max_value(), choosing_steps: Int.max_value() }
 
 fn without_old_matches(month: model.Month, effort: Effort) -> Reconciliation {
-  Reconciliation(month.books, month.named, month.named.map(_ => List<Size>()), effort)
+  Reconciliation(month.books, month.references, month.references.map(_ => List<Size>()), effort)
 }
 
 test "customers with 15 to 30 documents agree with the wide model, tie for tie" {

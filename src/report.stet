@@ -5,6 +5,7 @@ import ./books { Books, Money }
 import ./customers
 import ./old_module { OldMatches }
 import ./reconcile { Reconciliation }
+import ./references { Reference }
 
 type Row = List<Text>
 
@@ -71,12 +72,12 @@ pub fn comparison(month: Reconciliation, old_way: OldMatches) -> Text {
 }
 
 // Lists what each payment could be by itself, before any choice is made among the payments.
-pub fn candidates(books: Books, named: [List<Size>], steps: Int) -> Text {
+pub fn candidates(books: Books, references: [Reference], steps: Int) -> Text {
   var text = ""
-  for customer in customers.all(books, named) {
+  for customer in customers.all(books, references) {
     account = customer.account(books)
     for at in customer.payments {
-      listed = account.candidates(books.payments[at], named[at], steps)
+      listed = account.candidates(books.payments[at], references[at], steps)
       var rows: List<Row> =
         listed.list.map(candidate => ["", choices_in(books, account.pools, candidate)])
       if not listed.is_complete { rows.push(["", "(there may be more)"]) }

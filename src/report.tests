@@ -44,7 +44,7 @@ test "the printed candidates are the model's, unless they say that there may be 
   for seed in 0..3000 {
     month = model.random_month(u64(seed))
     for steps in [seed % 13, 1_000_000] {
-      text = candidates(month.books, month.named, steps)
+      text = candidates(month.books, month.references, steps)
       for payer, payment in month.books.payments {
         var lines = lines_below(text, payment.id)
         is_cut_short = lines.last() == "(there may be more)"
@@ -71,7 +71,7 @@ test "a list of candidates that's cut short says so, even if it's empty" {
     ["A,Ash,2027-01-01,60", "B,Ash,2027-01-02,100", "C,Ash,2027-01-03,40", "D,Ash,2027-01-04,7"],
     ["P1,Ash,2027-01-10,100,", "P2,Ash,2027-01-11,107,"],
   )
-  expect candidates(month, [[], []], 1) == """
+  expect candidates(month, [Reference {}, Reference {}], 1) == """
     P1  2027-01-10  Ash  100.00
       B
       (there may be more)
@@ -99,7 +99,7 @@ test "each payment is printed once, with its own verdict, match and alternative"
   for seed in 0..2000 {
     month = model.random_month(u64(seed))
     effort = Effort { listing_steps: seed % 13, choosing_steps: seed % 151 }
-    found = Reconciliation(month.books, month.named, month.blind_plan(), effort)
+    found = Reconciliation(month.books, month.references, month.blind_plan(), effort)
     text = matches(found)
     matched = rows_under(text, "Matched")
     set_aside = rows_under(text, "Set aside")
@@ -159,7 +159,7 @@ test "the comparison counts each version's matches, and lists where they differ"
     for at, documents in old_plan { expect documents.is_empty() or ledger.settle(at, documents) }
 
     effort = Effort { listing_steps: seed % 13, choosing_steps: seed % 151 }
-    found = Reconciliation(month.books, month.named, old_plan, effort)
+    found = Reconciliation(month.books, month.references, old_plan, effort)
     text = comparison(found, OldMatches { ledger, refused: 0 })
     before = old_plan.map(documents => min(documents.size, 1))
     after = found.ledger.settled.map(documents => min(documents.size, 1))
@@ -196,7 +196,7 @@ test "a tie from a search that was cut short says so" {
     ["P1,Ash,2027-01-10,100,", "P2,Ash,2027-01-11,203,"],
   )
   effort = Effort { listing_steps: 1, choosing_steps: 1000 }
-  text = matches(Reconciliation(month, [[], []], [[], []], effort))
+  text = matches(Reconciliation(month, [Reference {}, Reference {}], [[], []], effort))
   expect lines_below(text, "P1") == ["or           B", stopped_early]
 }
 
@@ -205,7 +205,7 @@ test "unless the report says that a search stopped, all that it shows is from so
   for seed in 0..3000 {
     month = model.random_month(u64(seed))
     effort = Effort { listing_steps: seed % 13, choosing_steps: seed % 151 }
-    found = Reconciliation(month.books, month.named, month.blind_plan(), effort)
+    found = Reconciliation(month.books, month.references, month.blind_plan(), effort)
     text = matches(found)
     best = month.best_plans()
     for at, payment in month.books.payments {
@@ -242,9 +242,9 @@ test "however early a search stops, a known match that no other payment needs is
     plans = month.plans()
     old_plan = plans[seed % plans.size]
     effort = Effort { listing_steps: seed % 13, choosing_steps: seed % 151 }
-    found = Reconciliation(month.books, month.named, old_plan, effort)
+    found = Reconciliation(month.books, month.references, old_plan, effort)
     shown = found.ledger.settled
-    listed = candidates(month.books, month.named, effort.listing_steps)
+    listed = candidates(month.books, month.references, effort.listing_steps)
 
     // These only exchange documents for others of the same amounts.
     twins = plans.filter(plan => amounts_in(month.books, plan) == amounts_in(month.books, shown))

@@ -4,10 +4,11 @@
 import random
 import ./helpers { books_of }
 import ./model { Month }
+import ./references { Reference }
 
 // Most payments are for their own share of the documents, and a few compete for other payments'.
 pub fn random_month(seed: Int) -> Month {
-  var rng = random.new(u64(seed)), payments = List<Text>(), named = List<List<Size>>()
+  var rng = random.new(u64(seed)), payments = List<Text>(), references = List<Reference>()
   amounts = random_amounts(edit rng, 15 + seed % 16)
   payment_count = 4 + rng.below(4)
   payers = amounts.map(_ => rng.below(payment_count + 1))
@@ -21,13 +22,13 @@ pub fn random_month(seed: Int) -> Month {
     if amount <= 0 { continue }
 
     payments.push("P{payer},Ash,2027-01-{last_day.zero_pad(2)},{amount},")
-    named.push(paid.filter(_ => rng.below(20) == 0))
+    references.push(Reference { named: paid.filter(_ => rng.below(20) == 0) })
   }
 
   documents =
     List.filled_by(amounts.size, at => { "D{at},Ash,2027-01-{(at + 1).zero_pad(2)},{amounts[at]}" })
 
-  Month { books: books_of(documents.map(row => row[..]), payments.map(row => row[..])), named }
+  Month { books: books_of(documents.map(row => row[..]), payments.map(row => row[..])), references }
 }
 
 // The spread grows with the count, so that ties by chance are neither rare nor everywhere. Some
