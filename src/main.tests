@@ -24,6 +24,10 @@ fn paid() -> u8 {
   main()
 }
 
+fn set_invoices(rows: Str) {
+  Fs.files["invoices"] = concat(["number,customer,date,amount\n", rows])
+}
+
 fn set_payments(rows: Str) {
   Fs.files["payments"] = concat(["id,customer,date,amount,reference\n", rows])
 }
@@ -196,4 +200,121 @@ test "a row is either reported on or refused as a mistake, whatever it holds" (
 
   code = paid()
   expect (code == 0 and Stdout.out.contains("\nGain")) or (code == 2 and Stdout.out == "")
+}
+
+test "a payment for an invoice that's no longer open doesn't settle another" {
+  set_invoices("INV-1001,Ashby,2026-12-01,95.00\n")
+  set_payments("P1,Ashby,2026-12-14,95.00,INV-900\n")
+  expect paid() == 0
+  expect Stdout.out == """
+    Unexplained
+    P1  2026-12-14  Ashby  95.00  the reference quotes a number that isn't open
+
+    What the old module chose instead
+    P1  2026-12-14  Ashby  95.00  INV-1001
+
+    Comparison                   payments   money
+    Received                            1   95.00
+    Explained by the old module         1   95.00
+    Explained by this version           0    0.00
+      certain                           0    0.00
+      set aside                         0    0.00
+    Gain                               -1  -95.00
+
+    """
+}
+
+test "a payment that quotes a closed number keeps what it names, and competes for nothing else" {
+  set_invoices("""
+    INV-1001,Ashby,2026-12-01,95.00
+    INV-1002,Ashby,2026-12-02,95.00
+    INV-1003,Birch,2026-12-01,60.00
+    """)
+  set_payments("""
+    P1,Ashby,2026-12-14,190.00,Invoice #900 and INV-1001
+    P2,Ashby,2026-12-15,95.00,
+    P3,Birch,2026-12-16,60.00,inv 0901
+    P4,Birch,2026-12-17,60.00,
+    """)
+  expect paid() == 0
+  expect Stdout.out == """
+    Matched
+    P2  2026-12-15  Ashby  95.00  INV-1002
+    P4  2026-12-17  Birch  60.00  INV-1003
+
+    Unexplained
+    P1  2026-12-14  Ashby  190.00  the reference quotes a number that isn't open
+    P3  2026-12-16  Birch   60.00  the reference quotes a number that isn't open
+
+    What the old module chose instead
+    P1  2026-12-14  Ashby  190.00  INV-1001 + INV-1002
+    P2  2026-12-15  Ashby   95.00  no match
+    P3  2026-12-16  Birch   60.00  INV-1003
+    P4  2026-12-17  Birch   60.00  no match
+
+    Comparison                   payments   money
+    Received                            4  405.00
+    Explained by the old module         2  250.00
+    Explained by this version           2  155.00
+      certain                           2  155.00
+      set aside                         0    0.00
+    Gain                                0  -95.00
+
+    """
+
+  Stdout.out = ""
+  Env.arguments = ["--candidates", "invoices", "payments"]
+  expect main() == 0
+  expect Stdout.out == """
+    P1  2026-12-14  Ashby  190.00
+      (none)
+    P2  2026-12-15  Ashby  95.00
+      INV-1002
+    P3  2026-12-16  Birch  60.00
+      (none)
+    P4  2026-12-17  Birch  60.00
+      INV-1003
+
+    """
+}
+
+test "a closed number doesn't spoil a reference that adds up, or hide a worse reason" {
+  set_invoices("""
+    INV-1001,Ashby,2026-12-01,95.00
+    INV-1002,Ashby,2026-12-01,41.00
+    INV-1003,Ashby,2026-12-01,300.00
+    INV-1004,Ashby,2026-12-01,7.00
+    INV-1005,Ashby,2026-12-01,58.00
+    INV-1006,Birch,2026-12-01,20.00
+    INV-1007,Ashby,2026-12-01,13.00
+    """)
+  set_payments("""
+    P1,Ashby,2026-12-14,95.00,INV-1001 replaces INV-900
+    P2,Ashby,2026-12-15,41.00,order 900
+    P3,Ashby,2026-12-16,307.00,invoice 01003
+    P4,Ashby,2026-12-17,58.00,900
+    P5,Ashby,2026-12-18,20.00,INV-900 INV-1006
+    P6,Cole,2026-12-19,13.00,INV-900
+    """)
+  expect paid() == 0
+  expect Stdout.out == """
+    Matched
+    P1  2026-12-14  Ashby   95.00  INV-1001
+    P2  2026-12-15  Ashby   41.00  INV-1002
+    P3  2026-12-16  Ashby  307.00  INV-1003 + INV-1004
+    P4  2026-12-17  Ashby   58.00  INV-1005
+
+    Unexplained
+    P5  2026-12-18  Ashby  20.00  the reference names another customer's invoice
+    P6  2026-12-19  Cole   13.00  the customer has no invoices
+
+    Comparison                   payments   money
+    Received                            6  534.00
+    Explained by the old module         4  501.00
+    Explained by this version           4  501.00
+      certain                           4  501.00
+      set aside                         0    0.00
+    Gain                                0    0.00
+
+    """
 }
