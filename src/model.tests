@@ -27,7 +27,26 @@ pub fn random_month(seed: u64) -> Month {
     references.push(Reference { named: names.keys().sorted() })
   }
 
-  Month { books: books_of(documents.map(row => row[..]), payments.map(row => row[..])), references }
+  var month = Month {
+    books: books_of(documents.map(row => row[..]), payments.map(row => row[..])),
+    references,
+  }
+
+  for payer in 0..payments.size {
+    if rng.below(10) == 0 { month.quote_closed_number(edit rng, payer) }
+  }
+
+  month
+}
+
+// What's named seldom adds up by chance, so half of these references name something that does.
+fn Month.quote_closed_number(edit self, edit rng: random.Rng, payer: Size) {
+  matches = @candidates(payer)
+  if rng.below(2) == 0 and rng.choice(matches) is some(documents) {
+    @references[payer].named = documents
+  }
+
+  @references[payer].quotes_closed = true
 }
 
 fn customer_and_date(edit rng: random.Rng, first_day: Int) -> Text {
@@ -57,6 +76,7 @@ pub fn Month.allows(self, payer: Size, documents: [Size]) -> Bool {
   @total(documents) == payment.amount.units
     and documents.all(at => @books.documents[at].customer == payment.customer)
     and @references[payer].named.all(at => documents.has(at))
+    and (unnamed.is_empty() or not @references[payer].quotes_closed)
     and unnamed.all(at => @books.documents[at].date <= payment.date and not @is_reserved(at))
 }
 

@@ -27,9 +27,10 @@ pub table Reason    | text: Str {
 pub type Reconciliation {
   pub readonly ledger: Ledger,
   pub readonly verdicts: List<Verdict>,
+  references: List<Reference>,
   offered: Set<Size> = Set(),  // The documents that are in some alternative.
 }
-  claim @verdicts.size == @ledger.settled.size
+  claim @verdicts.size == @ledger.settled.size and @references.size == @verdicts.size
   claim every payment, verdict in @verdicts {
     match verdict {
       :certain => not @ledger.settled[payment].is_empty()
@@ -41,6 +42,15 @@ pub type Reconciliation {
   claim every verdict in @verdicts {
     if verdict is :uncertain(other, _) {
       every at in other { @offered.has(at) }
+    }
+  }
+  // A payment that quotes a closed number is given nothing that it doesn't name.
+  claim every payment, reference in @references {
+    if reference.quotes_closed {
+      (every at in @ledger.settled[payment] { reference.named.has(at) })
+        and if @verdicts[payment] is :uncertain(other, _) {
+          every at in other { reference.named.has(at) }
+        }
     }
   }
   // A bookkeeper who posts all the certain matches, and then an "or" line, uses nothing twice.
@@ -60,24 +70,25 @@ pub fn Reconciliation.new(
   old_matches: [List<Size>],
   effort: Effort,
 ) -> Reconciliation {
-  claim result.ledger.books == books
+  require references.size == books.payments.size
+  claim result.ledger.books == books and result.references == references
   claim every customer in customers.all(books, references) {
-    result.reports(Findings(books, customer, references, old_matches, effort), references)
+    result.reports(Findings(books, customer, references, old_matches, effort))
   }
 
   payers = customers.all(books, references)
   found = payers.map(customer => Findings(books, customer, references, old_matches, effort))
   verdicts = List.filled(books.payments.size, Verdict.unconfirmed)
-  var month = Reconciliation { ledger: Ledger(books), verdicts }
+  var month = Reconciliation { ledger: Ledger(books), verdicts, references }
   for done, customer in payers {
-    invariant every i in 0..done { month.reports(found[i], references) }
+    invariant every i in 0..done { month.reports(found[i]) }
 
     // No two customers share a payment, so this leaves the earlier verdicts alone.
     spec before = month
-    month.add_customer(customer, found[done], references)
-    prove every i in 0..done { month.reports(found[i], references) } by {
+    month.add_customer(customer, found[done])
+    prove every i in 0..done { month.reports(found[i]) } by {
       prove every at in payers[i].payments { not customer.payments.has(at) }
-      still_reports(before, month, found[i], references)
+      still_reports(before, month, found[i])
     }
   }
 
@@ -85,9 +96,9 @@ pub fn Reconciliation.new(
 }
 
 // The matches and verdicts for a customer's payments are just what the search found.
-spec fn Reconciliation.reports(self, found: Findings, references: [Reference]) -> Bool {
+spec fn Reconciliation.reports(self, found: Findings) -> Bool {
   (every at in found.by_reference {
-    @verdicts.get(at) is some(:certain) and @ledger.settled.get(at) == references.get(at)?.named
+    @verdicts.get(at) is some(:certain) and @ledger.settled.get(at) == @references.get(at)?.named
   })
     and (every at in found.without_candidates { @verdicts.get(at) is some(:unexplained(_)) })
     and found.explanations.size == found.open.size
@@ -110,34 +121,24 @@ spec fn Reconciliation.agrees_on(self, payment: Int, other: Reconciliation) -> B
     and @ledger.settled.get(payment) == other.ledger.settled.get(payment)
 }
 
-proof fn still_reports(
-  before: Reconciliation,
-  after: Reconciliation,
-  found: Findings,
-  references: [Reference],
-) {
-  require before.reports(found, references)
+proof fn still_reports(before: Reconciliation, after: Reconciliation, found: Findings) {
+  require before.reports(found) and after.references == before.references
   require every at in 0..before.verdicts.size {
     if found.covers(at) { after.agrees_on(at, before) }
   }
 
-  claim after.reports(found, references)
+  claim after.reports(found)
 }
 
-fn Reconciliation.add_customer(
-  edit self,
-  customer: Customer,
-  found: Findings,
-  references: [Reference],
-) {
+fn Reconciliation.add_customer(edit self, customer: Customer, found: Findings) {
   require found.explanations.size == found.open.size
-  claim if customers.is_rising(found.open) { @reports(found, references) }
-  claim @ledger.books == old @ledger.books
+  claim if customers.is_rising(found.open) { @reports(found) }
+  claim @ledger.books == old @ledger.books and @references == old @references
   claim every at in 0..@verdicts.size { found.covers(at) or @agrees_on(at, old self) }
 
-  for at in found.by_reference { @record(at, references[at].named, :certain) }
+  for at in found.by_reference { @record(at, @references[at].named, :certain) }
   for at in found.without_candidates {
-    @record(at, [], :unexplained(why_no_candidates(customer, references[at].named)))
+    @record(at, [], :unexplained(why_no_candidates(customer, @references[at].named)))
   }
 
   for i, at in found.open {
@@ -174,11 +175,15 @@ fn Reconciliation.record(edit self, payment: Size, documents: [Size], take verdi
   require payment < @verdicts.size
   claim (old @verdicts)[payment] is :unconfirmed
   claim @verdicts[payment] == old verdict and @ledger.settled[payment] == documents
-  claim @ledger.books == old @ledger.books
+  claim @ledger.books == old @ledger.books and @references == old @references
   claim every other in 0..@verdicts.size { other == payment or @agrees_on(other, old self) }
 
   if @ledger.is_matched(payment) or @verdicts[payment] is not :unconfirmed {
     panic("the search decided a payment twice")
+  }
+
+  if not @references[payment].permits(documents) {
+    panic("the search went beyond a reference that quotes a closed number")
   }
 
   if not documents.is_empty() and not @ledger.settle(payment, documents) {
@@ -195,8 +200,9 @@ fn Reconciliation.accepts(self, payment: Size, verdict: Verdict) -> Bool {
   documents = @ledger.settled[payment]
   match verdict {
     :certain => not documents.is_empty() and not documents.any(at => @offered.has(at))
-    :uncertain(other, _) =>
-      @ledger.accepts_alternative(payment, other) and not other.any(at => @is_certainly_settled(at))
+    :uncertain(other, _) => @ledger.accepts_alternative(payment, other)
+      and @references[payment].permits(other)
+      and not other.any(at => @is_certainly_settled(at))
     :unconfirmed => true
     :unexplained(_) => documents.is_empty()
   }

@@ -109,7 +109,18 @@ fn undecided() -> Reconciliation {
     ["A,Ash,2027-01-01,85", "B,Ash,2027-01-02,85"],
     ["P1,Ash,2027-01-05,85,", "P2,Ash,2027-01-06,85,"],
   )
-  Reconciliation { ledger: Ledger(month), verdicts: [:unconfirmed, :unconfirmed] }
+  Reconciliation {
+    ledger: Ledger(month),
+    verdicts: [:unconfirmed, :unconfirmed],
+    references: [Reference {}, Reference {}],
+  }
+}
+
+test "an alternative can't go beyond a reference that quotes a closed number" {
+  var month = undecided()
+  month.references[0] = Reference { named: [0], quotes_closed: true }
+  expect month.accepts(0, :uncertain([0], :finished))
+    and not month.accepts(0, :uncertain([1], :finished))
 }
 
 test "an alternative can't take a document from a certain match" {

@@ -6,6 +6,13 @@ import ./books { Books }
 // `named` has the positions of the open documents that it names, in order.
 pub data Reference { named: List<Size> = [], quotes_closed: Bool = false }
 
+// A payment that quotes a closed number can't be given anything that it doesn't name.
+pub fn Reference.permits(self, documents: [Size]) -> Bool {
+  claim result == (not @quotes_closed or every at in documents { @named.has(at) })
+
+  not @quotes_closed or documents.all(at => @named.has(at))
+}
+
 // `named` has the old module's reading of each payment's reference.
 pub fn all(books: Books, named: [List<Size>]) -> List<Reference> {
   var prefixes = Set.of<Text>(["invoice"])
