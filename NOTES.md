@@ -4,7 +4,6 @@
 - **Where is the bookkeeper's module?** It didn't come with the spec, so legacy/invoice_matcher.py is a stand-in, written from the spec's description. The comparison is with that, until the real one is put in its place.
 - **What is "equally good"?** Here, it's explaining as much of the month's money. Fewer or older invoices don't make an explanation better, so a tie is set aside and not guessed at.
 - **How far is a reference believed?** Here, fully. A payment whose reference can't be honored is left unexplained, even if other invoices add up to it. What it names is still kept from the customer's other payments, so after a part payment that quotes an invoice, a payment of that invoice's full amount is told "nothing adds up". The alternative is to release it.
-- **Should a reference to an invoice that isn't open set the payment aside?** Here it's ignored, since the reader only reports open numbers. So a second payment for last month's INV-900 is matched, as certain, to an open invoice of the same amount.
 - **Should a crowded customer's plain payments be certain?** Here, once a customer's search is cut short, only a full reference makes a match certain. One large invoice paid twice can do that to 22 small ones that were each paid by themselves. The alternative is to search separately among payments that share no candidate invoice.
 
 ## Rules that must always hold
@@ -15,6 +14,7 @@
 5. No payment is stranded by an earlier choice: unless the search is cut short, the matches explain as much money as any could that follow the references and dates.
 6. A match is never called certain if the search stopped before it could tell, and a tie from such a search says that it stopped.
 7. A bookkeeper may post an alternative, so it differs from the match shown. Unless it's "no match", it adds up, is the payer's own, has nothing twice and takes nothing from a certain match.
+8. A payment that quotes a closed number is never given anything that it doesn't name, in a match, an "or" line or `--candidates`, even when a search is cut short.
 
 ## Other rules
 - When there are too many combinations to list, runs of consecutive invoices and credit notes are tried too. Such a run may have a part that cancels out, and its match is always set aside.
@@ -22,7 +22,8 @@
 - A search that's cut short also tries those of the old module's matches that follow the references and dates, so it explains at least as much. If it explains just as much, a payment that they treat differently is uncertain.
 - However early a search stops, a payment isn't left without a match, or without an "or" line, while the old module or `--candidates` has one for it that no other payment's match needs.
 - The gain can be negative, since the old module may match a payment against a reference or a date. An old match that breaks rule 1, 2 or 3 isn't counted.
-- A payment whose reference names another customer's invoice is left unexplained. A number that isn't in the invoices file is ignored, so the payment is matched as if it hadn't been given.
+- A payment whose reference names another customer's invoice is left unexplained. That reason, and the one for an unknown customer, come before the one for a closed number.
+- In the rule for a closed number, anything but a letter or a digit counts as a space or punctuation, and a number that doesn't begin with a letter gives no letters. A number that the rule misses is ignored, so the payment is matched as if it hadn't been given.
 - The stand-in reader guesses whether digits alone are a number. They aren't in a date or an amount, at the end of another year's number, or if they'd be a credit note in a list of invoices, or the reverse. It knows a credit note by CN, CR, CRN, CM or CREDIT. It still reads "payment 500" and "INV-500A" as INV-500.
 - Customers' names that differ only in case, outer spaces or how an accent is encoded are one customer, shown as first spelled. Invoice numbers or payment ids that differ only so are refused as repeats.
 - A payment of zero or less is refused, and so are files whose amounts together don't fit in 64 bits of cents.

@@ -51,6 +51,7 @@ The exit code is 0 if the report was printed, 1 if the Python module failed, 2 f
 ## How it chooses
 - A match has everything that the payment's reference names. What a customer's reference names is kept from that customer's other payments.
 - The rest of a match is dated on or before the payment, and has no part that cancels out, such as an invoice and its full credit note.
+- A payment that quotes a closed number, as below, can only be matched to exactly the open numbers that it names.
 - Of all the ways to match the month, it takes one that explains the most money.
 
 | A payment is | When |
@@ -62,6 +63,20 @@ The exit code is 0 if the report was printed, 1 if the Python module failed, 2 f
 
 How soon a customer's search is cut short depends on the amounts and the payments too. It has been seen with 30 open invoices and credit notes and 4 payments, with 26 and 2 payments, with 20 invoices for round amounts, and with 15 that 50 payments compete for. A payment that's known to have a tie is then shown as uncertain, with a third line which says that the search stopped early. Its two matches are as good as each other, but there may be a better one than either.
 
+## Closed numbers
+The invoices file only has what's open, so a number that's closed has to be guessed at. A reference quotes one if it has both of these:
+- The word "invoice", or the letters that begin some number in the invoices file, as a whole run of letters in any case.
+- Next, after nothing but spaces or punctuation, a run of digits that isn't a run of digits in any open number that this reference names. Leading zeros don't count.
+
+So "inv 0900" and "Invoice #900" quote one, and "INV-1001 replaces INV-900" can only be matched to INV-1001. If what's named doesn't add up, the payment is unexplained, because "the reference quotes a number that isn't open".
+
+The rule misses some closed numbers, and **such a payment can still be matched, as certain, to another invoice:**
+- Digits alone or after another word, as in "900", "order 900", "invoices 900" and "invoice no. 900", or later in a list, as in "INV-1001/900".
+- Letters that no open number begins with, such as "CN-9" when no credit note is open.
+- A number whose first digits are in an open one that's named, as in "R2026/15 R2026/14" or "CN-31 INV-31".
+
+It also takes some other things for a closed number: a date or an amount, as in "invoice 14/12/2026", a mistyped number, and an open one that the old module can't make out.
+
 ## The old module
 legacy/invoice_matcher.py is a stand-in, since the real module wasn't supplied. To use the real one, put it there, and adapt the two calls in src/old_module.py. The tests in src/old_module.tests then show where it reads a reference differently. It runs in a sandbox, with no access to your files or the network.
 
@@ -71,6 +86,7 @@ The proofs start after the files and references are read, and stop at the finish
 **Checked on every run, by checks that are proved.** The search only proposes. If it proposed something that breaks one of these rules, the program would stop with a panic, and print no report. That it never does is only tested.
 - Each match adds up to the cent, no invoice or credit note is in two matches or twice in one, and a payment never settles another customer's invoice. The ledger refuses just the matches that break one of these rules or match a payment again. The old module's go through a ledger too, and those that it refuses aren't counted.
 - An "or" line differs from the match above it. Unless it's "no match", it adds up to the cent, is the payer's own, has nothing twice, and has nothing that a certain match uses. It may still clash with another payment that's set aside.
+- A payment that was found to quote a closed number has nothing that it doesn't name, in its match or its "or" line.
 - A certain payment has a match, and an unexplained one has none.
 
 **Proved,** of how the search's answers reach the finished result:
@@ -88,5 +104,6 @@ The proofs start after the files and references are read, and stop at the finish
 | After it's cut short, an alternative is as good as the match shown, the old module's matches are used if they do better or tie, and no known match that's free is overlooked | On 3,000 small months |
 | `--candidates` prints every candidate and nothing else. If it says that there may be more, those that it prints still add up and follow the references and dates. They don't go through the ledger | Its lines are read back, on 3,000 small months |
 | The report and the comparison show the finished result | They're read back, on 2,000 small months, and on a month of 6,000 payments whose true matches are known |
+| Which references quote a closed number | Examples |
 | Headings, the values that a row can hold, and the stand-in's reading of references | Examples, and drawn cases |
 | The rest of reading the files, telling customers apart by name, the reason that a payment is unexplained, and the exit codes | Examples |

@@ -57,7 +57,12 @@ fn Account.issued_by(self, payment: Payment, documents: [Size]) -> [Size] {
   documents[..documents.partition_point(at => @books.documents[at].date <= payment.date)]
 }
 
-// Every candidate has all that the payment's reference names, and unnamed documents for the rest.
+// Returns the documents that a payment may have besides those that its reference names.
+fn Account.extras(self, payment: Payment, reference: Reference) -> [Size] {
+  if reference.quotes_closed { [] } else { @issued_by(payment, @unnamed) }
+}
+
+// Every candidate has all that the payment's reference names, and extras for the rest.
 pub fn Account.candidates(self, payment: Payment, reference: Reference, steps: Int) -> Candidates {
   named = reference.named
   if named.any(at => not @pool_by_named.has(at)) {
@@ -65,7 +70,7 @@ pub fn Account.candidates(self, payment: Payment, reference: Reference, steps: I
   }
 
   rest = payment.amount.units - named.sum(at => @cents(at))
-  amounts = @issued_by(payment, @unnamed).map(at => @cents(at))
+  amounts = @extras(payment, reference).map(at => @cents(at))
   listing = combinations.adding_up_to(rest, amounts, steps)
 
   // A list that's cut short lacks the longest combinations, and the likeliest of those is a run of
@@ -89,6 +94,7 @@ pub fn Account.as_candidate(
 ) -> Candidate? {
   named = reference.named
   if documents.is_empty() or not named.all(at => documents.has(at)) { return none }
+  if not reference.permits(documents) { return none }
 
   rest = documents.filter(at => not named.has(at))
   if rest.any(at => @pool_by_named.has(at) or @books.documents[at].date > payment.date) {

@@ -18,6 +18,7 @@ pub type Ending = finished | cut_short
 pub table Reason    | text: Str {
   unknown_customer  | "the customer has no invoices"
   foreign_reference | "the reference names another customer's invoice"
+  closed_number     | "the reference quotes a number that isn't open"
   reference_differs | "nothing adds up with what the reference names"
   nothing_adds_up   | "nothing adds up"
   outbid            | "what adds up is needed for other payments"
@@ -138,7 +139,7 @@ fn Reconciliation.add_customer(edit self, customer: Customer, found: Findings) {
 
   for at in found.by_reference { @record(at, @references[at].named, :certain) }
   for at in found.without_candidates {
-    @record(at, [], :unexplained(why_no_candidates(customer, @references[at].named)))
+    @record(at, [], :unexplained(why_no_candidates(customer, @references[at])))
   }
 
   for i, at in found.open {
@@ -147,10 +148,11 @@ fn Reconciliation.add_customer(edit self, customer: Customer, found: Findings) {
   }
 }
 
-fn why_no_candidates(customer: Customer, named: [Size]) -> Reason {
+fn why_no_candidates(customer: Customer, reference: Reference) -> Reason {
   if customer.documents.is_empty() { return :unknown_customer }
-  if named.any(at => not customer.documents.has(at)) { return :foreign_reference }
-  if named.is_empty() { :nothing_adds_up } else { :reference_differs }
+  if reference.named.any(at => not customer.documents.has(at)) { return :foreign_reference }
+  if reference.quotes_closed { return :closed_number }
+  if reference.named.is_empty() { :nothing_adds_up } else { :reference_differs }
 }
 
 fn verdict_on(explanation: Explanation, is_complete: Bool) -> Verdict {

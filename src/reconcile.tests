@@ -94,10 +94,11 @@ test "each unexplained payment has its reason" {
     [
       "P1,Oak,2027-01-05,40,",
       "P2,Ash,2027-01-05,40,E-1",
-      "P3,Ash,2027-01-05,40,A-3",
-      "P4,Ash,2027-01-05,40.01,",
-      "P5,Ash,2027-01-05,40,",
-      "P6,Ash,2027-01-05,100,",
+      "P3,Ash,2027-01-05,40,A-9",
+      "P4,Ash,2027-01-05,40,A-3",
+      "P5,Ash,2027-01-05,40.01,",
+      "P6,Ash,2027-01-05,40,",
+      "P7,Ash,2027-01-05,100,",
     ],
   )
   expect month.verdicts == Reason.all.map(reason => Verdict.unexplained(reason)) + [Verdict.certain]
@@ -146,6 +147,15 @@ test "a reference that adds up is certain, even if the customer's search is cut 
     no_effort,
   )
   expect month.verdicts == [:unconfirmed, :certain]
+}
+
+test "a search that's cut short doesn't take the old module's match for a closed number" {
+  month = reconciled(
+    ["A-1,Ash,2027-01-01,60", "A-2,Ash,2027-01-02,40"],
+    ["P1,Ash,2027-01-10,100,A-1 and A-9", "P2,Ash,2027-01-11,40,"],
+    no_effort,
+  )
+  expect month.verdicts == [:unexplained(:closed_number), :unconfirmed]
 }
 
 test "a payment for a long statement is matched, but isn't called certain" {
