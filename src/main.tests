@@ -318,3 +318,64 @@ test "a closed number doesn't spoil a reference that adds up, or hide a worse re
 
     """
 }
+
+test "a payment isn't told that nothing adds up when a part payment names its invoice" {
+  set_invoices("INV-1001,Ashby,2026-12-01,100.00\n")
+  set_payments("""
+    P1,Ashby,2026-12-14,40.00,INV-1001
+    P2,Ashby,2026-12-15,100.00,
+    """)
+  expect paid() == 0
+  expect Stdout.out == """
+    Unexplained
+    P1  2026-12-14  Ashby   40.00  nothing adds up with what the reference names
+    P2  2026-12-15  Ashby  100.00  what adds up is named by another payment
+
+    What the old module chose instead
+    P2  2026-12-15  Ashby  100.00  INV-1001
+
+    Comparison                   payments    money
+    Received                            2   140.00
+    Explained by the old module         1   100.00
+    Explained by this version           0     0.00
+      certain                           0     0.00
+      set aside                         0     0.00
+    Gain                               -1  -100.00
+
+    """
+}
+
+test "another payment's reference is only the reason if what it names would add up" {
+  set_invoices("""
+    INV-1001,Ashby,2026-12-01,100.00
+    INV-1002,Ashby,2026-12-01,30.00
+    INV-1003,Birch,2026-12-20,80.00
+    """)
+  set_payments("""
+    P1,Ashby,2026-12-14,100.00,INV-1001
+    P2,Ashby,2026-12-15,130.00,INV-1002
+    P3,Ashby,2026-12-16,55.00,
+    P4,Birch,2026-12-17,80.00,
+    P5,Birch,2026-12-21,80.00,INV-1003
+    """)
+  expect paid() == 0
+  expect Stdout.out == """
+    Matched
+    P1  2026-12-14  Ashby  100.00  INV-1001
+    P5  2026-12-21  Birch   80.00  INV-1003
+
+    Unexplained
+    P2  2026-12-15  Ashby  130.00  what adds up is named by another payment
+    P3  2026-12-16  Ashby   55.00  nothing adds up
+    P4  2026-12-17  Birch   80.00  nothing adds up
+
+    Comparison                   payments   money
+    Received                            5  445.00
+    Explained by the old module         2  180.00
+    Explained by this version           2  180.00
+      certain                           2  180.00
+      set aside                         0    0.00
+    Gain                                0    0.00
+
+    """
+}
