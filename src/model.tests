@@ -102,6 +102,32 @@ pub fn Month.candidates(self, payer: Size, with_padded: Bool = false) -> List<Li
   })
 }
 
+// What the report should say of a payment that's unexplained.
+pub fn Month.reason(self, payer: Size) -> Text {
+  customer = @books.payments[payer].customer
+  reference = @references[payer]
+  if not @candidates(payer).is_empty() { return "what adds up is needed for other payments" }
+  if @books.documents.all(document => document.customer != customer) {
+    return "the customer has no invoices"
+  }
+
+  if reference.named.any(at => @books.documents[at].customer != customer) {
+    return "the reference names another customer's invoice"
+  }
+
+  if reference.quotes_closed { return "the reference quotes a number that isn't open" }
+
+  var alone = Month { books: @books, references: @references.map(_ => Reference {}) }
+  alone.references[payer] = reference
+  if not alone.candidates(payer).is_empty() { return "what adds up is named by another payment" }
+
+  if reference.named.is_empty() {
+    "nothing adds up"
+  } else {
+    "nothing adds up with what the reference names"
+  }
+}
+
 pub fn Month.plans(self, with_padded: Bool = false) -> List<Plan> {
   var plans: List<Plan> = [[]]
   for payer in 0..@books.payments.size {

@@ -250,6 +250,29 @@ fn expect_verdict(verdict: Verdict, documents: [Size], best: [List<Size>]) {
   }
 }
 
+test "every reason is the model's, unless there are too many combinations to tell" {
+  var seen = Set<Reason>()
+  for seed in 0..3000 {
+    month = model.random_month(u64(seed))
+    for effort in [usual_effort, Effort { ..usual_effort, listing_steps: seed % 7 }] {
+      found = Reconciliation(month.books, month.references, month.blind_plan(), effort)
+      for payment, verdict in found.verdicts {
+        :unexplained(reason) = verdict else continue
+        _ = seen.add(reason)
+        truth = month.reason(payment)
+        if effort != usual_effort and reason is :nothing_adds_up | :reference_differs {
+          expect reason.text == truth or truth == "what adds up is named by another payment"
+          expect (reason is :nothing_adds_up) == month.references[payment].named.is_empty()
+        } else {
+          expect reason.text == truth
+        }
+      }
+    }
+  }
+
+  expect seen == Set.of(Reason.all)
+}
+
 test "however early a search stops, what it calls certain or unexplained is so" {
   for seed in 0..3000 {
     month = model.random_month(u64(seed))
