@@ -3,7 +3,6 @@
 ## Open questions
 - **Where is the bookkeeper's module?** It didn't come with the spec, so legacy/invoice_matcher.py is a stand-in, written from the spec's description. The comparison is with that, until the real one is put in its place.
 - **What is "equally good"?** Here, it's explaining as much of the month's money. Fewer or older invoices don't make an explanation better, so a tie is set aside and not guessed at.
-- **How far is a reference believed?** Here, fully. A payment whose reference can't be honored is left unexplained, even if other invoices add up to it. What it names is still kept from the customer's other payments, so after a part payment that quotes an invoice, a payment of that invoice's full amount is told "nothing adds up". The alternative is to release it.
 - **Should a crowded customer's plain payments be certain?** Here, once a customer's search is cut short, only a full reference makes a match certain. One large invoice paid twice can do that to 22 small ones that were each paid by themselves. The alternative is to search separately among payments that share no candidate invoice.
 
 ## Rules that must always hold
@@ -17,6 +16,7 @@
 8. A payment that quotes a closed number is never given anything that it doesn't name, in a match, an "or" line or `--candidates`, even when a search is cut short.
 
 ## Other rules
+- A reference is believed fully. A payment whose reference can't be honored is left unexplained, even if other invoices add up to it, and what it names is still kept from the customer's other payments.
 - When there are too many combinations to list, runs of consecutive invoices and credit notes are tried too. Such a run may have a part that cancels out, and its match is always set aside.
 - A search stops after a fixed number of steps, so the same files always give the same report. If it stops early but has found a tie with its best so far, that payment is uncertain and not unconfirmed.
 - A search that's cut short also tries those of the old module's matches that follow the references and dates, so it explains at least as much. If it explains just as much, a payment that they treat differently is uncertain.

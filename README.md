@@ -61,6 +61,8 @@ The exit code is 0 if the report was printed, 1 if the Python module failed, 2 f
 | set aside as unconfirmed | There were too many combinations to try. The best match found is shown, if there is one. |
 | unexplained | No best way gives it a match. The reason is shown. |
 
+A payment with no candidates is told "what adds up is named by another payment" if it would have one but for what other payments' references keep from it. If there are too many combinations to tell, it's told "nothing adds up" or "nothing adds up with what the reference names" instead, so those two can be untrue when a customer's references name many invoices.
+
 How soon a customer's search is cut short depends on the amounts and the payments too. It has been seen with 30 open invoices and credit notes and 4 payments, with 26 and 2 payments, with 20 invoices for round amounts, and with 15 that 50 payments compete for. A payment that's known to have a tie is then shown as uncertain, with a third line which says that the search stopped early. Its two matches are as good as each other, but there may be a better one than either.
 
 ## Closed numbers
@@ -104,6 +106,7 @@ The proofs start after the files and references are read, and stop at the finish
 | After it's cut short, an alternative is as good as the match shown, the old module's matches are used if they do better or tie, and no known match that's free is overlooked | On 3,000 small months |
 | `--candidates` prints every candidate and nothing else. If it says that there may be more, those that it prints still add up and follow the references and dates. They don't go through the ledger | Its lines are read back, on 3,000 small months |
 | The report and the comparison show the finished result | They're read back, on 2,000 small months, and on a month of 6,000 payments whose true matches are known |
+| The reason that a payment is unexplained | Against trying every possibility, on 3,000 small months |
 | Which references quote a closed number | Examples |
 | Headings, the values that a row can hold, and the stand-in's reading of references | Examples, and drawn cases |
-| The rest of reading the files, telling customers apart by name, the reason that a payment is unexplained, and the exit codes | Examples |
+| The rest of reading the files, telling customers apart by name, and the exit codes | Examples |

@@ -1,6 +1,6 @@
 // One customer's documents, and the candidates among them for each of that customer's payments.
 import ./books { Books, Payment }
-import ./combinations { Combination }
+import ./combinations { Combination, Extent }
 import ./references { Reference }
 
 // The positions of documents that can stand in for each other, oldest first: those of one amount
@@ -63,7 +63,13 @@ fn Account.extras(self, payment: Payment, reference: Reference) -> [Size] {
 }
 
 // Every candidate has all that the payment's reference names, and extras for the rest.
-pub fn Account.candidates(self, payment: Payment, reference: Reference, steps: Int) -> Candidates {
+pub fn Account.candidates(
+  self,
+  payment: Payment,
+  reference: Reference,
+  steps: Int,
+  extent: Extent = :all,
+) -> Candidates {
   named = reference.named
   if named.any(at => not @pool_by_named.has(at)) {
     return Candidates { list: [], is_complete: true }  // It names another customer's invoice.
@@ -71,7 +77,7 @@ pub fn Account.candidates(self, payment: Payment, reference: Reference, steps: I
 
   rest = payment.amount.units - named.sum(at => @cents(at))
   amounts = @extras(payment, reference).map(at => @cents(at))
-  listing = combinations.adding_up_to(rest, amounts, steps)
+  listing = combinations.adding_up_to(rest, amounts, steps, extent)
 
   // A list that's cut short lacks the longest combinations, and the likeliest of those is a run of
   // invoices, such as a whole statement.

@@ -4,18 +4,21 @@
 // out of twenty identical invoices are one combination, and not 15,504.
 pub type Combination = List<Int>
 
-// `is_complete` is false if the steps ran out, so that there may be other combinations.
+// `is_complete` is false if the search stopped early, so that there may be other combinations.
 pub data Listing { combinations: List<Combination>, is_complete: Bool }
+
+// Finding one combination is often far quicker than listing them all.
+pub type Extent = all | first
 
 // Lists the combinations that add up to `target`, shortest first. It leaves out any with a part
 // that adds up to nothing, since an invoice and the credit note that cancels it would fit any
 // payment.
-pub fn adding_up_to(target: Int, amounts: [Int], steps: Int) -> Listing {
+pub fn adding_up_to(target: Int, amounts: [Int], steps: Int, extent: Extent = :all) -> Listing {
   if target == 0 { return Listing { combinations: [[]], is_complete: true } }
 
   var search = Search(amounts, steps)
   for size in 1..=amounts.size {
-    if not search.list(target, size) {
+    if not search.list(target, size, extent) {
       return Listing { combinations: search.found, is_complete: false }
     }
   }
@@ -53,12 +56,13 @@ fn Search.new(unsorted: [Int], steps: Int) -> Search {
   Search { amounts, totals, steps_left: steps }
 }
 
-// Finds the combinations of exactly `size` amounts. Returns false if the steps run out first.
-fn Search.list(edit self, target: Int, size: Int) -> Bool {
+// Finds the combinations of exactly `size` amounts. Returns false if it stops early.
+fn Search.list(edit self, target: Int, size: Int, extent: Extent) -> Bool {
   var picked = List<Int>(), from = 0, rest = target
   loop {
     if picked.size == size {
       @keep(picked.map(at => @amounts[at]))
+      if extent is :first { return false }
     } else if @next_pick(from, size - picked.size, rest) is some(at) {
       if @steps_left <= 0 { return false }
       @steps_left -= 1

@@ -42,6 +42,12 @@ test "a list that lacks something says so" (target: Small, few: Few, steps: u8) 
   expect listing.combinations == all or not listing.is_complete
 }
 
+test "asking for the first combination finds it just as soon" (target: Small, few: Few, steps: u8) {
+  amounts: List<Int> = few.map(amount => Int(amount))
+  expect adding_up_to(target, amounts, steps % 16, :first).combinations
+    == adding_up_to(target, amounts, steps % 16).combinations.first_items(1)
+}
+
 test "a hopeless search stops" {
   expect not adding_up_to(4001, List.filled_by(100, i => 2 * i + 2), 10_000).is_complete
 }

@@ -1,6 +1,6 @@
 // Runs the searches for one customer. What they find is only proposed, until reconcile records it.
-import ./account { Candidate, includes }
-import ./books { Books }
+import ./account { Account, Candidate, includes }
+import ./books { Books, Payment }
 import ./choice { Contender, Explanation }
 import ./customers { Customer }
 import ./ledger
@@ -15,6 +15,7 @@ pub const usual_effort = Effort { listing_steps: 2_000_000, choosing_steps: 50_0
 pub data Findings {
   by_reference: List<Size> = [],
   without_candidates: List<Size> = [],
+  held_back: Set<Size> = Set(),  // Those of them that only others' references leave without any.
   open: List<Size> = [],
   explanations: List<Explanation> = [],  // One for each of `open`.
   is_complete: Bool = true,              // No search ran out of steps.
@@ -94,7 +95,27 @@ pub fn Findings.new(
   chosen = choice.choose(account.pools, contenders, effort.choosing_steps)
   if chosen.explanations.size != contenders.size { panic("the choice left out a payment") }
   is_complete = found.is_complete and chosen.is_complete
-  Findings { ..found, explanations: chosen.explanations, is_complete }
+  held_back = Set.of(found.without_candidates.filter(at => {
+    is_held_back(books, customer, books.payments[at], references[at], effort.listing_steps)
+  }))
+
+  Findings { ..found, held_back, explanations: chosen.explanations, is_complete }
+}
+
+// Says whether a payment without candidates would have one, if other payments' references kept
+// nothing from it. It's false if the steps run out before one is found.
+fn is_held_back(
+  books: Books,
+  customer: Customer,
+  payment: Payment,
+  reference: Reference,
+  steps: Int,
+) -> Bool {
+  own = Set.of(reference.named)
+  if customer.times_named.all((at, _) => own.has(at)) { return false }
+
+  released = Account(books, customer.documents, own)
+  not released.candidates(payment, reference, steps, :first).list.is_empty()
 }
 
 // What the reference names adds up, and nothing else can take it, so the match stands however the

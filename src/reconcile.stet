@@ -21,6 +21,7 @@ pub table Reason    | text: Str {
   closed_number     | "the reference quotes a number that isn't open"
   reference_differs | "nothing adds up with what the reference names"
   nothing_adds_up   | "nothing adds up"
+  named_by_another  | "what adds up is named by another payment"
   outbid            | "what adds up is needed for other payments"
 }
 
@@ -139,7 +140,8 @@ fn Reconciliation.add_customer(edit self, customer: Customer, found: Findings) {
 
   for at in found.by_reference { @record(at, @references[at].named, :certain) }
   for at in found.without_candidates {
-    @record(at, [], :unexplained(why_no_candidates(customer, @references[at])))
+    reason = why_no_candidates(customer, @references[at], found.held_back.has(at))
+    @record(at, [], :unexplained(reason))
   }
 
   for i, at in found.open {
@@ -148,10 +150,11 @@ fn Reconciliation.add_customer(edit self, customer: Customer, found: Findings) {
   }
 }
 
-fn why_no_candidates(customer: Customer, reference: Reference) -> Reason {
+fn why_no_candidates(customer: Customer, reference: Reference, is_held_back: Bool) -> Reason {
   if customer.documents.is_empty() { return :unknown_customer }
   if reference.named.any(at => not customer.documents.has(at)) { return :foreign_reference }
   if reference.quotes_closed { return :closed_number }
+  if is_held_back { return :named_by_another }
   if reference.named.is_empty() { :nothing_adds_up } else { :reference_differs }
 }
 

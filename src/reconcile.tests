@@ -97,8 +97,9 @@ test "each unexplained payment has its reason" {
       "P3,Ash,2027-01-05,40,A-9",
       "P4,Ash,2027-01-05,40,A-3",
       "P5,Ash,2027-01-05,40.01,",
-      "P6,Ash,2027-01-05,40,",
-      "P7,Ash,2027-01-05,100,",
+      "P6,Ash,2027-01-05,7,",
+      "P7,Ash,2027-01-05,40,",
+      "P8,Ash,2027-01-05,100,",
     ],
   )
   expect month.verdicts == Reason.all.map(reason => Verdict.unexplained(reason)) + [Verdict.certain]
@@ -156,6 +157,13 @@ test "a search that's cut short doesn't take the old module's match for a closed
     no_effort,
   )
   expect month.verdicts == [:unexplained(:closed_number), :unconfirmed]
+}
+
+test "the old reason stays if there are too many combinations to find one that's named" {
+  documents: List<Str> = ["A-1,Ash,2027-01-01,60", "A-2,Ash,2027-01-02,7", "A-3,Ash,2027-01-03,40"]
+  payments: List<Str> = ["P1,Ash,2027-01-10,107,A-1 A-2 A-3", "P2,Ash,2027-01-11,100,"]
+  expect reconciled(documents, payments).verdicts[1] == :unexplained(:named_by_another)
+  expect reconciled(documents, payments, no_effort).verdicts[1] == :unexplained(:nothing_adds_up)
 }
 
 test "a payment for a long statement is matched, but isn't called certain" {
