@@ -379,3 +379,98 @@ test "another payment's reference is only the reason if what it names would add 
 
     """
 }
+
+test "one invoice that's paid twice doesn't put 22 plain payments in doubt" {
+  set_invoices("""
+    INV-1001,Ashby,2026-12-01,331.90
+    INV-1002,Ashby,2026-12-01,796.78
+    INV-1003,Ashby,2026-12-01,733.33
+    INV-1004,Ashby,2026-12-01,190.94
+    INV-1005,Ashby,2026-12-01,504.90
+    INV-1006,Ashby,2026-12-01,811.57
+    INV-1007,Ashby,2026-12-01,641.35
+    INV-1008,Ashby,2026-12-01,840.14
+    INV-1009,Ashby,2026-12-01,781.33
+    INV-1010,Ashby,2026-12-01,105.88
+    INV-1011,Ashby,2026-12-01,813.77
+    INV-1012,Ashby,2026-12-01,37.25
+    INV-1013,Ashby,2026-12-01,635.03
+    INV-1014,Ashby,2026-12-01,359.94
+    INV-1015,Ashby,2026-12-01,741.92
+    INV-1016,Ashby,2026-12-01,327.14
+    INV-1017,Ashby,2026-12-01,271.32
+    INV-1018,Ashby,2026-12-01,636.38
+    INV-1019,Ashby,2026-12-01,729.06
+    INV-1020,Ashby,2026-12-01,740.41
+    INV-1021,Ashby,2026-12-01,644.36
+    INV-1022,Ashby,2026-12-01,540.53
+    INV-2000,Ashby,2026-12-01,50000.00
+    """)
+  set_payments("""
+    P1,Ashby,2026-12-10,331.90,
+    P2,Ashby,2026-12-10,796.78,
+    P3,Ashby,2026-12-10,733.33,
+    P4,Ashby,2026-12-10,190.94,
+    P5,Ashby,2026-12-10,504.90,
+    P6,Ashby,2026-12-10,811.57,
+    P7,Ashby,2026-12-10,641.35,
+    P8,Ashby,2026-12-10,840.14,
+    P9,Ashby,2026-12-10,781.33,
+    P10,Ashby,2026-12-10,105.88,
+    P11,Ashby,2026-12-10,813.77,
+    P12,Ashby,2026-12-10,37.25,
+    P13,Ashby,2026-12-10,635.03,
+    P14,Ashby,2026-12-10,359.94,
+    P15,Ashby,2026-12-10,741.92,
+    P16,Ashby,2026-12-10,327.14,
+    P17,Ashby,2026-12-10,271.32,
+    P18,Ashby,2026-12-10,636.38,
+    P19,Ashby,2026-12-10,729.06,
+    P20,Ashby,2026-12-10,740.41,
+    P21,Ashby,2026-12-10,644.36,
+    P22,Ashby,2026-12-10,540.53,
+    P23,Ashby,2026-12-11,50000.00,
+    P24,Ashby,2026-12-12,50000.00,
+    """)
+  expect paid() == 0
+  expect Stdout.out == """
+    Matched
+    P1   2026-12-10  Ashby  331.90  INV-1001
+    P2   2026-12-10  Ashby  796.78  INV-1002
+    P3   2026-12-10  Ashby  733.33  INV-1003
+    P4   2026-12-10  Ashby  190.94  INV-1004
+    P5   2026-12-10  Ashby  504.90  INV-1005
+    P6   2026-12-10  Ashby  811.57  INV-1006
+    P7   2026-12-10  Ashby  641.35  INV-1007
+    P8   2026-12-10  Ashby  840.14  INV-1008
+    P9   2026-12-10  Ashby  781.33  INV-1009
+    P10  2026-12-10  Ashby  105.88  INV-1010
+    P11  2026-12-10  Ashby  813.77  INV-1011
+    P12  2026-12-10  Ashby   37.25  INV-1012
+    P13  2026-12-10  Ashby  635.03  INV-1013
+    P14  2026-12-10  Ashby  359.94  INV-1014
+    P15  2026-12-10  Ashby  741.92  INV-1015
+    P16  2026-12-10  Ashby  327.14  INV-1016
+    P17  2026-12-10  Ashby  271.32  INV-1017
+    P18  2026-12-10  Ashby  636.38  INV-1018
+    P19  2026-12-10  Ashby  729.06  INV-1019
+    P20  2026-12-10  Ashby  740.41  INV-1020
+    P21  2026-12-10  Ashby  644.36  INV-1021
+    P22  2026-12-10  Ashby  540.53  INV-1022
+
+    Set aside
+    P23  2026-12-11  Ashby  50,000.00  uncertain  INV-2000
+                                       or         no match
+    P24  2026-12-12  Ashby  50,000.00  uncertain  no match
+                                       or         INV-2000
+
+    Comparison                   payments       money
+    Received                           24  112,215.23
+    Explained by the old module        23   62,215.23
+    Explained by this version          23   62,215.23
+      certain                          22   12,215.23
+      set aside                         1   50,000.00
+    Gain                                0        0.00
+
+    """
+}
