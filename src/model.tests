@@ -128,6 +128,41 @@ pub fn Month.reason(self, payer: Size) -> Text {
   }
 }
 
+// The documents in a payment's candidates, or if they weren't all listed, all that it's allowed.
+fn Month.wanted(self, payer: Size, is_listed: Bool) -> List<Size> {
+  if is_listed { return @candidates(payer).flat_map(documents => documents) }
+
+  payment = @books.payments[payer]
+  List.filled_by(@books.documents.size, at => Size(at)).filter(at => {
+    document = @books.documents[at]
+    is_free = document.date <= payment.date and not @is_reserved(at)
+    document.customer == payment.customer and (is_free or @references[payer].named.has(at))
+  })
+}
+
+// Returns a payment and all those that it competes with, directly or through others.
+pub fn Month.rivals(self, payer: Size, is_listed: [Bool]) -> Set<Int> {
+  wanted = List.filled_by(is_listed.size, at => Set.of(@wanted(Size(at), is_listed[at])))
+  var rivals = Set.of<Int>([payer])
+  for _ in wanted {
+    for other, documents in wanted {
+      if rivals.any(rival => wanted[rival].has_any(documents)) { _ = rivals.add(other) }
+    }
+  }
+
+  rivals
+}
+
+// Makes the other payments too large to have any candidates. Their references still count.
+pub fn Month.with_only(self, payers: Set<Int>) -> Month {
+  var payments = copy @books.payments
+  for at, edit payment in payments {
+    if not payers.has(at) { payment.amount = 1_000_000 }
+  }
+
+  Month { books: Books(@books.documents, payments), references: @references }
+}
+
 pub fn Month.plans(self, with_padded: Bool = false) -> List<Plan> {
   var plans: List<Plan> = [[]]
   for payer in 0..@books.payments.size {

@@ -327,6 +327,34 @@ test "however early a search stops, an alternative is from a plan that explains 
   expect cut_short_ties > 500
 }
 
+// Says, for each payment, whether all its candidates are listed within the steps.
+fn fully_listed(month: model.Month, steps: Int) -> List<Bool> {
+  var is_listed = month.references.map(_ => true)
+  for customer in customers.all(month.books, month.references) {
+    account = customer.account(month.books)
+    for at in customer.payments {
+      listed = account.candidates(month.books.payments[at], month.references[at], steps)
+      is_listed[at] = listed.is_complete
+    }
+  }
+
+  is_listed
+}
+
+test "however early a search stops, a payment fares just as it would with only its rivals" {
+  for seed in 0..3000 {
+    month = model.random_month(u64(seed))
+    effort = Effort { listing_steps: seed % 13, choosing_steps: seed % 61 }
+    found = without_old_matches(month, effort)
+    is_listed = fully_listed(month, effort.listing_steps)
+    for payment, verdict in found.verdicts {
+      apart = without_old_matches(month.with_only(month.rivals(payment, is_listed)), effort)
+      expect verdict == apart.verdicts[payment]
+      expect found.ledger.settled[payment] == apart.ledger.settled[payment]
+    }
+  }
+}
+
 fn keeps_certain_matches(plan: model.Plan, found: Reconciliation) -> Bool {
   every payment, verdict in found.verdicts {
     verdict is not :certain or plan[payment] == found.ledger.settled[payment]
