@@ -3,7 +3,6 @@
 ## Open questions
 - **Where is the bookkeeper's module?** It didn't come with the spec, so legacy/invoice_matcher.py is a stand-in, written from the spec's description. The comparison is with that, until the real one is put in its place.
 - **What is "equally good"?** Here, it's explaining as much of the month's money. Fewer or older invoices don't make an explanation better, so a tie is set aside and not guessed at.
-- **Should a crowded customer's plain payments be certain?** Here, once a customer's search is cut short, only a full reference makes a match certain. One large invoice paid twice can do that to 22 small ones that were each paid by themselves. The alternative is to search separately among payments that share no candidate invoice.
 
 ## Rules that must always hold
 1. Each match adds up to the cent.
@@ -14,11 +13,14 @@
 6. A match is never called certain if the search stopped before it could tell, and a tie from such a search says that it stopped.
 7. A bookkeeper may post an alternative, so it differs from the match shown. Unless it's "no match", it adds up, is the payer's own, has nothing twice and takes nothing from a certain match.
 8. A payment that quotes a closed number is never given anything that it doesn't name, in a match, an "or" line or `--candidates`, even when a search is cut short.
+9. A match is never certain if an equally good way of matching the month treats that payment differently.
+10. A payment is only unconfirmed, or said to have stopped early, because of its own search or that of payments that it competes with.
 
 ## Other rules
 - A reference is believed fully. A payment whose reference can't be honored is left unexplained, even if other invoices add up to it, and what it names is still kept from the customer's other payments.
 - When there are too many combinations to list, runs of consecutive invoices and credit notes are tried too. Such a run may have a part that cancels out, and its match is always set aside.
-- A search stops after a fixed number of steps, so the same files always give the same report. If it stops early but has found a tie with its best so far, that payment is uncertain and not unconfirmed.
+- A payment whose candidates couldn't all be listed might use what it names, and any invoice or credit note that its date and the references allow, unless the amount rules that out: an invoice that's too large even after every such credit note, or the reverse.
+- A search stops after a fixed number of steps, and each group of payments that compete has its own, so the same files always give the same report. If it stops early but has found a tie with its best so far, that payment is uncertain and not unconfirmed.
 - A search that's cut short also tries those of the old module's matches that follow the references and dates, so it explains at least as much. If it explains just as much, a payment that they treat differently is uncertain.
 - However early a search stops, a payment isn't left without a match, or without an "or" line, while the old module or `--candidates` has one for it that no other payment's match needs.
 - The gain can be negative, since the old module may match a payment against a reference or a date. An old match that breaks rule 1, 2 or 3 isn't counted.

@@ -58,12 +58,14 @@ The exit code is 0 if the report was printed, 1 if the Python module failed, 2 f
 |-|-|
 | matched | Every best way gives it this match. |
 | set aside as uncertain | An equally good way gives it another match, or none. One alternative is shown. Settle a customer's uncertain payments together, since they may compete for invoices. |
-| set aside as unconfirmed | There were too many combinations to try. The best match found is shown, if there is one. |
+| set aside as unconfirmed | There were too many combinations to try, for it or for a payment that it competes with. The best match found is shown, if there is one. |
 | unexplained | No best way gives it a match. The reason is shown. |
 
 A payment with no candidates is told "what adds up is named by another payment" if it would have one but for what other payments' references keep from it. If there are too many combinations to tell, it's told "nothing adds up" or "nothing adds up with what the reference names" instead, so those two can be untrue when a customer's references name many invoices.
 
-How soon a customer's search is cut short depends on the amounts and the payments too. It has been seen with 30 open invoices and credit notes and 4 payments, with 26 and 2 payments, with 20 invoices for round amounts, and with 15 that 50 payments compete for. A payment that's known to have a tie is then shown as uncertain, with a third line which says that the search stopped early. Its two matches are as good as each other, but there may be a better one than either.
+Payments compete if their candidates could share an invoice or credit note, directly or through other payments. One whose candidates couldn't all be listed competes for everything that it might use. Each group that competes is searched by itself, so a search that's cut short puts no other payment in doubt.
+
+How soon a group's search is cut short depends on the amounts and the payments too. It has been seen with 30 open invoices and credit notes and 4 payments, with 26 and 2 payments, with 20 invoices for round amounts, and with 15 that 50 payments compete for. A payment that's known to have a tie is then shown as uncertain, with a third line which says that the search stopped early. Its two matches are as good as each other, but there may be a better one than either.
 
 ## Closed numbers
 The invoices file only has what's open, so a number that's closed has to be guessed at. A reference quotes one if it has both of these:

@@ -91,6 +91,20 @@ pub fn Account.candidates(
   }
 }
 
+// Returns the pools that a payment's candidates might draw on, without listing them. An invoice is
+// out of reach if it's too large even after every credit note, and the reverse.
+pub fn Account.pools_in_reach(self, payment: Payment, reference: Reference) -> List<Size> {
+  rest = payment.amount.units - reference.named.sum(at => @cents(at))
+  amounts = @extras(payment, reference).map(at => @cents(at))
+  credited = amounts.sum(cents => min(cents, 0))
+  invoiced = amounts.sum(cents => max(cents, 0))
+  in_reach = amounts.filter(cents => {
+    if cents > 0 { cents + credited <= rest } else { cents + invoiced >= rest }
+  })
+
+  reference.named.map(at => @pool_by_named[at]) + in_reach.map(cents => @pool_by_cents[cents])
+}
+
 // Returns a match from elsewhere as a candidate, if it follows the references and dates.
 pub fn Account.as_candidate(
   self,

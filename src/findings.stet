@@ -1,10 +1,11 @@
 // Runs the searches for one customer. What they find is only proposed, until reconcile records it.
-import ./account { Account, Candidate, includes }
+import ./account { Account, Candidate, Candidates, includes }
 import ./books { Books, Payment }
-import ./choice { Contender, Explanation }
+import ./choice { Contender }
 import ./customers { Customer }
 import ./ledger
 import ./references { Reference }
+import ./rivals { Entrant, Outcome }
 
 // How many steps a search may take. Without a limit, a few dozen invoices could take years.
 pub data Effort { listing_steps: Int, choosing_steps: Int }
@@ -17,8 +18,7 @@ pub data Findings {
   without_candidates: List<Size> = [],
   held_back: Set<Size> = Set(),  // Those of them that only others' references leave without any.
   open: List<Size> = [],
-  explanations: List<Explanation> = [],  // One for each of `open`.
-  is_complete: Bool = true,              // No search ran out of steps.
+  outcomes: List<Outcome> = [],  // One for each of `open`.
 }
 
 pub spec fn Findings.covers(self, payment: Size) -> Bool {
@@ -36,7 +36,7 @@ pub fn Findings.new(
     == customer.payments.filter(at => reference_settles(books, customer, references, at))
   claim every at: Size { result.covers(at) == customer.payments.has(at) }
   claim if customers.is_rising(customer.payments) { customers.is_rising(result.open) }
-  claim result.explanations.size == result.open.size
+  claim result.outcomes.size == result.open.size
 
   // A list of candidates that was cut short is never taken for a whole one.
   claim every at in result.without_candidates {
@@ -45,34 +45,24 @@ pub fn Findings.new(
     listed.is_complete and listed.list.is_empty()
   }
 
-  claim if result.is_complete {
-    every at in result.open {
-      customer.account(books)
-        .candidates(books.payments[at], references[at], effort.listing_steps).is_complete
-    }
-  }
-
   // The choice is made among all the candidates that were listed, for the amounts that were paid.
-  claim last choice.choose(_, contenders, _) returned _
-    and contenders.size == result.open.size
+  claim last rivals.choose(_, entrants, _) returned _
+    and entrants.size == result.open.size
     and every i, at in result.open {
-      listed =
-        customer.account(books).candidates(books.payments[at], references[at], effort.listing_steps)
-      contenders[i].cents == books.payments[at].amount.units and offers(contenders[i], listed.list)
+      account = customer.account(books)
+      listed = account.candidates(books.payments[at], references[at], effort.listing_steps)
+      stands_for(entrants[i], books.payments[at], listed)
     }
 
-  // Its matches and alternatives are all passed on, and so is whether it was cut short.
-  claim last choice.choose(_, _, _) returned chosen
-    and result.explanations == chosen.explanations
-    and (chosen.is_complete or not result.is_complete)
+  // Its matches and alternatives are all passed on, and so is whether each was cut short.
+  claim last rivals.choose(_, _, _) returned outcomes and result.outcomes == outcomes
 
   account = customer.account(books)
-  var found = Findings {}, contenders = List<Contender>()
+  var found = Findings {}, entrants = List<Entrant>()
   for at in customer.payments {
-    invariant contenders.size == found.open.size and every i, open in found.open {
+    invariant entrants.size == found.open.size and every i, open in found.open {
       listed = account.candidates(books.payments[open], references[open], effort.listing_steps)
-      contenders[i].cents == books.payments[open].amount.units
-        and offers(contenders[i], listed.list)
+      stands_for(entrants[i], books.payments[open], listed)
     }
 
     if reference_settles(books, customer, references, at) {
@@ -80,26 +70,31 @@ pub fn Findings.new(
       continue
     }
 
-    candidates = account.candidates(books.payments[at], references[at], effort.listing_steps)
+    payment = books.payments[at]
+    candidates = account.candidates(payment, references[at], effort.listing_steps)
     if candidates.list.is_empty() and candidates.is_complete {
       found.without_candidates.push(at)
       continue
     }
 
     found.open.push(at)
-    old_match = account.as_candidate(books.payments[at], references[at], old_matches[at])
-    contenders.push(contender(books.payments[at].amount.units, candidates.list, old_match))
-    if not candidates.is_complete { found.is_complete = false }
+    old_match = account.as_candidate(payment, references[at], old_matches[at])
+    entrants.push(Entrant {
+      contender: contender(payment.amount.units, candidates.list, old_match),
+      unlisted: if candidates.is_complete {
+        none
+      } else {
+        account.pools_in_reach(payment, references[at])
+      },
+    })
   }
 
-  chosen = choice.choose(account.pools, contenders, effort.choosing_steps)
-  if chosen.explanations.size != contenders.size { panic("the choice left out a payment") }
-  is_complete = found.is_complete and chosen.is_complete
   held_back = Set.of(found.without_candidates.filter(at => {
     is_held_back(books, customer, books.payments[at], references[at], effort.listing_steps)
   }))
 
-  Findings { ..found, held_back, explanations: chosen.explanations, is_complete }
+  outcomes = rivals.choose(account.pools, entrants, effort.choosing_steps)
+  Findings { ..found, held_back, outcomes }
 }
 
 // Says whether a payment without candidates would have one, if other payments' references kept
@@ -138,6 +133,12 @@ fn contender(cents: Int, listed: [Candidate], old_match: Candidate?) -> Contende
   }
 
   Contender { cents, candidates: listed + [known], fallback: listed.size }
+}
+
+spec fn stands_for(entrant: Entrant, payment: Payment, listed: Candidates) -> Bool {
+  entrant.contender.cents == payment.amount.units
+    and offers(entrant.contender, listed.list)
+    and (entrant.unlisted is none) == listed.is_complete
 }
 
 spec fn offers(payment: Contender, listed: [Candidate]) -> Bool {

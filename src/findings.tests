@@ -5,9 +5,9 @@ import ./wide_model
 
 fn finishes(month: Books, references: [Reference]) -> Bool {
   old_matches = references.map(_ => List<Size>())
-  customers
-    .all(month, references)
-    .all(customer => Findings(month, customer, references, old_matches, usual_effort).is_complete)
+  customers.all(month, references)
+    .flat_map(customer => Findings(month, customer, references, old_matches, usual_effort).outcomes)
+    .all(outcome => outcome.is_complete)
 }
 
 // The payments come after all the documents, and have no references.

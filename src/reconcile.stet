@@ -5,6 +5,7 @@ import ./customers { Customer }
 import ./findings { Effort, Findings }
 import ./ledger { Ledger }
 import ./references { Reference }
+import ./rivals { Outcome }
 
 pub type Verdict =
   | certain
@@ -103,8 +104,10 @@ spec fn Reconciliation.reports(self, found: Findings) -> Bool {
     @verdicts.get(at) is some(:certain) and @ledger.settled.get(at) == @references.get(at)?.named
   })
     and (every at in found.without_candidates { @verdicts.get(at) is some(:unexplained(_)) })
-    and found.explanations.size == found.open.size
-    and every i, at in found.open { @shows(at, found.explanations[i], found.is_complete) }
+    and found.outcomes.size == found.open.size
+    and every i, at in found.open {
+      @shows(at, found.outcomes[i].explanation, found.outcomes[i].is_complete)
+    }
 }
 
 spec fn Reconciliation.shows(self, at: Size, found: Explanation, is_complete: Bool) -> Bool {
@@ -133,7 +136,7 @@ proof fn still_reports(before: Reconciliation, after: Reconciliation, found: Fin
 }
 
 fn Reconciliation.add_customer(edit self, customer: Customer, found: Findings) {
-  require found.explanations.size == found.open.size
+  require found.outcomes.size == found.open.size
   claim if customers.is_rising(found.open) { @reports(found) }
   claim @ledger.books == old @ledger.books and @references == old @references
   claim every at in 0..@verdicts.size { found.covers(at) or @agrees_on(at, old self) }
@@ -145,8 +148,8 @@ fn Reconciliation.add_customer(edit self, customer: Customer, found: Findings) {
   }
 
   for i, at in found.open {
-    explanation = found.explanations[i]
-    @record(at, explanation.documents, verdict_on(explanation, found.is_complete))
+    Outcome { explanation, is_complete } = found.outcomes[i]
+    @record(at, explanation.documents, verdict_on(explanation, is_complete))
   }
 }
 

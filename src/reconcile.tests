@@ -166,6 +166,45 @@ test "the old reason stays if there are too many combinations to find one that's
   expect reconciled(documents, payments, no_effort).verdicts[1] == :unexplained(:nothing_adds_up)
 }
 
+// There are steps enough to list a payment for one invoice, but not P1's candidates.
+fn beside_a_crowded_payment(documents: [Str], payments: [Str]) -> List<Verdict> {
+  crowd: List<Text> = List.filled_by(20, i => "N{i},Ash,2027-01-01,{100 + 2 * i}")
+  month = reconciled(
+    crowd.map(row => row[..]) + documents,
+    ["P1,Ash,2027-01-10,1101,"] + payments,
+    Effort { ..usual_effort, listing_steps: 100 },
+  )
+  expect month.verdicts[0] == :unconfirmed
+  month.verdicts[1..]
+}
+
+test "a payment whose candidates weren't all listed competes for whatever it might use" {
+  expect beside_a_crowded_payment(["A,Ash,2027-01-10,8"], ["P2,Ash,2027-01-11,8,"])
+    == [:unconfirmed]
+  expect beside_a_crowded_payment(
+    ["A,Ash,2027-01-02,9000", "CN,Ash,2027-01-02,-8000"],
+    ["P2,Ash,2027-01-11,9000,"],
+  ) == [:unconfirmed]
+}
+
+test "it doesn't compete for an invoice that's too late, too large or named by another payment" {
+  expect beside_a_crowded_payment(["A,Ash,2027-01-11,8"], ["P2,Ash,2027-01-11,8,"]) == [:certain]
+  expect beside_a_crowded_payment(["A,Ash,2027-01-02,9000"], ["P2,Ash,2027-01-11,9000,"])
+    == [:certain]
+  expect beside_a_crowded_payment(
+    ["A-1,Ash,2027-01-02,8"],
+    ["P2,Ash,2027-01-11,8,A-1", "P3,Ash,2027-01-12,8,A-1"],
+  ) == [:uncertain([], :finished), :uncertain([20], :finished)]
+}
+
+test "doubt reaches a payment through another that competes with both" {
+  // P1 might use A, P2 needs A and B, and P3 needs B.
+  expect beside_a_crowded_payment(
+    ["A,Ash,2027-01-02,8", "B,Ash,2027-01-11,3"],
+    ["P2,Ash,2027-01-11,11,", "P3,Ash,2027-01-12,3,"],
+  ) == [:unconfirmed, :unconfirmed]
+}
+
 test "a payment for a long statement is matched, but isn't called certain" {
   amounts = List.filled_by(60, i => 1000 + i * i * 7919 % 90_000)
   rows = List.filled_by(60, i => "N{i},Ash,2027-01-01,{amounts[i]}")
