@@ -96,7 +96,8 @@ The proofs start after the files and references are read, and stop at the finish
 **Proved,** of how the search's answers reach the finished result:
 - Every payment gets one verdict, and recording one payment never changes another's verdict or match.
 - If the search gives an alternative, the payment is uncertain, with that alternative. It only counts as a finished tie if the search said that it had finished.
-- A match is certain only if the search gave no alternative and said that it had finished, both listing that customer's candidates and choosing among them. The one exception is a match that's just what its reference names. That no other payment of the customer's names any of it is only tested.
+- A match is certain only if the search gave no alternative and said that it had finished, both listing the candidates of every payment in its group and choosing among them. The one exception is a match that's just what its reference names. That no other payment of the customer's names any of it is only tested.
+- Payments that could share an invoice or credit note are searched in one group, going by their listed candidates and, where a list was cut short, by what that payment was found to be able to use. Finding that is only tested, and so is keeping other payments out of the group.
 - A payment is unexplained only if its list of candidates was finished and empty, or a finished search gave it no match and no alternative.
 
 **Only tested:**
@@ -105,6 +106,7 @@ The proofs start after the files and references are read, and stop at the finish
 |-|-|
 | The search follows references and dates, explains the most money and finds every tie, and an alternative is equally good | Against trying every possibility, on 3,000 small months and on 480 customers with 15 to 30 documents |
 | The search knows when it was cut short, so what's certain or unexplained is so | The same way, with few steps allowed, on 3,000 small months and 240 of those larger customers |
+| A payment's verdict and match don't depend on the searches of payments that it doesn't compete with | By taking those out of the running, on 3,000 small months |
 | After it's cut short, an alternative is as good as the match shown, the old module's matches are used if they do better or tie, and no known match that's free is overlooked | On 3,000 small months |
 | `--candidates` prints every candidate and nothing else. If it says that there may be more, those that it prints still add up and follow the references and dates. They don't go through the ledger | Its lines are read back, on 3,000 small months |
 | The report and the comparison show the finished result | They're read back, on 2,000 small months, and on a month of 6,000 payments whose true matches are known |

@@ -52,6 +52,9 @@ pub fn Findings.new(
       account = customer.account(books)
       listed = account.candidates(books.payments[at], references[at], effort.listing_steps)
       stands_for(entrants[i], books.payments[at], listed)
+        and if entrants[i].unlisted is some(pools) {
+          pools == account.pools_in_reach(books.payments[at], references[at])
+        }
     }
 
   // Its matches and alternatives are all passed on, and so is whether each was cut short.
@@ -63,6 +66,9 @@ pub fn Findings.new(
     invariant entrants.size == found.open.size and every i, open in found.open {
       listed = account.candidates(books.payments[open], references[open], effort.listing_steps)
       stands_for(entrants[i], books.payments[open], listed)
+        and if entrants[i].unlisted is some(pools) {
+          pools == account.pools_in_reach(books.payments[open], references[open])
+        }
     }
 
     if reference_settles(books, customer, references, at) {
