@@ -114,8 +114,6 @@ fn group_labels(wanted: [List<Size>]) -> List<Size> {
   // The payments are numbered first, and then the pools.
   var linked = UnionFind()
   for at, pools in wanted {
-    invariant every done in 0..at { is_linked(linked, done, wanted[done], wanted.size) }
-
     for i, pool in pools {
       invariant every done in 0..at { is_linked(linked, done, wanted[done], wanted.size) }
       invariant is_linked(linked, at, pools[..i], wanted.size)
