@@ -1,8 +1,7 @@
 # Notes
 
 ## Open questions
-- **Where is the bookkeeper's module?** It didn't come with the spec, so legacy/invoice_matcher.py is a stand-in, written from the spec's description. The comparison is with that, until the real one is put in its place.
-- **What is "equally good"?** Here, it's explaining as much of the month's money. Fewer or older invoices don't make an explanation better, so a tie is set aside and not guessed at.
+None.
 
 ## Rules that must always hold
 1. Each match adds up to the cent.
@@ -17,6 +16,8 @@
 10. A payment is only unconfirmed, or said to have stopped early, because of its own search or that of payments that it competes with.
 
 ## Other rules
+- The stand-in, legacy/invoice_matcher.py, is the old module, and the comparison is with its answers.
+- "Equally good" means explaining as much money. Fewer or older invoices don't make an explanation better, so a tie is set aside and not guessed at.
 - A reference is believed fully. A payment whose reference can't be honored is left unexplained, even if other invoices add up to it, and what it names is still kept from the customer's other payments.
 - When there are too many combinations to list, runs of consecutive invoices and credit notes are tried too. Such a run may have a part that cancels out, and its match is always set aside.
 - A payment whose candidates couldn't all be listed might use what it names, and any invoice or credit note that its date and the references allow, unless the amount rules that out: an invoice that's too large even after every such credit note, or the reverse.

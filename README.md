@@ -61,7 +61,7 @@ The exit code is 0 if the report was printed, 1 if the Python module failed, 2 f
 | set aside as unconfirmed | There were too many combinations to try, for it or for a payment that it competes with. The best match found is shown, if there is one. |
 | unexplained | No best way gives it a match. The reason is shown. |
 
-A payment with no candidates is told "what adds up is named by another payment" if it would have one but for what other payments' references keep from it. If there are too many combinations to tell, it's told "nothing adds up" or "nothing adds up with what the reference names" instead, so those two can be untrue when a customer's references name many invoices.
+A payment with no candidates is told "what adds up is named by another payment" if it would have one but for what other payments' references keep from it. If there are too many combinations to tell, it's told "nothing adds up" or "nothing adds up with what the reference names" instead, so those two can be untrue for a customer with many invoices.
 
 Payments compete if their candidates could share an invoice or credit note, directly or through other payments. One whose candidates couldn't all be listed competes for everything that it might use. Each group that competes is searched by itself, so a search that's cut short puts no other payment in doubt.
 
@@ -82,7 +82,7 @@ The rule misses some closed numbers, and **such a payment can still be matched, 
 It also takes some other things for a closed number: a date or an amount, as in "invoice 14/12/2026", a mistyped number, and an open one that the old module can't make out.
 
 ## The old module
-legacy/invoice_matcher.py is a stand-in, since the real module wasn't supplied. To use the real one, put it there, and adapt the two calls in src/old_module.py. The tests in src/old_module.tests then show where it reads a reference differently. It runs in a sandbox, with no access to your files or the network.
+legacy/invoice_matcher.py is a stand-in, since the real module wasn't supplied, and it stays as the old module. To use another, put it there, and adapt the two calls in src/old_module.py. The tests in src/old_module.tests then show where it reads a reference differently. It runs in a sandbox, with no access to your files or the network.
 
 ## What's proved, and what's tested
 The proofs start after the files and references are read, and stop at the finished result that the report is printed from.
@@ -97,7 +97,7 @@ The proofs start after the files and references are read, and stop at the finish
 - Every payment gets one verdict, and recording one payment never changes another's verdict or match.
 - If the search gives an alternative, the payment is uncertain, with that alternative. It only counts as a finished tie if the search said that it had finished.
 - A match is certain only if the search gave no alternative and said that it had finished, both listing the candidates of every payment in its group and choosing among them. The one exception is a match that's just what its reference names. That no other payment of the customer's names any of it is only tested.
-- Payments that could share an invoice or credit note are searched in one group, going by their listed candidates and, where a list was cut short, by what that payment was found to be able to use. Finding that is only tested, and so is keeping other payments out of the group.
+- Payments that were found to compete for an invoice or credit note are searched in one group. Finding what each could use is only tested, and so is keeping other payments out of the group.
 - A payment is unexplained only if its list of candidates was finished and empty, or a finished search gave it no match and no alternative.
 
 **Only tested:**
