@@ -12,11 +12,11 @@ pub data Effort { listing_steps: Int, choosing_steps: Int }
 
 pub const usual_effort = Effort { listing_steps: 2_000_000, choosing_steps: 50_000_000 }
 
-// Each of the customer's payments is in one of the first three lists.
+// Each of the customer's payments is in `by_reference`, `without_candidates` or `open`.
 pub data Findings {
   by_reference: List<Size> = [],
   without_candidates: List<Size> = [],
-  held_back: Set<Size> = Set(),  // Those of them that only others' references leave without any.
+  held_back: Set<Size> = Set(),  // Those that only lack candidates because of others' references.
   open: List<Size> = [],
   outcomes: List<Outcome> = [],  // One for each of `open`.
 }
