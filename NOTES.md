@@ -4,6 +4,8 @@
 None.
 
 ## Rules that must always hold
+The bookkeeper's decisions are posted first, and aren't matches. Rules 1 to 10 are about the payments that aren't decided, and what the decisions leave of each document.
+
 1. Each match adds up to the cent.
 2. No invoice or credit note is used twice, and no payment is matched twice.
 3. A payment never settles another customer's invoice.
@@ -14,6 +16,12 @@ None.
 8. A payment that quotes a closed number is never given anything that it doesn't name, in a match, an "or" line or `--candidates`, even when a search is cut short.
 9. A match is never certain if an equally good way of matching the month treats that payment differently.
 10. A payment is only unconfirmed, or said to have stopped early, because of its own search or that of payments that it competes with.
+11. A decided payment gets just its rows. What they leave over isn't matched, and its reference keeps nothing from other payments.
+12. A document that decisions used up is in no match, "or" line or candidate.
+13. No cent is made or lost: for each customer, the exported invoices less the exported payments equal the given invoices less the given payments.
+14. Postings and proposals together never take more than a document's or a payment's amount, or cross customers.
+15. Nothing that's set aside is posted.
+16. The exported invoices and payments read back unchanged.
 
 ## Other rules
 - The stand-in, legacy/invoice_matcher.py, is the old module, and the comparison is with its answers.
@@ -25,9 +33,15 @@ None.
 - A search that's cut short also tries those of the old module's matches that follow the references and dates, so it explains at least as much. If it explains just as much, a payment that they treat differently is uncertain.
 - However early a search stops, a payment isn't left without a match, or without an "or" line, while the old module or `--candidates` has one for it that no other payment's match needs.
 - The gain can be negative, since the old module may match a payment against a reference or a date. An old match that breaks rule 1, 2 or 3 isn't counted.
-- A payment whose reference names another customer's invoice is left unexplained. That reason, and the one for an unknown customer, come before the one for a closed number.
+- A payment whose reference names another customer's invoice is left unexplained. That reason, and the one for an unknown customer, come before the one for what a decision settled, and then the one for a closed number. All of them go by the whole invoices file.
 - In the rule for a closed number, anything but a letter or a digit counts as a space or punctuation, and a number that doesn't begin with a letter gives no letters. A number that the rule misses is ignored, so the payment is matched as if it hadn't been given.
 - The stand-in reader guesses whether digits alone are a number. They aren't in a date or an amount, at the end of another year's number, or if they'd be a credit note in a list of invoices, or the reverse. It knows a credit note by CN, CR, CRN, CM or CREDIT. It still reads "payment 500" and "INV-500A" as INV-500.
 - Customers' names that differ only in case, outer spaces or how an accent is encoded are one customer, shown as first spelled. Invoice numbers or payment ids that differ only so are refused as repeats.
 - A payment of zero or less is refused, and so are files whose amounts together don't fit in 64 bits of cents.
-- The files are the month: no row is left out for its date, and only a row of empty cells is skipped. Nothing is matched to part of an invoice.
+- The files are the month: no row is left out for its date, and only a row of empty cells is skipped. Nothing is matched to part of what's left of an invoice.
+- A decision's amount may be 0.00, which takes nothing and is still shown and exported. A document for 0.00 is only used up if a decision names it, and is never among the exported invoices.
+- A row that holds a payment back may be repeated, or stand beside other rows for that payment, which are still posted.
+- A payment that names what a decision settled still keeps the rest of what it names from other payments.
+- If the decisions have several mistakes, only one is reported.
+- A payment that's set aside with "no match" on its first line has no proposal, since its "or" line may need another payment's documents.
+- An export has each customer's name as first spelled. Its other text is as it was read, even a control character or what a spreadsheet would take for a formula. Its lines end in LF.
