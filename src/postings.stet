@@ -1,0 +1,67 @@
+// Amounts put against documents, and what they leave. Whether they come from the bookkeeper or from
+// the search, `Postings.new` decides if they can stand together.
+import ./books { Books, Money }
+
+// Puts `amount` of a payment against a document. It's negative for a credit note.
+pub data Posting { payment: Size, document: Size, amount: Money }
+
+// `open` has what's left of each document, and `left_over` what's left of each payment.
+pub type Postings {
+  pub readonly books: Books,
+  pub readonly rows: List<Posting>,
+  pub readonly open: List<Money>,
+  pub readonly left_over: List<Money>,
+}
+
+pub type PostingError =
+  | other_customer(id: Text, number: Text)
+  | opposite_sign(id: Text, number: Text)
+  | repeated(id: Text, number: Text)
+  | exceeds_document(id: Text, number: Text)
+  | exceeds_payment(id: Text)
+  | below_zero(id: Text)
+
+pub PostingError is Shown {
+  fn text(self) -> Text {
+    match self {
+      :other_customer(id, number) => "{id} is put against {number}, which is another customer's"
+      :opposite_sign(id, number) => "{id} is put against {number} with the opposite sign"
+      :repeated(id, number) => "{id} is put against {number} twice"
+      :exceeds_document(id, number) => "{id} takes more of {number} than is left of it"
+      :exceeds_payment(id) => "the rows for {id} add up to more than the payment"
+      :below_zero(id) => "the rows for {id} add up to less than zero"
+    }
+  }
+}
+
+pub fn Postings.new(books: Books, rows: [Posting]) -> Postings {
+  var open = books.documents.map(document => document.amount), seen = Set<(Size, Size)>()
+  var left_over: List<Money> = books.payments.map(payment => payment.amount)
+  for row in rows {
+    payment = books.payments[row.payment]
+    document = books.documents[row.document]
+    (id, number) = (payment.id, document.number)
+    if document.customer != payment.customer { fail PostingError.other_customer(id, number) }
+    if row.amount.units.sign() * document.amount.units.sign() < 0 {
+      fail PostingError.opposite_sign(id, number)
+    }
+
+    if not seen.add((row.payment, row.document)) { fail PostingError.repeated(id, number) }
+    if not is_part_of(row.amount, open[row.document]) {
+      fail PostingError.exceeds_document(id, number)
+    }
+
+    open[row.document] -= row.amount
+    left_over[row.payment] -= row.amount
+  }
+
+  // A credit note may come after the invoice that needs it, so only a payment's total counts.
+  for at, payment in books.payments {
+    if left_over[at] < 0 { fail PostingError.exceeds_payment(payment.id) }
+    if left_over[at] > payment.amount { fail PostingError.below_zero(payment.id) }
+  }
+
+  Postings { books, rows, open, left_over }
+}
+
+fn is_part_of(part: Money, whole: Money) -> Bool { 0 <= part <= whole or whole <= part <= 0 }
