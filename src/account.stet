@@ -34,6 +34,8 @@ pub fn Account.new(books: Books, documents: [Size], named: Set<Size>) -> Account
 
   var account = Account { books }
   for at in documents {
+    if books.is_used_up[at] { continue }
+
     next = account.pools.size
     var pool = next
     if named.has(at) {
@@ -72,7 +74,8 @@ pub fn Account.candidates(
 ) -> Candidates {
   named = reference.named
   if named.any(at => not @pool_by_named.has(at)) {
-    return Candidates { list: [], is_complete: true }  // It names another customer's invoice.
+    // It names another customer's invoice, or one that's used up.
+    return Candidates { list: [], is_complete: true }
   }
 
   rest = payment.amount.units - named.sum(at => @cents(at))

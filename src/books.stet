@@ -19,7 +19,15 @@ pub Payment is csv.Csv
 
 // Both lists are oldest first, and other modules refer to their items by position. Each customer's
 // name has one spelling, so names can be compared with ==. No sum of the amounts can overflow.
-pub type Books { pub readonly documents: List<Document>, pub readonly payments: List<Payment> }
+//
+// A document that a decision used up is in no match. It stays in the list, since a reference may
+// still name it, and its customer is still known.
+pub type Books {
+  pub readonly documents: List<Document>,
+  pub readonly payments: List<Payment>,
+  pub readonly is_used_up: List<Bool>,
+}
+  claim @is_used_up.size == @documents.size
 
 pub type BooksError = repeated_number(Text) | repeated_id(Text) | too_much_money
 
@@ -78,7 +86,13 @@ pub fn Books.new(take documents: List<Document>, take payments: List<Payment>) -
 
   documents.sort_by(document => document.date)
   payments.sort_by(payment => payment.date)
-  Books { documents, payments }
+  Books { is_used_up: List.filled(documents.size, false), documents, payments }
+}
+
+// Leaves only `open` of a document, which a decision has drawn on.
+pub fn Books.reduce(edit self, document: Size, open: Money) {
+  @documents[document].amount = open
+  @is_used_up[document] = open == 0
 }
 
 fn first_repeat(names: [Name]) -> Text? {

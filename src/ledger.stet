@@ -26,10 +26,13 @@ pub type Ledger {
     }
   }
 
-// The documents are the payer's own, none of them is there twice, and they add up to the cent.
+// The documents are the payer's own, none of them is used up or there twice, and they add up to the
+// cent.
 pub spec fn explains(books: Books, payment: Payment, documents: [Size]) -> Bool {
   (every at in documents {
-    0 <= at < books.documents.size and books.documents[at].customer == payment.customer
+    0 <= at < books.documents.size
+      and books.documents[at].customer == payment.customer
+      and not books.is_used_up[at]
   })
     and (every i in 0..documents.size { not documents[..i].has(documents[i]) })
     and documents.sum(at => books.documents[at].amount.units) == payment.amount.units
@@ -42,6 +45,7 @@ pub fn can_explain(books: Books, payment: Payment, documents: [Size]) -> Bool {
   for i, at in documents {
     document = books.documents.get(at) else return false
     if document.customer != payment.customer or documents[..i].has(at) { return false }
+    if books.is_used_up[at] { return false }
     cents += document.amount.units
   }
 

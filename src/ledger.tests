@@ -48,3 +48,11 @@ test "an alternative keeps the same rules, and differs from the match" {
   expect not ledger.accepts_alternative(0, [3])  // It's Elm's.
   expect not ledger.accepts_alternative(0, [0, 0])
 }
+
+test "a document that's used up is refused, though it adds nothing to the sum" {
+  var month = copy empty_ledger().books
+  month.reduce(0, 0)
+  var ledger = Ledger(month)
+  expect not ledger.accepts_alternative(0, [0, 4]) and not ledger.settle(0, [0, 4])
+  expect ledger.settle(0, [4])
+}

@@ -36,6 +36,8 @@ pub fn random_month(seed: u64) -> Month {
     if rng.below(10) == 0 { month.quote_closed_number(edit rng, payer) }
   }
 
+  if rng.below(6) == 0 { month.books.reduce(rng.below(documents.size), 0) }
+
   month
 }
 
@@ -75,6 +77,7 @@ pub fn Month.allows(self, payer: Size, documents: [Size]) -> Bool {
   unnamed = documents.filter(at => not @references[payer].named.has(at))
   @total(documents) == payment.amount.units
     and documents.all(at => @books.documents[at].customer == payment.customer)
+    and documents.all(at => not @books.is_used_up[at])
     and @references[payer].named.all(at => documents.has(at))
     and (unnamed.is_empty() or not @references[payer].quotes_closed)
     and unnamed.all(at => @books.documents[at].date <= payment.date and not @is_reserved(at))
@@ -115,6 +118,10 @@ pub fn Month.reason(self, payer: Size) -> Text {
     return "the reference names another customer's invoice"
   }
 
+  if reference.named.any(at => @books.is_used_up[at]) {
+    return "the reference names what a decision settled"
+  }
+
   if reference.quotes_closed { return "the reference quotes a number that isn't open" }
 
   var alone = Month { books: @books, references: @references.map(_ => Reference {}) }
@@ -136,7 +143,9 @@ fn Month.wanted(self, payer: Size, is_listed: Bool) -> List<Size> {
   List.filled_by(@books.documents.size, at => Size(at)).filter(at => {
     document = @books.documents[at]
     is_free = document.date <= payment.date and not @is_reserved(at)
-    document.customer == payment.customer and (is_free or @references[payer].named.has(at))
+    document.customer == payment.customer
+      and not @books.is_used_up[at]
+      and (is_free or @references[payer].named.has(at))
   })
 }
 
@@ -160,7 +169,12 @@ pub fn Month.with_only(self, payers: Set<Int>) -> Month {
     if not payers.has(at) { payment.amount = 1_000_000 }
   }
 
-  Month { books: Books(@books.documents, payments), references: @references }
+  var changed = Books(@books.documents, payments)
+  for at, is_used_up in @books.is_used_up {
+    if is_used_up { changed.reduce(at, 0) }
+  }
+
+  Month { books: changed, references: @references }
 }
 
 pub fn Month.plans(self, with_padded: Bool = false) -> List<Plan> {
@@ -189,7 +203,9 @@ pub fn Month.blind_plan(self) -> Plan {
   var plan = Plan()
   for payment in @books.payments {
     own = List.filled_by(@books.documents.size, at => Size(at)).filter(at => {
-      @books.documents[at].customer == payment.customer and plan.all(earlier => not earlier.has(at))
+      @books.documents[at].customer == payment.customer
+        and not @books.is_used_up[at]
+        and plan.all(earlier => not earlier.has(at))
     })
 
     plan.push(

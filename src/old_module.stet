@@ -37,7 +37,12 @@ pub data OldMatches { ledger: Ledger, refused: Int }
 
 pub fn old_matches(books: Books) -> OldMatches {
   var ledger = Ledger(books), refused = 0
-  answers = OldModule.match_payments(books.documents, books.payments)
+  var open = List<Document>()
+  for at, document in books.documents {
+    if not books.is_used_up[at] { open.push(document) }
+  }
+
+  answers = OldModule.match_payments(open, books.payments)
   for payment, documents in positions_of(books, answers) {
     if not documents.is_empty() and not ledger.settle(payment, documents) { refused += 1 }
   }

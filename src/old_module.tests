@@ -82,6 +82,15 @@ test "the old module follows a reference, backs up if it must, and looks for no 
   expect old_way.ledger.settled == [[3], [1, 2], []]
 }
 
+test "the old module matches only what's left open, but reads references against every number" {
+  var month = one_payment()
+  month.reduce(0, 0)
+  month.reduce(1, 0.25)
+  _ = old_matches(month)
+  expect OldModule.match_payments.calls[0].args.documents == month.documents[1..]
+  expect named_documents(month) == [[0, 1]]
+}
+
 test "an old match that breaks a rule doesn't count" {
   numbers: List<Text> = each(["A-1"], ["A-1", "A-1"])
   OldModule.match_payments.answer_next([numbers])

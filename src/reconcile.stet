@@ -19,6 +19,7 @@ pub type Ending = finished | cut_short
 pub table Reason    | text: Str {
   unknown_customer  | "the customer has no invoices"
   foreign_reference | "the reference names another customer's invoice"
+  already_settled   | "the reference names what a decision settled"
   closed_number     | "the reference quotes a number that isn't open"
   reference_differs | "nothing adds up with what the reference names"
   nothing_adds_up   | "nothing adds up"
@@ -143,7 +144,7 @@ fn Reconciliation.add_customer(edit self, customer: Customer, found: Findings) {
 
   for at in found.by_reference { @record(at, @references[at].named, :certain) }
   for at in found.without_candidates {
-    reason = why_no_candidates(customer, @references[at], found.held_back.has(at))
+    reason = why_no_candidates(@ledger.books, customer, @references[at], found.held_back.has(at))
     @record(at, [], :unexplained(reason))
   }
 
@@ -153,9 +154,15 @@ fn Reconciliation.add_customer(edit self, customer: Customer, found: Findings) {
   }
 }
 
-fn why_no_candidates(customer: Customer, reference: Reference, is_held_back: Bool) -> Reason {
+fn why_no_candidates(
+  books: Books,
+  customer: Customer,
+  reference: Reference,
+  is_held_back: Bool,
+) -> Reason {
   if customer.documents.is_empty() { return :unknown_customer }
   if reference.named.any(at => not customer.documents.has(at)) { return :foreign_reference }
+  if reference.named.any(at => books.is_used_up[at]) { return :already_settled }
   if reference.quotes_closed { return :closed_number }
   if is_held_back { return :named_by_another }
   if reference.named.is_empty() { :nothing_adds_up } else { :reference_differs }

@@ -5,7 +5,10 @@ import ./old_module
 import ./wide_model
 
 fn reconciled(documents: [Str], payments: [Str], effort: Effort = usual_effort) -> Reconciliation {
-  month = books_of(documents, payments)
+  reconciled_books(books_of(documents, payments), effort)
+}
+
+fn reconciled_books(month: Books, effort: Effort = usual_effort) -> Reconciliation {
   old_way = old_module.old_matches(month)
   quoted = references.all(month, old_module.named_documents(month))
   Reconciliation(month, quoted, old_way.ledger.settled, effort)
@@ -86,14 +89,15 @@ test "a tie that frees an equal invoice is found even when its own payment is al
 }
 
 test "each unexplained payment has its reason" {
-  month = reconciled(
+  var open = books_of(
     [
       "A-1,Ash,2027-01-01,60", "A-2,Ash,2027-01-01,40", "A-3,Ash,2027-01-01,7",
-      "E-1,Elm,2027-01-01,40",
+      "E-1,Elm,2027-01-01,40", "A-4,Ash,2027-01-01,40",
     ],
     [
       "P1,Oak,2027-01-05,40,",
       "P2,Ash,2027-01-05,40,E-1",
+      "P9,Ash,2027-01-05,40,A-4",
       "P3,Ash,2027-01-05,40,A-9",
       "P4,Ash,2027-01-05,40,A-3",
       "P5,Ash,2027-01-05,40.01,",
@@ -102,7 +106,36 @@ test "each unexplained payment has its reason" {
       "P8,Ash,2027-01-05,100,",
     ],
   )
+  open.reduce(4, 0)
+  month = reconciled_books(open)
   expect month.verdicts == Reason.all.map(reason => Verdict.unexplained(reason)) + [Verdict.certain]
+}
+
+// A-1 and all of Elm's invoices are used up.
+fn after_decisions(payments: [Str]) -> List<Verdict> {
+  var open =
+    books_of(["A-1,Ash,2027-01-01,60", "A-2,Ash,2027-01-02,40", "E-1,Elm,2027-01-03,40"], payments)
+  open.reduce(0, 0)
+  open.reduce(2, 0)
+  reconciled_books(open).verdicts
+}
+
+test "a payment that names what's used up has no match, even if the rest of it adds up" {
+  expect after_decisions(["P1,Ash,2027-01-05,40,{each("A-1", "A-1 A-2", "A-1 A-9")}"])
+    == [:unexplained(:already_settled)]
+  expect after_decisions(["P1,Ash,2027-01-05,100,A-1 A-2", "P2,Ash,2027-01-06,40,"])
+    == [:unexplained(:already_settled), :unexplained(:named_by_another)]
+}
+
+test "what's used up still belongs to its customer" {
+  expect after_decisions(["P1,Ash,2027-01-05,40,A-1 E-1"]) == [:unexplained(:foreign_reference)]
+  expect after_decisions(["P1,Elm,2027-01-05,40,"]) == [:unexplained(:nothing_adds_up)]
+}
+
+test "an invoice that was always for zero isn't used up" {
+  month =
+    reconciled(["A-1,Ash,2027-01-01,0", "A-2,Ash,2027-01-02,40"], ["P1,Ash,2027-01-05,40,A-1"])
+  expect month.ledger.settled == [[0, 1]] and month.verdicts == [:certain]
 }
 
 // Either payment could be for either invoice, and nothing has been recorded.
