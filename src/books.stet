@@ -95,6 +95,11 @@ pub fn Books.reduce(edit self, document: Size, open: Money) {
   @is_used_up[document] = open == 0
 }
 
+// Leaves only the payments at these positions, which have to be in order.
+pub fn Books.keep_payments(edit self, positions: [Size]) {
+  @payments = positions.map(at => @payments[at])
+}
+
 fn first_repeat(names: [Name]) -> Text? {
   var seen = Set<Text>()
   for name in names {
