@@ -41,7 +41,7 @@ pub BooksError is Shown {
   }
 }
 
-// Reads the rows of either file. Columns that aren't needed are ignored.
+// Reads the rows of any of the files. Columns that aren't needed are ignored.
 pub fn read_rows<T: csv.Csv + Owned>(text: Str) -> List<T> {
   plain = with_plain_headings(text, csv.column_names<T>())
   csv.decode<T>(plain, ',', csv.RecordOptions { trim_cells: true })

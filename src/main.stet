@@ -1,11 +1,12 @@
-// paid [--candidates] INVOICES PAYMENTS
+// paid [--decisions FILE] [--candidates] INVOICES PAYMENTS
 //
-// Reads a month's two CSV files, and prints which invoices each payment settled.
+// Reads a month's CSV files, and prints which invoices each payment settled.
 import cli
 import csv
 import io
 import system
 import ./books { Books, Document, Payment }
+import ./decisions { Decision, Decisions }
 import ./findings
 import ./old_module
 import ./reconcile { Reconciliation }
@@ -16,8 +17,9 @@ import ./report
 data Options {
   // CSV with number, customer, date and amount, which is negative for a credit note
   invoices: cli.File,
-  payments: cli.File,  // CSV with id, customer, date, amount and reference
-  candidates: Bool,    // list each payment's candidate combinations, and don't choose among them
+  payments: cli.File,    // CSV with id, customer, date, amount and reference
+  decisions: cli.File?,  // CSV with payment, number and amount, to post before matching the rest
+  candidates: Bool,      // list each payment's candidate combinations, and don't choose among them
 }
 
 Options is cli.Cli { invoices as "INVOICES", payments as "PAYMENTS" }
@@ -35,7 +37,8 @@ fn read_rows<T: csv.Csv + Owned>(file: cli.File) -> List<T> {
   books.read_rows<T>(text) catch e { fail Failure { stage: :input, message: "{file}: {e}" } }
 }
 
-fn report_on(month: Books, options: Options) -> Text {
+fn report_on(decided: Decisions, options: Options) -> Text {
+  month = decided.books_to_match()
   quoted = references.all(month, old_module.named_documents(month))
   effort = findings.usual_effort
   if options.candidates {
@@ -44,14 +47,19 @@ fn report_on(month: Books, options: Options) -> Text {
 
   old_way = old_module.old_matches(month)
   new_way = Reconciliation(month, quoted, old_way.ledger.settled, effort)
-  report.matches(new_way) + report.comparison(new_way, old_way)
+  report.decided(decided) + report.matches(new_way) + report.comparison(decided, new_way, old_way)
 }
 
 fn run(options: Options) {
   documents = read_rows<Document>(options.invoices)
   payments = read_rows<Payment>(options.payments)
   month = Books(documents, payments) catch e { fail Failure { stage: :input, message: "{e}" } }
-  text = report_on(month, options) catch e {
+  rows = if options.decisions is some(file) { read_rows<Decision>(file) } else { [] }
+  decided = Decisions(month, rows) catch e {
+    fail Failure { stage: :input, message: "in the decisions, {e}" }
+  }
+
+  text = report_on(decided, options) catch e {
     fail Failure { stage: :python, message: "the Python module failed: {e}" }
   }
 

@@ -3,13 +3,30 @@ import unicode { Align }
 import ./account { Candidate, Pool }
 import ./books { Books, Money }
 import ./customers
+import ./decisions { Decisions }
 import ./old_module { OldMatches }
+import ./postings { Posting }
 import ./reconcile { Reconciliation }
 import ./references { Reference }
 
 type Row = List<Text>
 
 const payment_columns: [Align] = [:left, :left, :left, :right]
+
+pub fn decided(decisions: Decisions) -> Text {
+  books = decisions.postings.books
+  by_payment = decisions.postings.rows.group_by(row => row.payment)
+  var rows = List<Row>()
+  for at, left_over in decisions.postings.left_over {
+    if not decisions.is_decided[at] { continue }
+
+    var text = signed_sum((by_payment.get(at) else []).map(row => term_for_part(books, row)))
+    if left_over > 0 { text += ", {money(left_over)} left over" }
+    rows.push(payment_row(books, at, [text]))
+  }
+
+  section("Decided", rows)
+}
 
 pub fn matches(month: Reconciliation) -> Text {
   books = month.ledger.books
@@ -39,7 +56,8 @@ pub fn matches(month: Reconciliation) -> Text {
   text + section("Unexplained", unexplained)
 }
 
-pub fn comparison(month: Reconciliation, old_way: OldMatches) -> Text {
+// `month` and `old_way` only have the payments that aren't decided.
+pub fn comparison(decisions: Decisions, month: Reconciliation, old_way: OldMatches) -> Text {
   var differences = List<Row>()
   books = month.ledger.books
   for at, documents in old_way.ledger.settled {
@@ -51,9 +69,11 @@ pub fn comparison(month: Reconciliation, old_way: OldMatches) -> Text {
   before = tally(books, at => old_way.ledger.is_matched(at))
   after = tally(books, at => month.ledger.is_matched(at))
   certain = tally(books, at => month.verdicts[at] is :certain)
-  rows: List<Row> = [
-    ["Comparison", "payments", "money"],
-    tally(books, _ => true).row("Received"),
+  received = tally(decisions.postings.books, _ => true)
+  by_hand = tally(decisions.postings.books, at => decisions.is_decided[at])
+  var rows: List<Row> = [["Comparison", "payments", "money"], received.row("Received")]
+  if by_hand.payments > 0 { rows.push(by_hand.row("Decided")) }
+  rows += [
     before.row("Explained by the old module"),
     after.row("Explained by this version"),
     certain.row("  certain"),
@@ -133,11 +153,7 @@ fn money(amount: Money) -> Text { amount.text().with_commas() }
 
 // Writes documents as in "INV-1 + INV-2 - CN-1".
 fn sum_of(books: Books, positions: [Size]) -> Text {
-  if positions.is_empty() {
-    "no match"
-  } else {
-    signed_sum(positions.map(at => term_for(books, at)))
-  }
+  signed_sum(positions.map(at => term_for(books, at)))
 }
 
 data Term { text: Text, is_credit: Bool }
@@ -146,7 +162,16 @@ fn term_for(books: Books, at: Size) -> Term {
   Term { text: books.documents[at].number, is_credit: books.documents[at].amount < 0 }
 }
 
+// Writes "INV-2 (40.00)" for a posting that takes only part of its document.
+fn term_for_part(books: Books, row: Posting) -> Term {
+  whole = term_for(books, row.document)
+  if row.amount == books.documents[row.document].amount { return whole }
+  Term { ..whole, text: "{whole.text} ({money(row.amount.abs())})" }
+}
+
 fn signed_sum(terms: [Term]) -> Text {
+  if terms.is_empty() { return "no match" }
+
   var text = ""
   for i, term in terms.sorted_by(each => each.is_credit) {
     if i > 0 {

@@ -160,7 +160,7 @@ test "the comparison counts each version's matches, and lists where they differ"
 
     effort = Effort { listing_steps: seed % 13, choosing_steps: seed % 151 }
     found = Reconciliation(month.books, month.references, old_plan, effort)
-    text = comparison(found, OldMatches { ledger, refused: 0 })
+    text = comparison(Decisions(month.books, []), found, OldMatches { ledger, refused: 0 })
     before = old_plan.map(documents => min(documents.size, 1))
     after = found.ledger.settled.map(documents => min(documents.size, 1))
     certain = found.verdicts.map(verdict => if verdict is :certain { 1 } else { 0 })
