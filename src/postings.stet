@@ -1,6 +1,6 @@
 // Amounts put against documents, and what they leave. Whether they come from the bookkeeper or from
 // the search, `Postings.new` decides if they can stand together.
-import ./books { Books, Money }
+import ./books { Books, Document, Money, Payment }
 
 // Puts `amount` of a payment against a document. It's negative for a credit note.
 pub data Posting { payment: Size, document: Size, amount: Money }
@@ -65,3 +65,23 @@ pub fn Postings.new(books: Books, rows: [Posting]) -> Postings {
 }
 
 fn is_part_of(part: Money, whole: Money) -> Bool { 0 <= part <= whole or whole <= part <= 0 }
+
+// Returns each document that has anything left, at that amount.
+pub fn Postings.documents_left(self) -> List<Document> {
+  var left = List<Document>()
+  for at, document in @books.documents {
+    if @open[at] != 0 { left.push(Document { ..document, amount: @open[at] }) }
+  }
+
+  left
+}
+
+// Returns each payment that has anything left, at that amount.
+pub fn Postings.payments_left(self) -> List<Payment> {
+  var left = List<Payment>()
+  for at, payment in @books.payments {
+    if @left_over[at] != 0 { left.push(Payment { ..payment, amount: @left_over[at] }) }
+  }
+
+  left
+}

@@ -48,3 +48,10 @@ test "the largest amounts are refused, and don't overflow" {
   expect posted([(0, 0, Money.units(Int.max_value()))]) fails :exceeds_document("P1", "A")
   expect posted([(0, 2, Money.units(Int.min_value()))]) fails :exceeds_document("P1", "CN")
 }
+
+test "only what has something left is carried forward, at that amount" {
+  postings = posted([(0, 0, 45), (0, 1, 50), (0, 2, -5), (1, 0, 54.99)])
+  expect postings.documents_left().map(document => "{document.number} {document.amount}")
+    == ["A 0.01", "CN -15.00", "E 100.00"]
+  expect postings.payments_left().map(payment => "{payment.id} {payment.amount}") == ["P2 15.01"]
+}

@@ -1,0 +1,34 @@
+// What's posted when the month is closed, and what's only proposed.
+import ./books { Books }
+import ./decisions { Decisions }
+import ./postings { Posting, Postings }
+import ./reconcile { Reconciliation }
+
+// `posted` has the decisions and the certain matches, and `proposals` has the matches that are set
+// aside. Both refer to the books as they were given.
+pub type Closing { pub readonly posted: Postings, pub readonly proposals: List<Posting> }
+
+// `month` has the matches for `decided.books_to_match()`.
+pub fn Closing.new(decided: Decisions, month: Reconciliation) -> Closing {
+  var rows = copy decided.postings.rows, proposals = List<Posting>()
+  for at, payment in decided.undecided() {
+    matched = month.ledger.settled[at].map(document => {
+      Posting { payment, document, amount: month.ledger.books.documents[document].amount }
+    })
+
+    match month.verdicts[at] {
+      :certain => rows += matched
+      :uncertain(_, _) | :unconfirmed => proposals += matched
+      :unexplained(_) => {}
+    }
+  }
+
+  // The bookkeeper may go on to post every proposal.
+  _ = checked(decided.postings.books, rows + proposals)
+  Closing { posted: checked(decided.postings.books, rows), proposals }
+}
+
+// The decisions have passed this check already, so only a bug can make it panic.
+fn checked(books: Books, rows: [Posting]) -> Postings {
+  Postings(books, rows) catch _ { panic("the matches don't fit what the decisions left") }
+}
