@@ -1,4 +1,4 @@
-// paid [--decisions FILE] [--candidates] INVOICES PAYMENTS
+// paid [--decisions FILE] [--candidates | --export KIND] INVOICES PAYMENTS
 //
 // Reads a month's CSV files, and prints which invoices each payment settled.
 import cli
@@ -6,7 +6,9 @@ import csv
 import io
 import system
 import ./books { Books, Document, Payment }
+import ./closing { Closing }
 import ./decisions { Decision, Decisions }
+import ./export
 import ./findings
 import ./old_module
 import ./reconcile { Reconciliation }
@@ -20,9 +22,12 @@ data Options {
   payments: cli.File,    // CSV with id, customer, date, amount and reference
   decisions: cli.File?,  // CSV with payment, number and amount, to post before matching the rest
   candidates: Bool,      // list each payment's candidate combinations, and don't choose among them
-}
+  export: export.Kind?,  // print this as CSV in place of the report
+} where export is none or not candidates, "--export can't be used with --candidates"
 
-Options is cli.Cli { invoices as "INVOICES", payments as "PAYMENTS" }
+Options is cli.Cli {
+  invoices as "INVOICES", payments as "PAYMENTS", export as "--export KIND"
+}
 
 table Stage | exit_code: u8 {
   python    | 1
@@ -47,6 +52,8 @@ fn report_on(decided: Decisions, options: Options) -> Text {
 
   old_way = old_module.old_matches(month)
   new_way = Reconciliation(month, quoted, old_way.ledger.settled, effort)
+  if options.export is some(kind) { return export.text(kind, Closing(decided, new_way)) }
+
   report.decided(decided) + report.matches(new_way) + report.comparison(decided, new_way, old_way)
 }
 

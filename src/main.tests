@@ -669,3 +669,97 @@ test "a number that a decision used up still gives its letters to the rule for c
   expect paid_with_decisions() == 0
   expect Stdout.out.contains("70.00  the reference quotes a number that isn't open\n")
 }
+
+test "the postings are the decisions and the certain matches" {
+  set_month_with_part_payments()
+  expect paid_with_decisions(["--export", "postings"]) == 0
+  expect Stdout.out == """
+    payment,date,customer,number,amount
+    P1,2026-12-14,Ashby Bakery,INV-1001,400.00
+    P2,2026-12-15,"Birch, Hale",INV-1004,1250.40
+    P2,2026-12-15,"Birch, Hale",CN-31,-85.50
+    P2,2026-12-15,"Birch, Hale",INV-1005,295.15
+    P3,2026-12-17,Cole & Sons,INV-1006,420.00
+    P5,2026-12-21,Ashby Bakery,INV-1001,600.00
+
+    """
+}
+
+test "the proposals are the matches that are set aside" {
+  set_month_with_part_payments()
+  expect paid_with_decisions(["--export", "proposals"]) == 0
+  expect Stdout.out == """
+    payment,date,customer,number,amount
+    P4,2026-12-18,Dunn Garage,INV-1009,500.00
+
+    """
+}
+
+test "the exported invoices are what's left open" {
+  set_month_with_part_payments()
+  expect paid_with_decisions(["--export", "invoices"]) == 0
+  expect Stdout.out == """
+    number,customer,date,amount
+    INV-1002,Ashby Bakery,2026-12-03,240.00
+    INV-1009,Dunn Garage,2026-12-05,500.00
+    INV-1005,"Birch, Hale",2026-12-09,15.00
+    INV-1010,Dunn Garage,2026-12-12,275.00
+    INV-1011,Dunn Garage,2026-12-14,225.00
+
+    """
+}
+
+test "the exported payments are what's left over" {
+  set_month_with_part_payments()
+  expect paid_with_decisions(["--export", "payments"]) == 0
+  expect Stdout.out == """
+    id,customer,date,amount,reference
+    P3,Cole & Sons,2026-12-17,5.00,inv 1006
+    P4,Dunn Garage,2026-12-18,500.00,thanks
+    P6,Cole & Sons,2026-12-29,99.00,"for ""extras"", December"
+
+    """
+}
+
+test "an export needs no decisions, and has its heading even if it has no rows" {
+  (kind, heading) = each(
+    ("postings", "payment,date,customer,number,amount"),
+    ("proposals", "payment,date,customer,number,amount"),
+    ("invoices", "number,customer,date,amount"),
+    ("payments", "id,customer,date,amount,reference"),
+  )
+  set_invoices("")
+  set_payments("")
+  Env.arguments = ["--export", kind, "invoices", "payments"]
+  expect main() == 0 and Stdout.out == "{heading}\n"
+}
+
+test "postings are oldest first, in file order within a date, however they came about" {
+  set_invoices("C,Oak,2026-12-02,1\nB,Oak,2026-12-02,20\nA,Oak,2026-12-01,300\n")
+  set_payments("P3,Oak,2026-12-15,5,\nP2,Oak,2026-12-14,311,\nP1,Oak,2026-12-14,5,\n")
+  set_decisions("P3,B,5\nP1,B,5\n")
+  expect paid_with_decisions(["--export", "postings"]) == 0
+  expect Stdout.out == """
+    payment,date,customer,number,amount
+    P2,2026-12-14,Oak,A,300.00
+    P2,2026-12-14,Oak,C,1.00
+    P2,2026-12-14,Oak,B,10.00
+    P1,2026-12-14,Oak,B,5.00
+    P3,2026-12-15,Oak,B,5.00
+
+    """
+}
+
+test "the proposals can be given as decisions" {
+  Env.arguments = ["--export", "proposals", "invoices", "payments"]
+  expect main() == 0
+  Fs.files["decisions"] = copy Stdout.out
+  expect paid_with_decisions() == 0 and not Stdout.out.contains("Set aside")
+  expect Stdout.out.starts_with("Decided\nP4  2026-12-18  Dunn Garage  500.00  INV-1009\n\n")
+}
+
+test "an unknown export, or one with --candidates, is refused" {
+  set_decisions("")
+  options: List<Text> = each(["--export", "report"], ["--export", "postings", "--candidates"])
+  expect paid_with_decisions(options) == 2 and Stdout.out == ""
+}
