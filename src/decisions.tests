@@ -1,3 +1,4 @@
+import ./decisions_model
 import ./helpers { books_of, decisions_of }
 
 fn decided(rows: [Str]) -> Decisions {
@@ -53,4 +54,23 @@ test "what's left to match is the other payments, and the rest of each document"
 test "with no rows, the whole month is left to match" {
   nothing = decided([])
   expect nothing.books_to_match() == nothing.postings.books
+}
+
+test "drawn decisions are refused just when the model says so, and leave what it leaves" {
+  var accepted = 0, refused = 0
+  for seed in 0..9000 {
+    month = decisions_model.random_month(u64(seed))
+    rows = decisions_model.random_rows(month.books, u64(seed))
+    found = Decisions(month.books, rows) catch _ {
+      expect not decisions_model.are_allowed(month.books, rows)
+      refused += 1
+      continue
+    }
+
+    expect decisions_model.are_allowed(month.books, rows)
+    expect found.books_to_match() == decisions_model.rest_of(month, rows).books
+    if not rows.is_empty() { accepted += 1 }
+  }
+
+  expect accepted > 1500 and refused > 1500
 }

@@ -1,9 +1,11 @@
 #!/usr/bin/env python3
-"""Runs the built program on a large month whose true matches are known, and checks what it prints."""
+"""Runs the built program on a large month whose true matches are known, and checks its report and exports."""
+import csv
 import os
 import random
 import re
 import subprocess
+from collections import Counter
 from decimal import Decimal
 
 NUMBER = r"(?:INV|CN)-\d+"
@@ -95,3 +97,48 @@ explained = figure("Explained by this version")
 assert explained == sum(payments[payment][2] for payment, _ in matches)
 assert figure("  certain") == sum(payments[payment][2] for payment, _ in certain)
 assert figure("Gain") == explained - figure("Explained by the old module") > 0
+
+
+def export(kind, *options):
+    command = [os.environ["PROGRAM"], *options, "--export", kind, "invoices.csv", "payments.csv"]
+    return list(csv.DictReader(subprocess.check_output(command, text=True).splitlines()))
+
+
+def totals(rows, column):
+    sums = Counter()
+    for row in rows:
+        sums[row[column]] += Decimal(row["amount"])
+    return sums
+
+
+def pairs_in(rows):
+    return sorted((row["payment"], row["number"]) for row in rows)
+
+
+# The month is closed with every proposal taken, and half of each document posted for one certain payment in three.
+proposals = export("proposals")
+assert pairs_in(proposals) == sorted((payment, number) for payment, numbers in set_aside for number in numbers)
+decided = [(row["payment"], row["number"], Decimal(row["amount"])) for row in proposals]
+for payment, numbers in certain[::3]:
+    decided += [(payment, number, round(documents[number][2] / 2, 2)) for number in numbers]
+with open("decisions.csv", "w") as file:
+    csv.writer(file).writerows([("payment", "number", "amount"), *decided])
+
+postings, proposals, documents_left, payments_left = (
+    export(kind, "--decisions", "decisions.csv") for kind in ["postings", "proposals", "invoices", "payments"]
+)
+by_hand = {payment for payment, _, _ in decided}
+rows = [(row["payment"], row["number"], Decimal(row["amount"])) for row in postings if row["payment"] in by_hand]
+assert sorted(rows) == sorted(decided)
+assert all(row["number"] in truth[row["payment"]] for row in postings if row["payment"] not in by_hand)
+assert len({row["payment"] for row in postings}) > 0.9 * len(payments)
+assert all(payments[row["payment"]][0] == documents[row["number"]][0] for row in postings + proposals)
+
+for given, column, left in [
+    (documents, "number", totals(documents_left, "number")),
+    (payments, "payment", totals(payments_left, "id")),
+]:
+    posted, with_proposals = totals(postings, column), totals(postings + proposals, column)
+    for key, (_, _, amount, *_) in given.items():
+        assert posted[key] + left[key] == amount, key
+        assert 0 <= with_proposals[key] / amount <= 1, key
