@@ -42,6 +42,7 @@ The bookkeeper's decisions are posted first, and aren't matches. Rules 1 to 10 a
 - A decision's amount may be 0.00, which takes nothing and is still shown and exported. A document for 0.00 is only used up if a decision names it, and is never among the exported invoices.
 - A row that holds a payment back may be repeated, or stand beside other rows for that payment, which are still posted.
 - A payment that names what a decision settled still keeps the rest of what it names from other payments.
+- Giving `--decisions` or `--export` twice exits with 2.
 - If the decisions have several mistakes, only one is reported.
 - A payment that's set aside with "no match" on its first line has no proposal, since its "or" line may need another payment's documents.
 - An export has each customer's name as first spelled. Its other text is as it was read, even a control character or what a spreadsheet would take for a formula. Its lines end in LF.

@@ -76,7 +76,8 @@ fn run(options: Options) {
 }
 
 fn main() -> u8 {
-  options = cli.read<Options>("paid") catch e { return cli.report(e) }
+  // Otherwise a second --decisions would quietly replace the first.
+  options = cli.read<Options>("paid", reject_repeats: true) catch e { return cli.report(e) }
   run(options) catch e {
     return io.report(e.stage.exit_code, "paid: {system.unquoted_line(e.message)}")
   }

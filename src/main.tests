@@ -763,3 +763,9 @@ test "an unknown export, or one with --candidates, is refused" {
   options: List<Text> = each(["--export", "report"], ["--export", "postings", "--candidates"])
   expect paid_with_decisions(options) == 2 and Stdout.out == ""
 }
+
+test "a second decisions file is refused, so that the first isn't ignored" {
+  set_decisions("")
+  expect paid_with_decisions(["--decisions", "others"]) == 2 and Stdout.out == ""
+  expect paid_with_decisions(["--candidates", "--candidates"]) == 0
+}
