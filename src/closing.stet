@@ -7,9 +7,27 @@ import ./reconcile { Reconciliation }
 // `posted` has the decisions and the certain matches, and `proposals` has the matches that are set
 // aside. Both refer to the books as they were given.
 pub type Closing { pub readonly posted: Postings, pub readonly proposals: List<Posting> }
+  claim postings.can_stand(@posted.books, @posted.rows + @proposals)
 
 // `month` has the matches for `decided.books_to_match()`.
 pub fn Closing.new(decided: Decisions, month: Reconciliation) -> Closing {
+  claim result.posted.books == decided.postings.books
+
+  // The decisions are all posted, and nothing else is but a certain match.
+  claim result.posted.rows.first_items(decided.postings.rows.size) == decided.postings.rows
+  claim every row in result.posted.rows[decided.postings.rows.size..] {
+    any at, payment in decided.undecided() {
+      row.payment == payment
+        and month.verdicts.get(at) is some(:certain)
+        and month.ledger.settled[at].has(row.document)
+    }
+  }
+
+  // What a decided payment leaves over is neither posted nor proposed.
+  claim every row in result.posted.rows[decided.postings.rows.size..] + result.proposals {
+    decided.is_decided.get(row.payment) == false
+  }
+
   var rows = copy decided.postings.rows, proposals = List<Posting>()
   for at, payment in decided.undecided() {
     matched = month.ledger.settled[at].map(document => {
@@ -30,5 +48,7 @@ pub fn Closing.new(decided: Decisions, month: Reconciliation) -> Closing {
 
 // The decisions have passed this check already, so only a bug can make it panic.
 fn checked(books: Books, rows: [Posting]) -> Postings {
+  claim result.books == books and result.rows == rows
+
   Postings(books, rows) catch _ { panic("the matches don't fit what the decisions left") }
 }

@@ -1,7 +1,7 @@
 // The bookkeeper's decisions. They're posted first, and the search only sees what they leave.
 import csv
 import unicode
-import ./books { Books, Money, Name }
+import ./books { Books, Document, Money, Name }
 import ./postings { Posting, Postings }
 
 // A row of the decisions file. With a number and no amount, it takes the whole document. With
@@ -12,6 +12,8 @@ pub Decision is csv.Csv
 
 // The postings are oldest first, by payment and then by document.
 pub type Decisions { pub readonly postings: Postings, pub readonly is_decided: List<Bool> }
+  claim @is_decided.size == @postings.books.payments.size
+  claim every row in @postings.rows { @is_decided.get(row.payment) == true }
 
 pub type DecisionError =
   | unknown_payment(id: Text)
@@ -61,13 +63,34 @@ fn positions_by_key(names: [Name]) -> Map<Text, Size> {
 
 // Returns the positions of the payments that are left to match, in order.
 pub fn Decisions.undecided(self) -> List<Size> {
+  claim every at: Size { result.has(at) == (@is_decided.get(at) == false) }
+
   List.filled_by(@is_decided.size, at => Size(at)).filter(at => not @is_decided[at])
 }
 
 // Returns the undecided payments, and what's left of each document. A document keeps its position.
 pub fn Decisions.books_to_match(self) -> Books {
+  claim result.payments == @undecided().map(at => @postings.books.payments[at])
+  claim result.documents.size == @postings.books.documents.size
+  claim every at, given in @postings.books.documents {
+    result.documents[at] == Document { ..given, amount: @postings.open[at] }
+  }
+
+  claim every row in @postings.rows {
+    result.is_used_up[row.document] == (@postings.open[row.document] == 0)
+  }
+
   var rest = copy @postings.books
-  for row in @postings.rows { rest.reduce(row.document, @postings.open[row.document]) }
+  for done, row in @postings.rows {
+    invariant every at, document in rest.documents {
+      document.amount == @postings.open[at]
+        or (document.amount == @postings.books.documents[at].amount
+          and every earlier in @postings.rows[..done] { earlier.document != at })
+    }
+
+    rest.reduce(row.document, @postings.open[row.document])
+  }
+
   rest.keep_payments(@undecided())
   rest
 }

@@ -12,6 +12,43 @@ pub type Postings {
   pub readonly open: List<Money>,
   pub readonly left_over: List<Money>,
 }
+  claim @open.size == @books.documents.size and @left_over.size == @books.payments.size
+  claim can_stand(@books, @rows)
+  claim every at, document in @books.documents {
+    @open[at].units == document.amount.units - taken_from_document(@rows, at)
+  }
+  claim every at, payment in @books.payments {
+    @left_over[at].units == payment.amount.units - taken_from_payment(@rows, at)
+  }
+
+// The rows never cross customers, or take more than a document's or a payment's amount.
+pub spec fn can_stand(books: Books, rows: [Posting]) -> Bool {
+  (every row in rows { is_own(books, row) })
+    and (every at, document in books.documents {
+      is_within(taken_from_document(rows, at), document.amount.units)
+    })
+    and every at, payment in books.payments {
+      0 <= taken_from_payment(rows, at) <= payment.amount.units
+    }
+}
+
+// The document is the payer's own, and the amount is a part of it, with the same sign.
+spec fn is_own(books: Books, row: Posting) -> Bool {
+  books.payments.get(row.payment) is some(payment)
+    and books.documents.get(row.document) is some(document)
+    and document.customer == payment.customer
+    and is_within(row.amount.units, document.amount.units)
+}
+
+spec fn is_within(cents: Int, whole: Int) -> Bool { min(whole, 0) <= cents <= max(whole, 0) }
+
+spec fn taken_from_document(rows: [Posting], at: Int) -> Int {
+  rows.sum(row => if row.document == at { row.amount.units } else { 0 })
+}
+
+spec fn taken_from_payment(rows: [Posting], at: Int) -> Int {
+  rows.sum(row => if row.payment == at { row.amount.units } else { 0 })
+}
 
 pub type PostingError =
   | other_customer(id: Text, number: Text)
@@ -35,9 +72,22 @@ pub PostingError is Shown {
 }
 
 pub fn Postings.new(books: Books, rows: [Posting]) -> Postings {
+  claim if succeeds { result.books == books and result.rows == rows }
+
   var open = books.documents.map(document => document.amount), seen = Set<(Size, Size)>()
   var left_over: List<Money> = books.payments.map(payment => payment.amount)
-  for row in rows {
+  for done, row in rows {
+    invariant open.size == books.documents.size and left_over.size == books.payments.size
+    invariant every earlier in rows[..done] { is_own(books, earlier) }
+    invariant every at, given in books.documents {
+      open[at].units == given.amount.units - taken_from_document(rows[..done], at)
+        and is_within(open[at].units, given.amount.units)
+    }
+
+    invariant every at, given in books.payments {
+      left_over[at].units == given.amount.units - taken_from_payment(rows[..done], at)
+    }
+
     payment = books.payments[row.payment]
     document = books.documents[row.document]
     (id, number) = (payment.id, document.number)
