@@ -118,8 +118,26 @@ fn is_part_of(part: Money, whole: Money) -> Bool { 0 <= part <= whole or whole <
 
 // Returns each document that has anything left, at that amount.
 pub fn Postings.documents_left(self) -> List<Document> {
+  claim every customer: Text {
+    invoiced(result, customer)
+      == invoiced(@books.documents, customer) - off_documents(@books, @rows, customer, @open.size)
+  }
+
   var left = List<Document>()
   for at, document in @books.documents {
+    invariant every customer: Text {
+      invoiced(left, customer)
+        == invoiced(@books.documents[..at], customer) - off_documents(@books, @rows, customer, at)
+    }
+
+    prove every customer: Text {
+      off_documents(@books, @rows, customer, at + 1)
+        == off_documents(@books, @rows, customer, at)
+          + if document.customer == customer { taken_from_document(@rows, at) } else { 0 }
+    } by {
+      one_more_document(@books, @rows, customer, at)
+    }
+
     if @open[at] != 0 { left.push(Document { ..document, amount: @open[at] }) }
   }
 
@@ -128,10 +146,74 @@ pub fn Postings.documents_left(self) -> List<Document> {
 
 // Returns each payment that has anything left, at that amount.
 pub fn Postings.payments_left(self) -> List<Payment> {
+  claim every customer: Text {
+    received(result, customer)
+      == received(@books.payments, customer)
+        - off_payments(@books, @rows, customer, @left_over.size)
+  }
+
   var left = List<Payment>()
   for at, payment in @books.payments {
+    invariant every customer: Text {
+      received(left, customer)
+        == received(@books.payments[..at], customer) - off_payments(@books, @rows, customer, at)
+    }
+
+    prove every customer: Text {
+      off_payments(@books, @rows, customer, at + 1)
+        == off_payments(@books, @rows, customer, at)
+          + if payment.customer == customer { taken_from_payment(@rows, at) } else { 0 }
+    } by {
+      one_more_payment(@books, @rows, customer, at)
+    }
+
     if @left_over[at] != 0 { left.push(Payment { ..payment, amount: @left_over[at] }) }
   }
 
   left
+}
+
+// What's carried forward leaves each customer owing just what they did.
+pub proof fn no_cent_is_made_or_lost(postings: Postings, customer: Text) {
+  claim invoiced(postings.documents_left(), customer) - received(postings.payments_left(), customer)
+    == invoiced(postings.books.documents, customer) - received(postings.books.payments, customer)
+}
+
+spec fn invoiced(documents: [Document], customer: Str) -> Int {
+  documents.sum(document => if document.customer == customer { document.amount.units } else { 0 })
+}
+
+spec fn received(payments: [Payment], customer: Str) -> Int {
+  payments.sum(payment => if payment.customer == customer { payment.amount.units } else { 0 })
+}
+
+// What the rows take from those of the first `count` documents that are the customer's.
+spec fn off_documents(books: Books, rows: [Posting], customer: Str, count: Int) -> Int {
+  rows.sum(row => {
+    is_theirs =
+      books.documents.get(row.document) is some(document) and document.customer == customer
+    if is_theirs and row.document < count { row.amount.units } else { 0 }
+  })
+}
+
+// The same, of the first `count` payments.
+spec fn off_payments(books: Books, rows: [Posting], customer: Str, count: Int) -> Int {
+  rows.sum(row => {
+    is_theirs = books.payments.get(row.payment) is some(payment) and payment.customer == customer
+    if is_theirs and row.payment < count { row.amount.units } else { 0 }
+  })
+}
+
+proof fn one_more_document(books: Books, rows: [Posting], customer: Str, at: Int) {
+  require 0 <= at < books.documents.size
+  claim off_documents(books, rows, customer, at + 1)
+    == off_documents(books, rows, customer, at)
+      + if books.documents[at].customer == customer { taken_from_document(rows, at) } else { 0 }
+}
+
+proof fn one_more_payment(books: Books, rows: [Posting], customer: Str, at: Int) {
+  require 0 <= at < books.payments.size
+  claim off_payments(books, rows, customer, at + 1)
+    == off_payments(books, rows, customer, at)
+      + if books.payments[at].customer == customer { taken_from_payment(rows, at) } else { 0 }
 }
