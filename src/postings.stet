@@ -77,7 +77,6 @@ pub fn Postings.new(books: Books, rows: [Posting]) -> Postings {
   var open = books.documents.map(document => document.amount), seen = Set<(Size, Size)>()
   var left_over: List<Money> = books.payments.map(payment => payment.amount)
   for done, row in rows {
-    invariant open.size == books.documents.size and left_over.size == books.payments.size
     invariant every earlier in rows[..done] { is_own(books, earlier) }
     invariant every at, given in books.documents {
       open[at].units == given.amount.units - taken_from_document(rows[..done], at)
@@ -130,14 +129,6 @@ pub fn Postings.documents_left(self) -> List<Document> {
         == invoiced(@books.documents[..at], customer) - off_documents(@books, @rows, customer, at)
     }
 
-    prove every customer: Text {
-      off_documents(@books, @rows, customer, at + 1)
-        == off_documents(@books, @rows, customer, at)
-          + if document.customer == customer { taken_from_document(@rows, at) } else { 0 }
-    } by {
-      one_more_document(@books, @rows, customer, at)
-    }
-
     if @open[at] != 0 { left.push(Document { ..document, amount: @open[at] }) }
   }
 
@@ -157,14 +148,6 @@ pub fn Postings.payments_left(self) -> List<Payment> {
     invariant every customer: Text {
       received(left, customer)
         == received(@books.payments[..at], customer) - off_payments(@books, @rows, customer, at)
-    }
-
-    prove every customer: Text {
-      off_payments(@books, @rows, customer, at + 1)
-        == off_payments(@books, @rows, customer, at)
-          + if payment.customer == customer { taken_from_payment(@rows, at) } else { 0 }
-    } by {
-      one_more_payment(@books, @rows, customer, at)
     }
 
     if @left_over[at] != 0 { left.push(Payment { ..payment, amount: @left_over[at] }) }
@@ -202,18 +185,4 @@ spec fn off_payments(books: Books, rows: [Posting], customer: Str, count: Int) -
     is_theirs = books.payments.get(row.payment) is some(payment) and payment.customer == customer
     if is_theirs and row.payment < count { row.amount.units } else { 0 }
   })
-}
-
-proof fn one_more_document(books: Books, rows: [Posting], customer: Str, at: Int) {
-  require 0 <= at < books.documents.size
-  claim off_documents(books, rows, customer, at + 1)
-    == off_documents(books, rows, customer, at)
-      + if books.documents[at].customer == customer { taken_from_document(rows, at) } else { 0 }
-}
-
-proof fn one_more_payment(books: Books, rows: [Posting], customer: Str, at: Int) {
-  require 0 <= at < books.payments.size
-  claim off_payments(books, rows, customer, at + 1)
-    == off_payments(books, rows, customer, at)
-      + if books.payments[at].customer == customer { taken_from_payment(rows, at) } else { 0 }
 }
