@@ -26,7 +26,10 @@ data Options {
 } where export is none or not candidates, "--export can't be used with --candidates"
 
 Options is cli.Cli {
-  invoices as "INVOICES", payments as "PAYMENTS", export as "--export KIND"
+  invoices as "INVOICES",
+  payments as "PAYMENTS",
+  decisions as "--decisions FILE",
+  export as "--export KIND"
 }
 
 table Stage | exit_code: u8 {
