@@ -39,14 +39,63 @@ To see what each payment could be, before any choice is made:
 
     tmp/main --candidates sample/invoices.csv sample/payments.csv
 
-Both files are UTF-8 CSV with a heading row, and other columns are ignored. Dates are written as 2026-12-31, and amounts as 1250.40, all in one currency.
+The files are UTF-8 CSV with a heading row, and other columns are ignored. Dates are written as 2026-12-31, and amounts as 1250.40, all in one currency.
 
 | File | Columns |
 |-|-|
 | Invoices | `number`, `customer`, `date` and `amount`, which is what's still open. It's negative for a credit note. |
 | Payments | `id`, `customer`, `date`, `amount` and `reference`, which may be empty |
+| Decisions, which is optional | `payment`, `number` and `amount`, as below |
 
-The exit code is 0 if the report was printed, 1 if the Python module failed, 2 for a mistake in the command or the files, and 3 if output was lost. It's 101 after a panic, which is also how it ends if Python crashes or returns something other than lists of numbers. No file is changed.
+The exit code is 0 if the report or export was printed, 1 if the Python module failed, 2 for a mistake in the command or the files, and 3 if output was lost. It's 101 after a panic, which is also how it ends if Python crashes or returns something other than lists of numbers. No file is changed.
+
+## Decisions
+To settle a tie, enter an instalment or a short payment, or reject a chance match, give a file of decisions:
+
+    tmp/main --decisions decisions.csv invoices.csv payments.csv
+
+```
+payment,number,amount,note
+P1,INV-1001,200.00,a first instalment
+P4,INV-1009,,the whole invoice
+P6,,,held back
+```
+
+Each row puts that much of a payment against a document, negative for a credit note. An empty amount means the document's whole amount. A row with neither number nor amount posts nothing and holds the payment back. Ids and numbers ignore case.
+
+A payment with any row is decided. It gets just its rows, whatever the dates or its reference say, and its reference keeps nothing from other payments. What its rows don't use is left over, and isn't matched. The report then begins with those payments, and shows a part of a document in brackets:
+
+```
+Decided
+P1  2026-12-14  Ashby Bakery  600.00  INV-1001 (200.00), 400.00 left over
+P4  2026-12-18  Dunn Garage   500.00  INV-1009
+P6  2026-12-29  Cole & Sons    99.00  no match, 99.00 left over
+```
+
+Decisions are posted first, and aren't matches. The rest of the report, `--candidates` and the old module's matches cover only the other payments and what's left of each document, so a second instalment can match an invoice's remainder. In the comparison, "Received" still counts every payment, and "Decided" counts the decided ones in full. References and customers are still looked up in the whole invoices file. A document that decisions used up is in no match, and a payment that names one is unexplained, because "the reference names what a decision settled".
+
+These are mistakes, which exit with 2 and name the number or the payment:
+- an unknown payment or number, or an amount without a number
+- another customer's document, or an amount of the opposite sign
+- the same payment and number twice
+- rows that together take more than a document's amount
+- a payment whose rows add up to more than it, or to less than zero
+
+## Closing the month
+`--export KIND` prints a CSV in place of the report, with or without decisions. It can't be used with `--candidates`.
+
+    tmp/main --decisions decisions.csv --export invoices invoices.csv payments.csv > next-invoices.csv
+
+| KIND | Columns | Rows |
+|-|-|-|
+| `postings` | `payment,date,customer,number,amount` | Each document of each decided or certain payment, with the payment's date and the amount used |
+| `proposals` | The same | Likewise for the match on the first line of each payment that's set aside, to be checked and added to the decisions |
+| `invoices` | `number,customer,date,amount` | Each document with anything left after the postings, at that amount |
+| `payments` | `id,customer,date,amount,reference` | Each payment with anything left after the postings, at that amount |
+
+Rows are oldest first, by payment and then by document, and in file order within a date. The proposals can be given as decisions just as they are. To add them to another decisions file, line up the columns.
+
+The last two exports start next month, and read back unchanged. So a cell that looks like a formula isn't escaped, and a spreadsheet may run it. They don't record decisions: a payment that was held back, or has something left over, may be matched next month unless it's decided again.
 
 ## How it chooses
 - A match has everything that the payment's reference names. What a customer's reference names is kept from that customer's other payments.
@@ -85,13 +134,14 @@ It also takes some other things for a closed number: a date or an amount, as in 
 legacy/invoice_matcher.py is a stand-in, since the real module wasn't supplied, and it stays as the old module. To use another, put it there, and adapt the two calls in src/old_module.py. The tests in src/old_module.tests then show where it reads a reference differently. It runs in a sandbox, with no access to your files or the network.
 
 ## What's proved, and what's tested
-The proofs start after the files and references are read, and stop at the finished result that the report is printed from.
+The proofs start after the files and references are read, and stop at the finished result that the report and the exports are printed from.
 
 **Checked on every run, by checks that are proved.** The search only proposes. If it proposed something that breaks one of these rules, the program would stop with a panic, and print no report. That it never does is only tested.
-- Each match adds up to the cent, no invoice or credit note is in two matches or twice in one, and a payment never settles another customer's invoice. The ledger refuses just the matches that break one of these rules or match a payment again. The old module's go through a ledger too, and those that it refuses aren't counted.
-- An "or" line differs from the match above it. Unless it's "no match", it adds up to the cent, is the payer's own, has nothing twice, and has nothing that a certain match uses. It may still clash with another payment that's set aside.
+- Each match adds up to the cent, no invoice or credit note is in two matches or twice in one, a document that decisions used up is in none, and a payment never settles another customer's invoice. The ledger refuses just the matches that break one of these rules or match a payment again. The old module's go through a ledger too, and those that it refuses aren't counted.
+- An "or" line differs from the match above it. Unless it's "no match", it adds up to the cent, is the payer's own, has nothing twice or used up, and has nothing that a certain match uses. It may still clash with another payment that's set aside.
 - A payment that was found to quote a closed number has nothing that it doesn't name, in its match or its "or" line.
 - A certain payment has a match, and an unexplained one has none.
+- Before any export, the postings and proposals together take no more than a document's or a payment's amount, and don't cross customers. The decisions go through the same check on every run, where breaking it is a mistake in the file.
 
 **Proved,** of how the search's answers reach the finished result:
 - Every payment gets one verdict, and recording one payment never changes another's verdict or match.
@@ -99,6 +149,11 @@ The proofs start after the files and references are read, and stop at the finish
 - A match is certain only if the search gave no alternative and said that it had finished, both listing the candidates of every payment in its group and choosing among them. The one exception is a match that's just what its reference names. That no other payment of the customer's names any of it is only tested.
 - Payments that were found to compete for an invoice or credit note are searched in one group. Finding what each could use is only tested, and so is keeping other payments out of the group.
 - A payment is unexplained only if its list of candidates was finished and empty, or a finished search gave it no match and no alternative.
+
+**Proved,** of decisions and closing the month, once the decisions' ids and numbers have been looked up:
+- The books that are left to match have just the payments that aren't decided, and each document at its amount less what the decisions take.
+- No cent is made or lost: for each customer, the invoices that are carried forward less the payments that are carried forward equal the given invoices less the given payments. Writing them as CSV is only tested.
+- Nothing that's set aside is posted. The postings are the decisions' rows, and otherwise only documents from a certain payment's match. Nothing more is posted or proposed for a decided payment. That every certain match is posted in full, and every other match proposed, is only tested.
 
 **Only tested:**
 
@@ -111,6 +166,10 @@ The proofs start after the files and references are read, and stop at the finish
 | `--candidates` prints every candidate and nothing else. If it says that there may be more, those that it prints still add up and follow the references and dates. They don't go through the ledger | Its lines are read back, on 3,000 small months |
 | The report and the comparison show the finished result | They're read back, on 2,000 small months, and on a month of 6,000 payments whose true matches are known |
 | The reason that a payment is unexplained | Against trying every possibility, on 3,000 small months |
+| Decisions are only refused for the mistakes above, and a payment and number can't be given twice | Against a plain model, on 9,000 small months with drawn decisions. Unknown ids and numbers, and the messages, by examples |
+| The four exports have the decisions, the matches and what's left | They're read back, for those of the 9,000 whose decisions are allowed, and for the month of 6,000 payments |
+| Exported invoices and payments read back unchanged, whatever their text | Drawn rows, and every cell made of up to three of 15 awkward pieces |
+| The section "Decided" and its row in the comparison, and the order of the postings | Examples |
 | Which references quote a closed number | Examples |
 | Headings, the values that a row can hold, and the stand-in's reading of references | Examples, and drawn cases |
 | The rest of reading the files, telling customers apart by name, and the exit codes | Examples |
