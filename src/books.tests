@@ -37,6 +37,69 @@ test "a customer's name may differ in case, but in nothing else" {
   expect month.payments.map(payment => payment.customer) == ["Café Noir", "Cafe Noir"]
 }
 
+// Returns the names that these payers get, if each of the customers has an invoice.
+fn payers_among(customers: [Text], payers: [Text]) -> List<Text> {
+  documents = List.filled_by(customers.size, n => "D{n},\"{customers[n]}\",2027-01-01,1")
+  payments = List.filled_by(payers.size, n => "P{n},\"{payers[n]}\",2027-01-02,1,")
+  month = books_of(documents.map(row => row[..]), payments.map(row => row[..]))
+  month.payments.map(payment => payment.customer)
+}
+
+test "a cut has 18 characters as a person counts them, after any outer spaces" {
+  (customer, cut, near_miss) = each(
+    ("Nineteen Characters", "NINETEEN CHARACTER", "NINETEEN CHARACTE"),
+    ("\u{a0} Harrington Building", "\u{a0}HARRINGTON BUILDIN ", "HARRINGTON BUILD"),
+    ("Harrington  Building", "HARRINGTON  BUILDI", "HARRINGTON BUILDIN"),
+    ("Beaumont Road Cafe\u{301}s", "BEAUMONT ROAD CAFÉ", "BEAUMONT ROAD CAFE"),
+    ("Café Beaumont Catering", "CAFE\u{301} BEAUMONT CATE", "CAFE\u{301} BEAUMONT CAT"),
+    // No single code point has both of these accents.
+    ("Ọ\u{300}la Building Supplies", "Ọ\u{300}LA BUILDING SUPPL", "Ọ\u{300}LA BUILDING SUPP"),
+    ("Großmann Baustoffe GmbH", "GROSSMANN BAUSTOFFE", "GROSSMANN BAUSTOFF"),
+  )
+  expect payers_among([customer], [cut, near_miss]) == [customer, near_miss]
+}
+
+test "a cut that two customers share is neither's, however many invoices they have" {
+  supplies = "Harrington Building Supplies"
+  services = "Harrington Building Services"
+  customers: List<Text> = each([supplies, services, supplies], [services, supplies, supplies])
+  expect payers_among(customers, ["HARRINGTON BUILDIN", "Harrington Buildin", supplies, services])
+    == ["HARRINGTON BUILDIN", "HARRINGTON BUILDIN", supplies, services]
+}
+
+test "one customer's full name isn't taken for another's cut" {
+  (short, long) = each(
+    ("Whitmore Brothers", "Whitmore Brothers Haulage"),
+    ("Norwood Electrical", "Norwood Electrical Supplies"),
+  )
+  customers: List<Text> = each([short, long], [long, short])
+  expect payers_among(customers, [short.upper_ascii(), long]) == [short, long]
+}
+
+test "a customer who's spelled in two ways doesn't share a cut with themselves" {
+  expect payers_among(["Harrington Building", "HARRINGTON BUILDING"], ["harrington buildin"])
+    == ["Harrington Building"]
+  expect payers_among(
+    ["Großmann Baustoffe GmbH", "GROSSMANN BAUSTOFFE GMBH"],
+    ["Großmann Baustoffe", "GROSSMANN BAUSTOFF"],
+  ) == ["Großmann Baustoffe GmbH", "Großmann Baustoffe GmbH"]
+}
+
+test "a name that's only among the payments has no cut" {
+  payers: List<Text> = ["Harrington Building Services", "HARRINGTON BUILDIN"]
+  expect payers_among(["Ash"], payers) == payers
+  expect payers_among(["Harrington Building Supplies"], payers)
+    == ["Harrington Building Services", "Harrington Building Supplies"]
+}
+
+test "a row for 0.00 keeps a customer known, so their cut isn't taken for another's" {
+  month = books_of(
+    ["A,Harrington Building Supplies,2027-01-01,0", "B,Harrington Building Services,2027-01-01,1"],
+    ["P1,HARRINGTON BUILDIN,2027-01-02,1,"],
+  )
+  expect month.payments[0].customer == "HARRINGTON BUILDIN"
+}
+
 test "a repeated number or id is refused" {
   expect books_of(["A,Ash,2027-01-01,1", "a,Elm,2027-01-01,2"], []) fails :repeated_number("a")
   expect books_of([], ["P,Ash,2027-01-01,1,", "P,Elm,2027-01-01,2,"]) fails :repeated_id("P")

@@ -769,3 +769,190 @@ test "a second decisions file is refused, so that the first isn't ignored" {
   expect paid_with_decisions(["--decisions", "others"]) == 2 and Stdout.out == ""
   expect paid_with_decisions(["--candidates", "--candidates"]) == 0
 }
+
+test "a payment under a name that the bank cut short is the customer's" {
+  set_invoices("""
+    INV-1,Harrington Building Supplies,2026-12-01,100.00
+    INV-2,Ashby Bakery,2026-12-02,350.00
+    INV-3,Harrington Building Supplies,2026-12-03,250.00
+    INV-4,Harrington Building Supplies,2026-12-04,75.00
+    """)
+  set_payments("""
+    P1,HARRINGTON BUILDIN,2026-12-10,350.00,
+    P2,ASHBY BAKERY,2026-12-11,350.00,
+    P3,Harrington Buildin,2026-12-12,75.00,INV-4
+    """)
+  expect paid() == 0
+  expect Stdout.out == """
+    Matched
+    P1  2026-12-10  Harrington Building Supplies  350.00  INV-1 + INV-3
+    P2  2026-12-11  Ashby Bakery                  350.00  INV-2
+    P3  2026-12-12  Harrington Building Supplies   75.00  INV-4
+
+    Comparison                   payments   money
+    Received                            3  775.00
+    Explained by the old module         3  775.00
+    Explained by this version           3  775.00
+      certain                           3  775.00
+      set aside                         0    0.00
+    Gain                                0    0.00
+
+    """
+}
+
+test "only the cut at 18 characters counts, without a space at its end" {
+  set_invoices("""
+    INV-1,Harrington Building Supplies,2026-12-01,100.00
+    INV-2,Whitmore Brothers Haulage,2026-12-02,80.00
+    """)
+  set_payments("""
+    P1,HARRINGTON BUILDI,2026-12-10,100.00,
+    P2,HARRINGTON BUILDING,2026-12-11,100.00,
+    P3,WHITMORE,2026-12-12,80.00,
+    P4,WHITMORE BROTHERS,2026-12-14,80.00,
+    """)
+  expect paid() == 0
+  expect Stdout.out == """
+    Matched
+    P4  2026-12-14  Whitmore Brothers Haulage  80.00  INV-2
+
+    Unexplained
+    P1  2026-12-10  HARRINGTON BUILDI    100.00  the customer has no invoices
+    P2  2026-12-11  HARRINGTON BUILDING  100.00  the customer has no invoices
+    P3  2026-12-12  WHITMORE              80.00  the customer has no invoices
+
+    Comparison                   payments   money
+    Received                            4  360.00
+    Explained by the old module         1   80.00
+    Explained by this version           1   80.00
+      certain                           1   80.00
+      set aside                         0    0.00
+    Gain                                0    0.00
+
+    """
+}
+
+test "payments under a cut name and a full name are matched together" {
+  set_invoices("""
+    INV-1,Harrington Building Supplies,2026-12-01,360.00
+    INV-2,Harrington Building Supplies,2026-12-03,240.00
+    INV-3,Harrington Building Supplies,2026-12-07,600.00
+    INV-4,Whitmore Brothers Haulage,2026-12-08,500.00
+    INV-5,Whitmore Brothers Haulage,2026-12-09,275.00
+    INV-6,Whitmore Brothers Haulage,2026-12-10,225.00
+    """)
+  set_payments("""
+    P1,HARRINGTON BUILDIN,2026-12-14,600.00,
+    P2,WHITMORE BROTHERS,2026-12-18,500.00,
+    P3,Harrington Building Supplies,2026-12-21,360.00,
+    """)
+  expect paid() == 0
+  expect Stdout.out == """
+    Matched
+    P1  2026-12-14  Harrington Building Supplies  600.00  INV-3
+    P3  2026-12-21  Harrington Building Supplies  360.00  INV-1
+
+    Set aside
+    P2  2026-12-18  Whitmore Brothers Haulage  500.00  uncertain  INV-4
+                                                       or         INV-5 + INV-6
+
+    What the old module chose instead
+    P1  2026-12-14  Harrington Building Supplies  600.00  INV-1 + INV-2
+    P3  2026-12-21  Harrington Building Supplies  360.00  no match
+
+    Comparison                   payments     money
+    Received                            3  1,460.00
+    Explained by the old module         2  1,100.00
+    Explained by this version           3  1,460.00
+      certain                           2    960.00
+      set aside                         1    500.00
+    Gain                                1    360.00
+
+    """
+}
+
+test "an accented letter is one character of a cut name, however it's encoded" {
+  set_invoices("""
+    INV-1,Cafe\u{301} Beaumont Catering,2026-12-01,90.00
+    CN-1,Cafe\u{301} Beaumont Catering,2026-12-02,-15.00
+    """)
+  set_payments("P1,CAFÉ BEAUMONT CATE,2026-12-10,75.00,")
+  Env.arguments = ["--export", "postings", "invoices", "payments"]
+  expect main() == 0
+  expect Stdout.out == """
+    payment,date,customer,number,amount
+    P1,2026-12-10,Cafe\u{301} Beaumont Catering,INV-1,90.00
+    P1,2026-12-10,Cafe\u{301} Beaumont Catering,CN-1,-15.00
+
+    """
+}
+
+test "a payment under a cut name can be decided, and is exported under the full name" {
+  set_invoices("""
+    INV-1,Harrington Building Supplies,2026-12-01,100.00
+    INV-2,Harrington Building Supplies,2026-12-02,60.00
+    """)
+  set_payments("""
+    P1,HARRINGTON BUILDIN,2026-12-10,120.00,
+    P2,HARRINGTON BUILDIN,2026-12-11,7.00,on account
+    P3,NORWOOD ELECTRICAL,2026-12-12,60.00,
+    """)
+  set_decisions("P1,INV-1,")
+  expect paid_with_decisions(["--export", "payments"]) == 0
+  expect Stdout.out == """
+    id,customer,date,amount,reference
+    P1,Harrington Building Supplies,2026-12-10,20.00,
+    P2,Harrington Building Supplies,2026-12-11,7.00,on account
+    P3,NORWOOD ELECTRICAL,2026-12-12,60.00,
+
+    """
+}
+
+test "candidates are listed under the full name" {
+  set_invoices("""
+    INV-1,Whitmore Brothers Haulage,2026-12-01,40.00
+    INV-2,Whitmore Brothers Haulage,2026-12-02,25.00
+    """)
+  set_payments("""
+    P1,WHITMORE BROTHERS,2026-12-10,65.00,
+    P2,Whitmore Brothers Haulage,2026-12-11,25.00,
+    """)
+  Env.arguments = ["--candidates", "invoices", "payments"]
+  expect main() == 0
+  expect Stdout.out == """
+    P1  2026-12-10  Whitmore Brothers Haulage  65.00
+      INV-1 + INV-2
+    P2  2026-12-11  Whitmore Brothers Haulage  25.00
+      INV-2
+
+    """
+}
+
+test "a cut name that two customers share settles nothing, even by reference or by decision" {
+  set_invoices("""
+    INV-1,Harrington Building Supplies,2026-12-01,100.00
+    INV-2,Harrington Building Services,2026-12-02,60.00
+    """)
+  set_payments("P1,HARRINGTON BUILDIN,2026-12-10,100.00,{each("", "INV-1")}")
+  expect paid() == 0
+  expect Stdout.out.starts_with(
+    "Unexplained\nP1  2026-12-10  HARRINGTON BUILDIN  100.00  the customer has no invoices\n"
+  )
+
+  set_decisions("P1,INV-1,")
+  expect paid_with_decisions() == 2
+}
+
+test "a cut name is still shared after a decision uses up one customer's invoices" {
+  set_invoices("""
+    INV-1,Harrington Building Supplies,2026-12-01,100.00
+    INV-2,Harrington Building Services,2026-12-02,60.00
+    """)
+  set_payments("""
+    P1,Harrington Building Supplies,2026-12-10,100.00,
+    P2,HARRINGTON BUILDIN,2026-12-11,60.00,
+    """)
+  set_decisions("P1,INV-1,")
+  expect paid_with_decisions() == 0
+  expect Stdout.out.contains("HARRINGTON BUILDIN  60.00  the customer has no invoices\n")
+}
