@@ -166,3 +166,51 @@ test "other columns never matter, but a needed one that's there twice is refused
   headings.insert(rng.below(headings.size + 1), invoice_headings[rng.below(invoice_headings.size)])
   expect rows_read(file_with(headings, 2)) is none
 }
+
+// A drawn name is a list of characters, so the model below can cut and compare names without
+// unicode. Each character is a position here, and has these ways to be written.
+const ways_to_write: List<List<Text>> = [[" "], ["e", "E"], ["é", "É", "e\u{301}", "E\u{301}"]]
+
+// The names begin alike and end near the cut, so they often clash. None ends in a space.
+fn random_name(edit rng: random.Rng) -> List<Int> {
+  ending = List.filled_by(rng.below(6), _ => rng.below(ways_to_write.size))
+  without_last_spaces([2, 1, 0] + List.filled(13, 1) + ending)
+}
+
+fn without_last_spaces(name: [Int]) -> List<Int> {
+  var rest = copy name
+  while rest.last() == 0 { _ = rest.pop() }
+  rest
+}
+
+fn written(edit rng: random.Rng, name: [Int]) -> Text {
+  padding = "\u{a0}".repeat(rng.below(2))
+  characters = name.map(at => ways_to_write[at][rng.below(ways_to_write[at].size)])
+  padding + characters.join("") + padding
+}
+
+test "drawn payers get their own name, or that of the one customer whose cut it is" {
+  var recognized = 0, shared = 0, both = 0
+  for seed in 0..3000 {
+    var rng = random.new(u64(seed))
+    customers = List.filled_by(rng.below(6), _ => random_name(edit rng))
+    payers = List.filled_by(rng.below(6), _ => random_name(edit rng))
+    names = customers + payers
+    texts = names.map(name => written(edit rng, name))
+    for at, given in payers_among(texts[..customers.size], texts[customers.size..]) {
+      payer = payers[at]
+      longer = Set.of(customers.filter(name => {
+        name != payer and without_last_spaces(name.first_items(18)) == payer
+      })).keys()
+
+      is_recognized = longer.size == 1 and not customers.has(payer)
+      name = if is_recognized { longer[0] } else { payer }
+      expect given == texts[names.find(name) else panic("it was drawn")]
+      if is_recognized { recognized += 1 }
+      if longer.size > 1 { shared += 1 }
+      if longer.size == 1 and customers.has(payer) { both += 1 }
+    }
+  }
+
+  expect recognized > 200 and shared > 20 and both > 20
+}
