@@ -2,6 +2,7 @@
 import csv
 import time
 import unicode
+import ./names { first_spelling, spellings_of }
 
 pub type Money = Decimal(2)
 pub type Name = Text where not it.is_blank(), "can't be blank"
@@ -76,15 +77,9 @@ pub fn Books.new(take documents: List<Document>, take payments: List<Payment>) -
     + payments.sum(payment => i128(payment.amount.units))
   if cents > Int.max_value() { fail BooksError.too_much_money }
 
-  cuts = customers_by_cut(documents)
-  var spellings = Map<Text, Name>()
+  var spellings = spellings_of(Set.of(documents.map(document => document.customer)).keys())
   for edit document in documents {
     document.customer = first_spelling(edit spellings, document.customer)
-  }
-
-  // A cut name is one more spelling, unless it's already some customer's full name.
-  for cut, owner in cuts {
-    if owner is :only(key) and not spellings.has(cut) { spellings[cut] = spellings[key] }
   }
 
   for edit payment in payments {
@@ -114,31 +109,4 @@ fn first_repeat(names: [Name]) -> Text? {
   }
 
   none
-}
-
-// Banks often put a name in capitals, so names that differ only in case are one customer's.
-fn first_spelling(edit spellings: Map<Text, Name>, name: Name) -> Name {
-  spellings.get_or_insert(unicode.name_key(name), name)
-}
-
-// The bank keeps only this many characters of a payer's name.
-const bank_name_length = 18
-
-// The name is cut before its case is dropped, which can change its length, as from ß to ss.
-fn cut_key(name: Str) -> Text {
-  unicode.name_key(unicode.first_graphemes(unicode.trim(name), bank_name_length))
-}
-
-// Whose name a cut is from. If it's several customers', a guess could settle the wrong invoice.
-type Owner = only(key: Text) | several
-
-fn customers_by_cut(documents: [Document]) -> Map<Text, Owner> {
-  var cuts = Map<Text, Owner>()
-  for document in documents {
-    customer = Owner.only(unicode.name_key(document.customer))
-    edit owner = cuts.get_or_insert(cut_key(document.customer), customer)
-    if owner != customer { owner = :several }
-  }
-
-  cuts
 }
