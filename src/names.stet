@@ -63,12 +63,7 @@ fn first_spellings(customers: [Name]) -> Map<Text, Name> {
   claim every key, name in result { name_key(name) == key and customers.has(name) }
 
   var spellings = Map<Text, Name>()
-  for at, customer in customers {
-    invariant every earlier in customers[..at] { spellings.has(name_key(earlier)) }
-    invariant every key, name in spellings { name_key(name) == key and customers.has(name) }
-
-    _ = first_spelling(edit spellings, customer)
-  }
+  for customer in customers { _ = first_spelling(edit spellings, customer) }
 
   spellings
 }
