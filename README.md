@@ -49,6 +49,16 @@ The files are UTF-8 CSV with a heading row, and other columns are ignored. Dates
 
 The exit code is 0 if the report or export was printed, 1 if the Python module failed, 2 for a mistake in the command or the files, and 3 if output was lost. It's 101 after a panic, which is also how it ends if Python crashes or returns something other than lists of numbers. No file is changed.
 
+## Names that the bank has cut short
+The bank keeps only the first 18 characters of a payer's name, so a payment from `HARRINGTON BUILDIN` is taken as Harrington Building Supplies'. It gets the same answers as under the full name, which is what the report, `--candidates` and the exports show, and what the old module is given.
+
+- Case, outer spaces and how an accent is encoded make no difference, and a letter with its accent is one character. Spaces inside the name count, but one at the end of the cut is dropped, as in `WHITMORE BROTHERS`.
+- Only that one cut counts, so `HARRINGTON BUILDI` and `HARRINGTON BUILDING` are unknown customers.
+- If two customers in the invoices file have the same cut, it's neither's. The payment keeps its name, and is unexplained because "the customer has no invoices", until you type the full name.
+- A name that's one customer's in full stays theirs, even if it's also another's cut.
+
+The program only knows the customers in this month's invoices file. **If two share a cut and one has nothing open, a payment under that name is taken as the other's.** To prevent that, give the one who has nothing open a row for 0.00. The exported invoices leave such rows out, so add it each month.
+
 ## Decisions
 To settle a tie, enter an instalment or a short payment, or reject a chance match, give a file of decisions:
 
@@ -95,7 +105,7 @@ These are mistakes, which exit with 2 and name the number or the payment:
 
 Rows are oldest first, by payment and then by document, and in file order within a date. The proposals can be given as decisions just as they are. To add them to another decisions file, line up the columns.
 
-The last two exports start next month, and read back unchanged. So a cell that looks like a formula isn't escaped, and a spreadsheet may run it. They don't record decisions: a payment that was held back, or has something left over, may be matched next month unless it's decided again.
+The last two exports start next month, and read back unchanged. So a cell that looks like a formula isn't escaped, and a spreadsheet may run it. They don't record decisions: a payment that was held back, or has something left over, may be matched next month unless it's decided again. Nor do they record a customer who has paid up, so a payment under a name that two customers shared may be taken as the other's next month.
 
 ## How it chooses
 - A match has everything that the payment's reference names. What a customer's reference names is kept from that customer's other payments.
@@ -143,6 +153,11 @@ The proofs start after the files and references are read, and stop at the finish
 - A certain payment has a match, and an unexplained one has none.
 - Before any export, the postings and proposals together take no more than a document's or a payment's amount, and don't cross customers. The decisions go through the same check on every run, where breaking it is a mistake in the file.
 
+**Proved,** of the table in which payers' names are looked up. Cutting a name, comparing two names, and giving each payment the name from the table are only tested.
+- A customer's full name always stands for that customer.
+- A cut name stands for its customer if no other customer in the invoices file has it, as a cut or in full.
+- No other name stands for anyone, so a cut that two customers share is never guessed at.
+
 **Proved,** of how the search's answers reach the finished result:
 - Every payment gets one verdict, and recording one payment never changes another's verdict or match.
 - If the search gives an alternative, the payment is uncertain, with that alternative. It only counts as a finished tie if the search said that it had finished.
@@ -170,6 +185,8 @@ The proofs start after the files and references are read, and stop at the finish
 | The four exports have the decisions, the matches and what's left | They're read back, for those of the 9,000 whose decisions are allowed, and for the month of 6,000 payments |
 | Exported invoices and payments read back unchanged, whatever their text | Drawn rows, and every cell made of up to three of 15 awkward pieces |
 | The section "Decided" and its row in the comparison, and the order of the postings | Examples |
+| Which name each payment gets | Examples, and against a plain model, on 3,000 drawn sets of names that often clash |
+| A cut name gets the same answers as the full name | The report, `--candidates` and the four exports are compared, on a month of 6,000 payments with decisions |
 | Which references quote a closed number | Examples |
 | Headings, the values that a row can hold, and the stand-in's reading of references | Examples, and drawn cases |
-| The rest of reading the files, telling customers apart by name, and the exit codes | Examples |
+| The rest of reading the files, and the exit codes | Examples |
