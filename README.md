@@ -144,30 +144,35 @@ It also takes some other things for a closed number: a date or an amount, as in 
 legacy/invoice_matcher.py is a stand-in, since the real module wasn't supplied, and it stays as the old module. To use another, put it there, and adapt the two calls in src/old_module.py. The tests in src/old_module.tests then show where it reads a reference differently. It runs in a sandbox, with no access to your files or the network.
 
 ## What's proved, and what's tested
-The proofs start after the files and references are read, and stop at the finished result that the report and the exports are printed from.
+The proofs cover one run. They start after the files and references are read, and stop at the finished result that the report and the exports are printed from. So they take two things on trust:
+- **Whose payment it is.** Below, a payment's customer is the one that its name was taken for, among those in this month's invoices file. That may not be who sent it, or whose it was last month.
+- **What a reference names.** If a number is missed or misread, a wrong match can still be certain.
 
-**Checked on every run, by checks that are proved.** The search only proposes. If it proposed something that breaks one of these rules, the program would stop with a panic, and print no report. That it never does is only tested.
-- Each match adds up to the cent, no invoice or credit note is in two matches or twice in one, a document that decisions used up is in none, and a payment never settles another customer's invoice. The ledger refuses just the matches that break one of these rules or match a payment again. The old module's go through a ledger too, and those that it refuses aren't counted.
+**Checked on every run, by checks that are proved.** The search only proposes. If it proposed something that breaks one of these rules, the program would stop with a panic, and print no report. That the search never does so is only tested.
+- Each match adds up to the cent, and a payment never settles another customer's invoice.
+- No invoice or credit note is in two matches, or twice in one. One that decisions used up is in none.
+- The check of those two rules accepts every match that keeps them, unless its payment already has one. The old module's matches get the same check, but those that fail are just not counted.
 - An "or" line differs from the match above it. Unless it's "no match", it adds up to the cent, is the payer's own, has nothing twice or used up, and has nothing that a certain match uses. It may still clash with another payment that's set aside.
 - A payment that was found to quote a closed number has nothing that it doesn't name, in its match or its "or" line.
 - A certain payment has a match, and an unexplained one has none.
 - Before any export, the postings and proposals together take no more than a document's or a payment's amount, and don't cross customers. The decisions go through the same check on every run, where breaking it is a mistake in the file.
 
-**Proved,** of the table in which payers' names are looked up. Cutting a name, comparing two names, and giving each payment the name from the table are only tested.
-- A customer's full name always stands for that customer.
-- A cut name stands for its customer if no other customer in the invoices file has it, as a cut or in full.
-- No other name stands for anyone, so a cut that two customers share is never guessed at.
+**Proved,** of the table in which payers' names are looked up. Listing the customers in the invoices file, cutting and comparing names, and giving each payment its name from the table are only tested.
+- A listed customer's full name stands for that customer, even if it's also another's cut.
+- A cut name stands for its customer if no other listed customer has it, as a cut or in full.
+- No other name stands for anyone. So a cut that two listed customers share is neither's, unless it's the full name of one.
 
 **Proved,** of how the search's answers reach the finished result:
 - Every payment gets one verdict, and recording one payment never changes another's verdict or match.
 - If the search gives an alternative, the payment is uncertain, with that alternative. It only counts as a finished tie if the search said that it had finished.
-- A match is certain only if the search gave no alternative and said that it had finished, both listing the candidates of every payment in its group and choosing among them. The one exception is a match that's just what its reference names. That no other payment of the customer's names any of it is only tested.
 - Payments that were found to compete for an invoice or credit note are searched in one group. Finding what each could use is only tested, and so is keeping other payments out of the group.
+- A match is certain only if the search gave no alternative, and said that it had finished for the payment's whole group.
+- The one exception is a match that's just what its reference names, which is certain without a search. That none of the customer's other payments names the same documents is only tested.
 - A payment is unexplained only if its list of candidates was finished and empty, or a finished search gave it no match and no alternative.
 
-**Proved,** of decisions and closing the month, once the decisions' ids and numbers have been looked up:
-- The books that are left to match have just the payments that aren't decided, and each document at its amount less what the decisions take.
-- No cent is made or lost: for each customer, the invoices that are carried forward less the payments that are carried forward equal the given invoices less the given payments. Writing them as CSV is only tested.
+**Proved,** of decisions and closing the month. Reading the decisions is only tested: which payment, document and amount a row means, and that a row with no number holds its payment back.
+- What's left to match is just the payments that aren't decided, and each document at its amount less what the decisions take.
+- No cent is made or lost: for each customer, the invoices that are carried forward less the payments that are carried forward equal the given invoices less the given payments. That's proved of each customer's totals. The amount in each row, and writing it as CSV, are only tested.
 - Nothing that's set aside is posted. The postings are the decisions' rows, and otherwise only documents from a certain payment's match. Nothing more is posted or proposed for a decided payment. That every certain match is posted in full, and every other match proposed, is only tested.
 
 **Only tested:**
@@ -178,12 +183,12 @@ The proofs start after the files and references are read, and stop at the finish
 | The search knows when it was cut short, so what's certain or unexplained is so | The same way, with few steps allowed, on 3,000 small months and 240 of those larger customers |
 | A payment's verdict and match don't depend on the searches of payments that it doesn't compete with | By taking those out of the running, on 3,000 small months |
 | After it's cut short, an alternative is as good as the match shown, the old module's matches are used if they do better or tie, and no known match that's free is overlooked | On 3,000 small months |
-| `--candidates` prints every candidate and nothing else. If it says that there may be more, those that it prints still add up and follow the references and dates. They don't go through the ledger | Its lines are read back, on 3,000 small months |
+| `--candidates` prints every candidate and nothing else. If it says that there may be more, those that it prints still add up and follow the references and dates. They don't get the checks above | Its lines are read back, on 3,000 small months |
 | The report and the comparison show the finished result | They're read back, on 2,000 small months, and on a month of 6,000 payments whose true matches are known |
 | The reason that a payment is unexplained | Against trying every possibility, on 3,000 small months |
 | Decisions are only refused for the mistakes above, and a payment and number can't be given twice | Against a plain model, on 9,000 small months with drawn decisions. Unknown ids and numbers, and the messages, by examples |
 | The four exports have the decisions, the matches and what's left | They're read back, for those of the 9,000 whose decisions are allowed, and for the month of 6,000 payments |
-| Exported invoices and payments read back unchanged, whatever their text | Drawn rows, and every cell made of up to three of 15 awkward pieces |
+| Exported invoices and payments read back unchanged, whatever their text. But a payment's name is then looked up again, and can become another customer's | Drawn rows, and every cell made of up to three of 15 awkward pieces |
 | The section "Decided" and its row in the comparison, and the order of the postings | Examples |
 | Which name each payment gets | Examples, and against a plain model, on 3,000 drawn sets of names that often clash |
 | A cut name gets the same answers as the full name | The report, `--candidates` and the four exports are compared, on a month of 6,000 payments with decisions |
