@@ -956,3 +956,58 @@ test "a cut name is still shared after a decision uses up one customer's invoice
   expect paid_with_decisions() == 0
   expect Stdout.out.contains("HARRINGTON BUILDIN  60.00  the customer has no invoices\n")
 }
+
+fn exported(kind: Text) -> Text {
+  expect paid_with_decisions(["--export", kind]) == 0
+  Stdout.out.utf8_lossy()
+}
+
+// Replaces the files with their exports, and leaves no decisions.
+fn start_next_month() {
+  (invoices, payments) = (exported("invoices"), exported("payments"))
+  Fs.files["invoices"] = copy invoices.bytes
+  Fs.files["payments"] = copy payments.bytes
+  set_decisions("")
+}
+
+test "an overpayment, or a payment under a shared cut, doesn't change hands next month" {
+  set_invoices("""
+    INV-1,Whitmore Brothers,2026-12-01,100.00
+    INV-2,Whitmore Brothers Haulage,2026-12-02,50.00
+    INV-3,Northfield Primary School,2026-12-03,100.00
+    INV-4,Northfield Primary Care,2026-12-04,200.00
+    INV-5,Harrington Building Supplies,2026-12-05,75.00
+    """)
+  set_payments("""
+    P1,Whitmore Brothers,2026-12-10,150.00,
+    P2,Northfield Primary School,2026-12-11,100.00,
+    P3,NORTHFIELD PRIMARY,2026-12-12,200.00,
+    P4,HARRINGTON BUILDIN,2026-12-13,75.00,
+    """)
+  set_decisions("P1,INV-1,")
+  expect exported("invoices") == """
+    number,customer,date,amount
+    INV-2,Whitmore Brothers Haulage,2026-12-02,50.00
+    INV-4,Northfield Primary Care,2026-12-04,200.00
+    ,Whitmore Brothers,,
+    ,Northfield Primary School,,
+
+    """
+
+  start_next_month()
+  expect paid_with_decisions() == 0
+  expect Stdout.out == """
+    Unexplained
+    P1  2026-12-10  Whitmore Brothers    50.00  the customer has no invoices
+    P3  2026-12-12  NORTHFIELD PRIMARY  200.00  the customer has no invoices
+
+    Comparison                   payments   money
+    Received                            2  250.00
+    Explained by the old module         0    0.00
+    Explained by this version           0    0.00
+      certain                           0    0.00
+      set aside                         0    0.00
+    Gain                                0    0.00
+
+    """
+}
