@@ -1,5 +1,6 @@
 // These tests run the real main on a simulated machine.
 import glue
+import random
 import system { FakeDisk, FakeEnv, FakeLog, FakeStdout }
 import time
 import ./old_module { OldModule }
@@ -1010,4 +1011,47 @@ test "an overpayment, or a payment under a shared cut, doesn't change hands next
     Gain                                0    0.00
 
     """
+}
+
+// Names that clash with each other's cuts. Since ß is one character and SS is two, one customer's
+// spellings can have different cuts.
+const clashing_names: List<Text> = [
+  "Ashby",
+  "Whitmore Brothers",
+  "WHITMORE BROTHERS",
+  "Whitmore Brothers Haulage",
+  "Whitmore Brothers Timber",
+  "Großmann Baustoffe GmbH",
+  "GROSSMANN BAUSTOFFE GMBH",
+  "Großmann Baustoffe",
+  "GROSSMANN BAUSTOFFE",
+  "Grossmann Baustoffhandel",
+  "GROSSMANN BAUSTOFF",
+]
+
+test "in a run on the exports, every payment is whose it was, or still nobody's" {
+  set_time_limit(120s)
+  for seed in 0..500 {
+    var rng = random.new(u64(seed))
+    invoices = List.filled_by(2 + rng.below(5), n => {
+      name = clashing_names[rng.below(clashing_names.size)]
+      "D{n},{name},2026-12-0{1 + rng.below(3)},{rng.below(3)}\n"
+    })
+
+    // Any payment may pay its customer up, and one of 99 is always carried forward.
+    payments = List.filled_by(2 * clashing_names.size, n => {
+      "P{n},{clashing_names[n / 2]},2026-12-10,{if n % 2 == 0 { 99 } else { 1 + rng.below(4) }},\n"
+    })
+
+    set_invoices(invoices.join(""))
+    set_payments(payments.join(""))
+    set_decisions("")
+    for _ in 0..2 {
+      start_next_month()
+      carried = books.read_rows<Payment>(Fs.files["payments"].utf8_lossy())
+      for payment in books.read_rows<Payment>(exported("payments")) {
+        expect payment.customer == carried.first_where(row => row.id == payment.id)?.customer
+      }
+    }
+  }
 }
