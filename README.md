@@ -47,6 +47,8 @@ The files are UTF-8 CSV with a heading row, and other columns are ignored. Dates
 | Payments | `id`, `customer`, `date`, `amount` and `reference`, which may be empty |
 | Decisions, which is optional | `payment`, `number` and `amount`, as below |
 
+In the invoices file, a row with just a name, such as `,Whitmore Brothers,,`, lists a customer who has nothing open. It isn't a document, and only counts for looking up names. Any other incomplete row is refused.
+
 The exit code is 0 if the report or export was printed, 1 if the Python module failed, 2 for a mistake in the command or the files, and 3 if output was lost. It's 101 after a panic, which is also how it ends if Python crashes or returns something other than lists of numbers. No file is changed.
 
 ## Names that the bank has cut short

@@ -15,7 +15,15 @@ pub type Date = time.Date where 1 <= it.year <= 9999, "has to be in the years 1 
 pub data Document { number: Name, customer: Name, date: Date, amount: Money }
 pub data Payment { id: Name, customer: Name, date: Date, amount: Received, reference: Text }
 
+// A row of the invoices file that only lists a customer, so that names can be looked up.
+pub data NameRow { number: Empty = "", customer: Name, date: Empty = "", amount: Empty = "" }
+pub type Empty = Text where it.is_empty()
+
+// `customers` has the name in each row of the file, whether or not that's a document.
+pub data Invoices { documents: List<Document> = [], customers: List<Name> = [] }
+
 pub Document is csv.Csv
+pub NameRow is csv.Csv
 pub Payment is csv.Csv
 
 // Both lists are oldest first, and other modules refer to their items by position. Each customer's
@@ -28,6 +36,7 @@ pub type Books {
   pub readonly documents: List<Document>,
   pub readonly payments: List<Payment>,
   pub readonly is_used_up: List<Bool>,
+  pub readonly customers: List<Name>,  // Each spelling in the invoices file, as first listed.
 }
   claim @is_used_up.size == @documents.size
 
@@ -43,10 +52,34 @@ pub BooksError is Shown {
   }
 }
 
-// Reads the rows of any of the files. Columns that aren't needed are ignored.
+const cell_options = csv.RecordOptions { trim_cells: true }
+
+// Reads a file whose rows are all of one kind. Columns that aren't needed are ignored.
 pub fn read_rows<T: csv.Csv + Owned>(text: Str) -> List<T> {
   plain = with_plain_headings(text, csv.column_names<T>())
-  csv.decode<T>(plain, ',', csv.RecordOptions { trim_cells: true })
+  csv.decode<T>(plain, ',', cell_options)
+}
+
+pub fn read_invoices(text: Str) -> Invoices {
+  plain = with_plain_headings(text, csv.column_names<Document>())
+  var reader = csv.named_reader(plain, ','), invoices = Invoices {}
+  while reader.next() {
+    if reader.row.all(cell => cell.is_empty()) { continue }
+
+    document = reader.decode<Document>(cell_options) catch mistake {
+      row = reader.decode<NameRow>(cell_options) catch _ { fail mistake }
+      invoices.customers.push(row.customer)
+      continue
+    }
+
+    invoices.customers.push(document.customer)
+    invoices.documents.push(document)
+  }
+
+  // If there was no row to show that the headings are right, they still have to be.
+  if invoices.customers.is_empty() { _ = read_rows<Document>(text) }
+
+  invoices
 }
 
 // Returns the file with its headings in lower case, and without spaces around them. csv refuses a
@@ -64,7 +97,12 @@ fn with_plain_headings(text: Str, needed: [Text]) -> Text {
   csv.with_changes(text, csv.Writer.for_programs(','), changes)
 }
 
-pub fn Books.new(take documents: List<Document>, take payments: List<Payment>) -> Books {
+// `listed` has the customers in the order of the invoices file, even those who have no document.
+pub fn Books.new(
+  take documents: List<Document>,
+  take payments: List<Payment>,
+  listed: [Name] = [],
+) -> Books {
   if first_repeat(documents.map(document => document.number)) is some(number) {
     fail BooksError.repeated_number(number)
   }
@@ -77,7 +115,8 @@ pub fn Books.new(take documents: List<Document>, take payments: List<Payment>) -
     + payments.sum(payment => i128(payment.amount.units))
   if cents > Int.max_value() { fail BooksError.too_much_money }
 
-  var spellings = spellings_of(Set.of(documents.map(document => document.customer)).keys())
+  customers = Set.of(listed + documents.map(document => document.customer)).keys()
+  var spellings = spellings_of(customers)
   for edit document in documents {
     document.customer = first_spelling(edit spellings, document.customer)
   }
@@ -88,7 +127,7 @@ pub fn Books.new(take documents: List<Document>, take payments: List<Payment>) -
 
   documents.sort_by(document => document.date)
   payments.sort_by(payment => payment.date)
-  Books { is_used_up: List.filled(documents.size, false), documents, payments }
+  Books { is_used_up: List.filled(documents.size, false), documents, payments, customers }
 }
 
 // Leaves only `open` of a document, which a decision has drawn on.

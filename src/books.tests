@@ -3,7 +3,7 @@ import ./helpers { books_of }
 
 test "columns are found by name, in any case and order" {
   text = "\u{feff}Amount, Date ,Note,Number,Customer\r\n -7.5 ,2027-01-02,x,CN-1,\"Ash, Ltd\"\r\n"
-  [document] = read_rows<Document>(text) else panic("there's one row")
+  [document] = read_invoices(text).documents else panic("there's one row")
   expect document.number == "CN-1" and document.customer == "Ash, Ltd"
   expect document.amount == -7.50 and "{document.date}" == "2027-01-02"
 }
@@ -100,6 +100,36 @@ test "a row for 0.00 keeps a customer known, so their cut isn't taken for anothe
   expect month.payments[0].customer == "HARRINGTON BUILDIN"
 }
 
+test "a row with just a name lists a customer, and isn't a document" {
+  month = books_of(
+    [
+      ",Harrington Building Supplies,,",
+      "A,Whitmore Brothers Haulage,2027-01-01,1",
+      " , Whitmore Brothers , , ",
+    ],
+    ["P1,HARRINGTON BUILDIN,2027-01-02,1,", "P2,WHITMORE BROTHERS,2027-01-02,1,"],
+  )
+  expect month.documents.map(document => document.number) == ["A"]
+  expect month.payments.map(payment => payment.customer)
+    == ["Harrington Building Supplies", "Whitmore Brothers"]
+}
+
+test "a name's row may have other columns, but needs every heading" {
+  invoices = read_invoices("note,amount,date,Customer,number\npaid up,,,Ash,\n")
+  expect invoices == Invoices { customers: ["Ash"] }
+  expect read_invoices("number,customer,date\n,Ash,\n") fails csv.RecordError { .. }
+}
+
+test "any other incomplete row is refused, for the first cell that it lacks" {
+  cells = ["A", "Ash", "2027-01-01", "1"].map(cell => if each(true, false) { cell } else { "" })
+  row = cells.join(",")
+  lacking = cells.find("") else return
+  if row == ",,," or row == ",Ash,," { return }
+
+  expect books_of([",Elm,,", row], []) fails csv.RecordError { line: 3, column, .. }
+    and column == invoice_headings[lacking]
+}
+
 test "a repeated number or id is refused" {
   expect books_of(["A,Ash,2027-01-01,1", "a,Elm,2027-01-01,2"], []) fails :repeated_number("a")
   expect books_of([], ["P,Ash,2027-01-01,1,", "P,Elm,2027-01-01,2,"]) fails :repeated_id("P")
@@ -131,7 +161,7 @@ fn file_with(headings: [Text], count: Int) -> Text {
 
 // Returns how many rows were read, or none if the file was refused.
 fn rows_read(text: Str) -> Int? {
-  documents = read_rows<Document>(text) catch _ { return none }
+  documents = read_invoices(text).documents catch _ { return none }
   for document in documents {
     expect "{document.number} {document.customer} {document.date} {document.amount}"
       == "A-1 Ash 2027-01-02 7.50"

@@ -1,11 +1,13 @@
-import ./books { Books, Document, Payment }
+import ./books { Books, Payment }
 import ./decisions { Decision, Decisions }
 
 // Makes books from the rows of the two files, which are given without their headings.
 pub fn books_of(documents: [Str], payments: [Str]) -> Books {
+  invoices = books.read_invoices("number,customer,date,amount\n{documents.join("\n")}")
   Books(
-    books.read_rows<Document>("number,customer,date,amount\n{documents.join("\n")}"),
+    invoices.documents,
     books.read_rows<Payment>("id,customer,date,amount,reference\n{payments.join("\n")}"),
+    invoices.customers,
   )
 }
 

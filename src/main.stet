@@ -5,7 +5,7 @@ import cli
 import csv
 import io
 import system
-import ./books { Books, Document, Payment }
+import ./books { Books, Payment }
 import ./closing { Closing }
 import ./decisions { Decision, Decisions }
 import ./export
@@ -40,9 +40,13 @@ table Stage | exit_code: u8 {
 
 data Failure { stage: Stage, message: Text }
 
-fn read_rows<T: csv.Csv + Owned>(file: cli.File) -> List<T> {
+fn read_file<T: Owned, E: Shown>(file: cli.File, parse: fn(Str) -> T fails E) -> T {
   text = io.read_text(file.path()) catch e { fail Failure { stage: :input, message: e.unquoted() } }
-  books.read_rows<T>(text) catch e { fail Failure { stage: :input, message: "{file}: {e}" } }
+  parse(text) catch e { fail Failure { stage: :input, message: "{file}: {e}" } }
+}
+
+fn read_rows<T: csv.Csv + Owned>(file: cli.File) -> List<T> {
+  read_file(file, text => books.read_rows<T>(text))
 }
 
 fn report_on(decided: Decisions, options: Options) -> Text {
@@ -61,9 +65,12 @@ fn report_on(decided: Decisions, options: Options) -> Text {
 }
 
 fn run(options: Options) {
-  documents = read_rows<Document>(options.invoices)
+  invoices = read_file(options.invoices, books.read_invoices)
   payments = read_rows<Payment>(options.payments)
-  month = Books(documents, payments) catch e { fail Failure { stage: :input, message: "{e}" } }
+  month = Books(invoices.documents, payments, invoices.customers) catch e {
+    fail Failure { stage: :input, message: "{e}" }
+  }
+
   rows = if options.decisions is some(file) { read_rows<Decision>(file) } else { [] }
   decided = Decisions(month, rows) catch e {
     fail Failure { stage: :input, message: "in the decisions, {e}" }

@@ -958,6 +958,25 @@ test "a cut name is still shared after a decision uses up one customer's invoice
   expect Stdout.out.contains("HARRINGTON BUILDIN  60.00  the customer has no invoices\n")
 }
 
+test "a customer who's only listed by name has no invoices, even by a reference" {
+  set_invoices("INV-2,Whitmore Brothers Haulage,2026-12-02,50.00\n,Whitmore Brothers,,\n")
+  set_payments("P1,WHITMORE BROTHERS,2026-12-10,50.00,{each("", "INV-2", "INV-1")}\n")
+  expect paid() == 0
+  expect Stdout.out.starts_with(
+    "Unexplained\nP1  2026-12-10  Whitmore Brothers  50.00  the customer has no invoices\n"
+  )
+}
+
+test "a row with an amount but no number is still refused" {
+  set_invoices("""
+    INV-2,Whitmore Brothers Haulage,2026-12-02,50.00
+    ,Whitmore Brothers,2026-12-01,100.00
+    """)
+  set_payments("P1,Whitmore Brothers,2026-12-10,100.00,\n")
+  expect paid() == 2 and Stdout.out == ""
+  expect Log.lines == ["paid: invoices: number: can't be blank, on line 3"]
+}
+
 fn exported(kind: Text) -> Text {
   expect paid_with_decisions(["--export", kind]) == 0
   Stdout.out.utf8_lossy()
