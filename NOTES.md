@@ -1,9 +1,5 @@
 # Notes
 
-## Open questions
-- Should a name that's one customer's in full, and another's cut short, be left unexplained? With Whitmore Brothers and Whitmore Brothers Haulage both in the invoices file, `WHITMORE BROTHERS` stays the first one's, since the full name works as before. If the second one sent it, it can settle the first one's invoice.
-- Should the exports remember a customer who has nothing left open? A cut name is only compared with this month's invoices file. So once one of two customers who share a cut has paid up, a payment under that name is taken as the other's, even one that was exported in an earlier month. Its row still reads back unchanged (rule 16), but it changes hands. The program can't tell those files from any others, and the exports are left as they were. A row for 0.00 in the invoices file keeps such a customer known.
-
 ## Rules that must always hold
 The bookkeeper's decisions are posted first, and aren't matches. Rules 1 to 10 are about the payments that aren't decided, and what the decisions leave of each document.
 
@@ -25,6 +21,7 @@ The bookkeeper's decisions are posted first, and aren't matches. Rules 1 to 10 a
 16. The exported invoices and payments read back unchanged.
 17. A payment that's recognized by its cut name gets just the answers that it would get under the full name.
 18. Every other payment keeps the name that it would have if no names were cut.
+19. In a run on the exported invoices and payments alone, every payment is the same customer's as before, or still nobody's.
 
 ## Other rules
 - The stand-in, legacy/invoice_matcher.py, is the old module, and the comparison is with its answers.
@@ -42,6 +39,7 @@ The bookkeeper's decisions are posted first, and aren't matches. Rules 1 to 10 a
 - Customers' names that differ only in case, outer spaces or how an accent is encoded are one customer, shown as first spelled. Invoice numbers or payment ids that differ only so are refused as repeats.
 - A payment is a customer's if its name is the first 18 characters of theirs. A cut that two customers in the invoices file share is neither's, whatever the reference or the amount, since a guess could break rule 3. A customer's full name comes before another's cut.
 - A name is cut after its outer spaces are dropped, and before case is ignored, so ß is one character. A character is what a person sees as one. If the invoices file spells a customer with both ß and SS, each spelling has its cut.
+- For rule 19, the exported invoices also have a row for a second spelling whose own cut is shared, even if the customer has something open, and for a paid-up customer whose full name is another's cut but whose own cut differs. That takes a letter like ß.
 - A payment of zero or less is refused, and so are files whose amounts together don't fit in 64 bits of cents.
 - The files are the month: no row is left out for its date, and only a row of empty cells is skipped. Nothing is matched to part of what's left of an invoice.
 - A decision's amount may be 0.00, which takes nothing and is still shown and exported. A document for 0.00 is only used up if a decision names it, and is never among the exported invoices.
@@ -50,4 +48,4 @@ The bookkeeper's decisions are posted first, and aren't matches. Rules 1 to 10 a
 - Giving `--decisions` or `--export` twice exits with 2.
 - If the decisions have several mistakes, only one is reported.
 - A payment that's set aside with "no match" on its first line has no proposal, since its "or" line may need another payment's documents.
-- An export has each customer's name as first spelled. Its other text is as it was read, even a control character or what a spreadsheet would take for a formula. Its lines end in LF.
+- But for such a second spelling, an export has each customer's name as first spelled, which may be in a row with just a name. Its other text is as it was read, even a control character or what a spreadsheet would take for a formula. Its lines end in LF.

@@ -59,7 +59,7 @@ The bank keeps only the first 18 characters of a payer's name, so a payment from
 - If two customers in the invoices file have the same cut, it's neither's. The payment keeps its name, and is unexplained because "the customer has no invoices", until you type the full name.
 - A name that's one customer's in full stays theirs, even if it's also another's cut.
 
-The program only knows the customers in this month's invoices file. **If two share a cut and one has nothing open, a payment under that name is taken as the other's.** To prevent that, give the one who has nothing open a row for 0.00. The exported invoices leave such rows out, so add it each month.
+The program only knows the customers in this month's invoices file. **If two share a cut and one isn't in the file, a payment under that name is taken as the other's.** To prevent that, give the one who has nothing open a row with just their name. The exported invoices have those rows for any two who are both in the file.
 
 ## Decisions
 To settle a tie, enter an instalment or a short payment, or reject a chance match, give a file of decisions:
@@ -102,12 +102,12 @@ These are mistakes, which exit with 2 and name the number or the payment:
 |-|-|-|
 | `postings` | `payment,date,customer,number,amount` | Each document of each decided or certain payment, with the payment's date and the amount used |
 | `proposals` | The same | Likewise for the match on the first line of each payment that's set aside, to be checked and added to the decisions |
-| `invoices` | `number,customer,date,amount` | Each document with anything left after the postings, at that amount |
+| `invoices` | `number,customer,date,amount` | Each document with anything left after the postings, at that amount. Then a row with just the name of each customer who has nothing left open and has the same cut as another, in the order first listed |
 | `payments` | `id,customer,date,amount,reference` | Each payment with anything left after the postings, at that amount |
 
 Rows are oldest first, by payment and then by document, and in file order within a date. The proposals can be given as decisions just as they are. To add them to another decisions file, line up the columns.
 
-The last two exports start next month, and read back unchanged. So a cell that looks like a formula isn't escaped, and a spreadsheet may run it. They don't record decisions: a payment that was held back, or has something left over, may be matched next month unless it's decided again. Nor do they record a customer who has paid up, so a payment under a name that two customers shared may be taken as the other's next month.
+The last two exports start next month, and read back unchanged. So a cell that looks like a formula isn't escaped, and a spreadsheet may run it. They don't record decisions: a payment that was held back, or has something left over, may be matched next month unless it's decided again. In a run on those two files alone, every payment is the same customer's as before, or still nobody's. A customer who has paid up and shares no cut is forgotten, so list them again if you add one who does share it.
 
 ## How it chooses
 - A match has everything that the payment's reference names. What a customer's reference names is kept from that customer's other payments.
@@ -190,7 +190,8 @@ The proofs cover one run. They start after the files and references are read, an
 | The reason that a payment is unexplained | Against trying every possibility, on 3,000 small months |
 | Decisions are only refused for the mistakes above, and a payment and number can't be given twice | Against a plain model, on 9,000 small months with drawn decisions. Unknown ids and numbers, and the messages, by examples |
 | The four exports have the decisions, the matches and what's left | They're read back, for those of the 9,000 whose decisions are allowed, and for the month of 6,000 payments |
-| Exported invoices and payments read back unchanged, whatever their text. But a payment's name is then looked up again, and can become another customer's | Drawn rows, and every cell made of up to three of 15 awkward pieces |
+| Exported invoices and payments read back unchanged, whatever their text | Drawn rows, and every cell made of up to three of 15 awkward pieces |
+| In a run on the exports, every payment is whose it was, or still nobody's | The command is run on its own exports twice over, for 500 drawn months with names that clash. Which rows list a name, and their order, by examples |
 | The section "Decided" and its row in the comparison, and the order of the postings | Examples |
 | Which name each payment gets | Examples, and against a plain model, on 3,000 drawn sets of names that often clash |
 | A cut name gets the same answers as the full name | The report, `--candidates` and the four exports are compared, on a month of 6,000 payments with decisions |

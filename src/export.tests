@@ -15,6 +15,10 @@ fn expect_round_trip(name: Text, reference: Text, date: Str, amount: Str) {
   payments = books.read_rows<Payment>(file) catch _ { [] }
   expect books.read_rows<Document>(csv_of(documents)) == documents
   expect books.read_rows<Payment>(csv_of(payments)) == payments
+
+  customers = documents.map(document => document.customer)
+  expect books.read_invoices(csv_of(documents, customers.map(customer => NameRow { customer })))
+    == books.Invoices { documents, customers: customers + customers }
 }
 
 test "any row that can be read is written so that it reads back" (

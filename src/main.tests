@@ -1074,3 +1074,56 @@ test "in a run on the exports, every payment is whose it was, or still nobody's"
     }
   }
 }
+
+test "the exports list who has paid up and shares a cut, in the order first listed" {
+  set_invoices("""
+    INV-2,Whitmore Brothers Haulage,2026-12-02,50.00
+    INV-4,Northfield Primary Care,2026-12-04,200.00
+    ,Whitmore Brothers,,
+    ,Northfield Primary School,,
+    ,Ashby Bakery,,
+    INV-6,Whitmore Brothers,2027-01-04,80.00
+    """)
+  set_payments("P5,Northfield Primary Care,2027-01-05,200.00,INV-4\n")
+  set_decisions("")
+  expect exported("invoices") == """
+    number,customer,date,amount
+    INV-2,Whitmore Brothers Haulage,2026-12-02,50.00
+    INV-6,Whitmore Brothers,2027-01-04,80.00
+    ,Northfield Primary Care,,
+    ,Northfield Primary School,,
+
+    """
+}
+
+test "a customer is listed once, as first spelled, and only if nothing of theirs is open" {
+  set_invoices("""
+    A,"Whitmore Brothers Haulage, Ltd",2026-12-09,0
+    ,WHITMORE BROTHERS TIMBER,,
+    B,Whitmore Brothers Timber,2026-12-01,0
+    CN,Whitmore Brothers,2026-12-02,-5
+    """)
+  set_payments("")
+  set_decisions("")
+  expect exported("invoices") == """
+    number,customer,date,amount
+    CN,Whitmore Brothers,2026-12-02,-5.00
+    ,"Whitmore Brothers Haulage, Ltd",,
+    ,WHITMORE BROTHERS TIMBER,,
+
+    """
+}
+
+test "a second spelling is only listed if its own cut is shared" {
+  set_invoices("""
+    A,Großmann Baustoffe GmbH,2026-12-01,1
+    B,GROSSMANN BAUSTOFFE GMBH,2026-12-01,1
+    C,Grossmann Baustoffhandel,2026-12-01,1
+    D,GROSSMANN BAUSTOFFHANDEL,2026-12-01,1
+    E,Weißmann Baustoffe GmbH,2026-12-01,1
+    F,WEISSMANN BAUSTOFFE GMBH,2026-12-01,1
+    """)
+  set_payments("")
+  set_decisions("")
+  expect exported("invoices").lines()[7..] == [",GROSSMANN BAUSTOFFE GMBH,,"]
+}

@@ -58,6 +58,34 @@ pub fn first_spelling(edit spellings: Map<Text, Name>, name: Name) -> Name {
   spellings.get_or_insert(name_key(name), name)
 }
 
+// Returns the names that next month's invoices file has to list, beside the `open` ones that still
+// have a document. Without them, a name that two customers could send would become one's.
+pub fn to_remember(customers: [Name], open: [Name]) -> List<Name> {
+  cuts = owners_of_cuts(customers)
+  contested = Set.of(customers.filter(name => is_contested(cuts, name)).map(name => name_key(name)))
+  var listed = Set.of(open.map(name => name_key(name)))
+  var listed_cuts = Set.of(open.map(name => (name_key(name), cut_key(name))))
+  var names = List<Name>()
+  for name in customers {
+    (key, cut) = (name_key(name), cut_key(name))
+
+    // A second spelling is only needed if it has a cut of its own, and that one is shared.
+    is_needed = if listed.has(key) { cuts[cut] is :several } else { contested.has(key) }
+    if is_needed and listed_cuts.add((key, cut)) {
+      _ = listed.add(key)
+      names.push(name)
+    }
+  }
+
+  names
+}
+
+// Says whether another customer's cut is the same as this name, or as its cut.
+fn is_contested(cuts: Map<Text, Owner>, name: Name) -> Bool {
+  key = name_key(name)
+  cuts[cut_key(name)] is :several or (cuts.get(key) is some(owner) and owner != Owner.only(key))
+}
+
 fn first_spellings(customers: [Name]) -> Map<Text, Name> {
   claim every customer in customers { result.has(name_key(customer)) }
   claim every key, name in result { name_key(name) == key and customers.has(name) }
