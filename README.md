@@ -163,6 +163,7 @@ The proofs cover one run. They start after the files and references are read, an
 - A listed customer's full name stands for that customer, even if it's also another's cut.
 - A cut name stands for its customer if no other listed customer has it, as a cut or in full.
 - No other name stands for anyone. So a cut that two listed customers share is neither's, unless it's the full name of one.
+- If a listed customer has another's cut, as a cut or in full, they still have it among the names that are chosen for next month's invoices file. Writing those names, and leaving other customers out, are only tested.
 
 **Proved,** of how the search's answers reach the finished result:
 - Every payment gets one verdict, and recording one payment never changes another's verdict or match.

@@ -61,12 +61,44 @@ pub fn first_spelling(edit spellings: Map<Text, Name>, name: Name) -> Name {
 // Returns the names that next month's invoices file has to list, beside the `open` ones that still
 // have a document. Without them, a name that two customers could send would become one's.
 pub fn to_remember(customers: [Name], open: [Name]) -> List<Name> {
+  claim every name in result { customers.has(name) }
+
+  // Whoever could send another's cut still could next month, so it doesn't become the other's.
+  claim every name in customers {
+    every other in customers {
+      if name_key(name) != name_key(other) and could_send(name, cut_key(other)) {
+        any kept in open + result {
+          name_key(kept) == name_key(name) and could_send(kept, cut_key(other))
+        }
+      }
+    }
+  }
+
   cuts = owners_of_cuts(customers)
   contested = Set.of(customers.filter(name => is_contested(cuts, name)).map(name => name_key(name)))
   var listed = Set.of(open.map(name => name_key(name)))
   var listed_cuts = Set.of(open.map(name => (name_key(name), cut_key(name))))
   var names = List<Name>()
-  for name in customers {
+  for at, name in customers {
+    invariant every key in listed {
+      any kept in open + names { name_key(kept) == key }
+    }
+
+    invariant every pair in listed_cuts {
+      listed.has(pair.0)
+        and any kept in open + names { name_key(kept) == pair.0 and cut_key(kept) == pair.1 }
+    }
+
+    invariant every earlier in customers[..at] {
+      if is_contested(cuts, earlier) { listed.has(name_key(earlier)) }
+    }
+
+    invariant every earlier in customers[..at] {
+      if cuts[cut_key(earlier)] is :several {
+        listed_cuts.has((name_key(earlier), cut_key(earlier)))
+      }
+    }
+
     (key, cut) = (name_key(name), cut_key(name))
 
     // A second spelling is only needed if it has a cut of its own, and that one is shared.
@@ -78,6 +110,10 @@ pub fn to_remember(customers: [Name], open: [Name]) -> List<Name> {
   }
 
   names
+}
+
+spec fn could_send(customer: Name, key: Text) -> Bool {
+  name_key(customer) == key or cut_key(customer) == key
 }
 
 // Says whether another customer's cut is the same as this name, or as its cut.
