@@ -1127,3 +1127,46 @@ test "a second spelling is only listed if its own cut is shared" {
   set_decisions("")
   expect exported("invoices").lines()[7..] == [",GROSSMANN BAUSTOFFE GMBH,,"]
 }
+
+test "an instalment on \"Invoice no. 1002\" doesn't settle another invoice" {
+  set_invoices("""
+    INV-1001,Ashby,2026-12-01,100.00
+    INV-1002,Ashby,2026-12-02,250.00
+    INV-1003,Birch,2026-12-03,60.00
+    INV-1004,Birch,2026-12-04,60.00
+    INV-1005,Cole,2026-12-05,40.00
+    INV-1006,Dunn,2026-12-06,30.00
+    INV-1007,Dunn,2026-12-07,30.00
+    """)
+  set_payments("""
+    P1,Ashby,2026-12-20,100.00,Invoice no. 1002
+    P2,Birch,2026-12-21,60.00,Inv. No. 1004
+    P3,Cole,2026-12-22,40.00,invoice number 1003
+    P4,Dunn,2026-12-23,30.00,Order no 1007
+    """)
+  expect paid() == 0
+  expect Stdout.out == """
+    Matched
+    P2  2026-12-21  Birch  60.00  INV-1004
+
+    Set aside
+    P4  2026-12-23  Dunn  30.00  uncertain  INV-1006
+                                 or         INV-1007
+
+    Unexplained
+    P1  2026-12-20  Ashby  100.00  nothing adds up with what the reference names
+    P3  2026-12-22  Cole    40.00  the reference names another customer's invoice
+
+    What the old module chose instead
+    P3  2026-12-22  Cole  40.00  INV-1005
+
+    Comparison                   payments   money
+    Received                            4  230.00
+    Explained by the old module         3  130.00
+    Explained by this version           2   90.00
+      certain                           1   60.00
+      set aside                         1   30.00
+    Gain                               -1  -40.00
+
+    """
+}
