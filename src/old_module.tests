@@ -181,3 +181,44 @@ test "a list of open invoices is read even if it looks like an amount" {
   expect OldModule.read_references(["invoices 99,100"], ["INV-99", "INV-100"])
     == [["INV-99", "INV-100"]]
 }
+
+// Returns some numbers from each of two series that share their counts.
+fn random_numbers(edit rng: random.Rng, forms: (Text, Text)) -> List<Text> {
+  counts = [1 + rng.below(12), 13 + rng.below(87), 100 + rng.below(1900)]
+  counts
+    .flat_map(count => [forms.0, forms.1].map(form => form.replace("#", "{count}")))
+    .filter(_ => rng.below(2) == 0)
+}
+
+// A customer may give a number in full, or just what follows its letters, or just its end.
+fn ways_to_quote(number: Str) -> List<Text> {
+  var ways: List<Text> = [number]
+  for at in 1..number.size {
+    if number[at].is_digit() and not number[at - 1].is_digit() { ways.push(number[at..]) }
+  }
+
+  ways
+}
+
+test "a word for \"number\" changes nothing after \"invoice\", and names nothing after others" (
+  seed: u64,
+) {
+  var rng = random.new(seed)
+  word = ["Invoice", "invoices", "INV", "Inv."][rng.below(4)]
+  number_word = ["no", "No.", "NOS", "nr.", "number", "Numbers:"][rng.below(6)]
+  for forms in series {
+    open = random_numbers(edit rng, forms)
+    quotes = open.flat_map(number => ways_to_quote(number))
+    expect OldModule.read_references(quotes.map(quote => "{word} {number_word} {quote}"), open)
+      == OldModule.read_references(quotes.map(quote => "{word} {quote}"), open)
+    expect OldModule.read_references(quotes.map(quote => "Order {number_word} {quote}"), open)
+      == OldModule.read_references(quotes.map(quote => "Order {quote}"), open)
+  }
+}
+
+test "a word for \"number\" is still read if it's part of an open number" {
+  expect OldModule.read_references(
+    ["Invoice nr 12/2026", "inv no 7"],
+    ["NR 12/2026", "INV-NO-7", "INV-7"],
+  ) == [["NR 12/2026"], ["INV-NO-7"]]
+}
