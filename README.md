@@ -128,6 +128,12 @@ Payments compete if their candidates could share an invoice or credit note, dire
 
 How soon a group's search is cut short depends on the amounts and the payments too. It has been seen with 30 open invoices and credit notes and 4 payments, with 26 and 2 payments, with 20 invoices for round amounts, and with 15 that 50 payments compete for. A payment that's known to have a tie is then shown as uncertain, with a third line which says that the search stopped early. Its two matches are as good as each other, but there may be a better one than either.
 
+## How references are read
+Reading a reference is a guess, and **if a number is missed or misread, a wrong match can be posted as certain.** The old module shares this reading.
+
+- Case, punctuation and leading zeros don't matter, so "inv 0042" names INV-42.
+- A number's last digits will do after "invoice", "invoices" or "inv", and "no", "nos", "nr", "number" or "numbers" after one of those is passed over. "Order no 1002" names nothing.
+
 ## Closed numbers
 The invoices file only has what's open, so a number that's closed has to be guessed at. A reference quotes one if it has both of these:
 - The word "invoice", or the letters that begin some number in the invoices file, as a whole run of letters in any case.

@@ -7,7 +7,9 @@ TOKEN = re.compile(r"[^\W\d_]+|\d+")
 # Without a limit on an amount's length, a long run of digits and commas would be scanned again from each digit.
 DATE_OR_AMOUNT = re.compile(r"\b(\d{4}-\d\d-\d\d|\d\d?[./-]\d\d?[./-]\d{2,4}|\d\d?/\d{4}|[\d,]{0,30}\d\.\d\d)\b")
 THOUSANDS = re.compile(r"\b\d\d?(,\d{3})+\b")
-INVOICE_WORDS = {"INV", "INVS", "INVOICE", "INVOICES"}
+OPENING_WORDS = {"INV", "INVOICE", "INVOICES"}
+INVOICE_WORDS = OPENING_WORDS | {"INVS"}
+NUMBER_WORDS = {"NO", "NOS", "NR", "NUMBER", "NUMBERS"}
 CREDIT_WORDS = {"CM", "CN", "CR", "CRN", "CREDIT"}
 LINKING_WORDS = {"AND", "FOR", "LESS", "PAYMENT", "REF"}
 MAX_TRIES = 100_000
@@ -102,6 +104,9 @@ class ReferenceReader:
             # The end of an unknown number doesn't begin another, so "25-26 26-150" doesn't name 26-26.
             ends_unknown = follows_unknown and previous.is_joined and token.key.isdigit() and not token.is_joined
             size, numbers = (1, []) if ends_unknown else self.whole_number(tokens[at : at + self.most_tokens])
+            if not numbers and token.key in NUMBER_WORDS and previous.key in OPENING_WORDS:
+                tokens[at] = previous  # So "inv no 7" is read on as "inv 7".
+                continue
             if not numbers:
                 numbers = self.digits_alone(token, previous, follows_unknown)
             if len(numbers) == 1 and numbers[0] not in named:
