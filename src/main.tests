@@ -1170,3 +1170,40 @@ test "an instalment on \"Invoice no. 1002\" doesn't settle another invoice" {
 
     """
 }
+
+test "a credit note doesn't hide an invoice with the same digits" {
+  set_invoices("""
+    1001,Ashby,2026-12-01,100.00
+    1002,Ashby,2026-12-02,250.00
+    1003,Birch,2026-12-03,130.00
+    CN-1002,Birch,2026-12-04,-30.00
+    INV-1004,Cole,2026-12-05,70.00
+    INV-1005,Cole,2026-12-06,70.00
+    CN-1005,Cole,2026-12-07,-20.00
+    """)
+  set_payments("""
+    P1,Ashby,2026-12-20,100.00,INV 1002
+    P2,Birch,2026-12-21,100.00,1003 CN-1002
+    P3,Cole,2026-12-22,70.00,1005
+    P4,Ashby,2026-12-23,250.00,Invoice 1002
+    """)
+  expect paid() == 0
+  expect Stdout.out == """
+    Matched
+    P2  2026-12-21  Birch  100.00  1003 - CN-1002
+    P3  2026-12-22  Cole    70.00  INV-1005
+    P4  2026-12-23  Ashby  250.00  1002
+
+    Unexplained
+    P1  2026-12-20  Ashby  100.00  nothing adds up with what the reference names
+
+    Comparison                   payments   money
+    Received                            4  520.00
+    Explained by the old module         3  420.00
+    Explained by this version           3  420.00
+      certain                           3  420.00
+      set aside                         0    0.00
+    Gain                                0    0.00
+
+    """
+}
