@@ -1207,3 +1207,16 @@ test "a credit note doesn't hide an invoice with the same digits" {
 
     """
 }
+
+test "nor does a credit note that a decision used up, however it's numbered" {
+  set_invoices("""
+    1001,Ashby,2026-12-01,100.00
+    1002,Ashby,2026-12-02,250.00
+    1003,Birch,2026-12-03,130.00
+    RET-1002,Birch,2026-12-04,-30.00
+    """)
+  set_payments("P1,Birch,2026-12-19,100.00,1003\nP2,Ashby,2026-12-20,100.00,INV 1002\n")
+  set_decisions("P1,1003,\nP1,RET-1002,\n")
+  expect paid_with_decisions() == 0
+  expect Stdout.out.contains("Ashby  100.00  nothing adds up with what the reference names\n")
+}

@@ -222,3 +222,33 @@ test "a word for \"number\" is still read if it's part of an open number" {
     ["NR 12/2026", "INV-NO-7", "INV-7"],
   ) == [["NR 12/2026"], ["INV-NO-7"]]
 }
+
+// Returns the numbers that each of Ash's references names, in books with these rows.
+fn named_among(documents: [Text], references: [Text]) -> List<List<Text>> {
+  payments = List.filled_by(references.size, n => "P{n},Ash,2027-01-05,1,\"{references[n]}\"")
+  month = books_of(documents.map(row => row[..]), payments.map(row => row[..]))
+  named_documents(month).map(named => named.map(at => Text(month.documents[at].number)))
+}
+
+test "digits name the same invoices whichever credit notes share them, except after \"less\"" (
+  seed: u64,
+) {
+  var rng = random.new(seed)
+  counts = [1 + rng.below(99), 100 + rng.below(900), 1000 + rng.below(900)]
+  form = ["#", "INV-#", "2026/#", "INV-2026-#"][rng.below(4)]
+  invoices = counts.map(count => "{form.replace("#", "{count}")},Ash,2027-01-01,1")
+  credit_notes = counts.flat_map(count => {
+    ["CN-", "CR", "Credit 26/", "C-", "RET"]
+      .filter(_ => rng.below(2) == 0)
+      .map(start => "{start}{count},{["Ash", "Elm"][rng.below(2)]},2027-01-02,-1")
+  })
+
+  references = counts.flat_map(count => {
+    ["#", "INV #", "Invoice no. #", "ref #", "invoices 2000/#", "{counts[2]} and #"].map(
+      words => words.replace("#", "{count}")
+    )
+  })
+
+  expect named_among(invoices + credit_notes, references) == named_among(invoices, references)
+  expect named_among(invoices + ["CN-{counts[1]},Ash,2027-01-02,-1"], ["less {counts[1]}"]) == [[]]
+}
