@@ -133,6 +133,7 @@ Reading a reference is a guess, and **if a number is missed or misread, a wrong 
 
 - Case, punctuation and leading zeros don't matter, so "inv 0042" names INV-42.
 - A number's last digits will do after "invoice", "invoices" or "inv", and "no", "nos", "nr", "number" or "numbers" after one of those is passed over. "Order no 1002" names nothing.
+- Digits that could mean two invoices name neither. If one invoice and any credit notes share them, they name the invoice, but after "less", or in a list of credit notes, they name none.
 
 ## Closed numbers
 The invoices file only has what's open, so a number that's closed has to be guessed at. A reference quotes one if it has both of these:

@@ -63,6 +63,10 @@ def tokens_in(reference):
             word = key
 
 
+def looks_like_credit_note(number):
+    return any(key in CREDIT_WORDS for key in keys_of(number)[:-1])
+
+
 def could_be_short_for(number, word, follows_unknown):
     """Says whether a number's last digits stand for it, when they come after `word` and perhaps unknown digits.
 
@@ -71,7 +75,7 @@ def could_be_short_for(number, word, follows_unknown):
     start = keys_of(number)[:-1]
     if follows_unknown and start and start[-1].isdigit():
         return False
-    return word == "LESS" or (word in CREDIT_WORDS) == any(key in CREDIT_WORDS for key in start)
+    return word == "LESS" or (word in CREDIT_WORDS) == looks_like_credit_note(number)
 
 
 class ReferenceReader:
@@ -79,9 +83,11 @@ class ReferenceReader:
 
     Case, punctuation and leading zeros don't matter, so "inv 0042" names INV-42. The digits alone will do, as in
     "invoices 1041/1042", unless they look like something else. What could mean two invoices names neither.
+    `credit_notes` has those of the numbers whose amounts are negative.
     """
 
-    def __init__(self, numbers):
+    def __init__(self, numbers, credit_notes):
+        self.credit_notes = {*credit_notes, *filter(looks_like_credit_note, numbers)}
         self.by_tokens = defaultdict(list)
         self.by_last_digits = defaultdict(list)
         for number in numbers:
@@ -134,6 +140,8 @@ class ReferenceReader:
         if not (previous.key in INVOICE_WORDS or (could_be_invoice and token.length >= 3)):
             return []
         numbers = self.by_last_digits.get(token.key, [])
+        if token.word != "LESS" and token.word not in CREDIT_WORDS:
+            numbers = [number for number in numbers if number not in self.credit_notes] or numbers
         if len(numbers) == 1 and not could_be_short_for(numbers[0], token.word, follows_unknown):
             return []
         return numbers
@@ -145,7 +153,7 @@ def match_payments(invoices, payments):
     Each payment in turn takes what its reference names, and then the oldest invoices that make up the rest. A choice
     is never revisited, and a credit note is only used if it's named.
     """
-    reader = ReferenceReader([invoice.number for invoice in invoices])
+    reader = ReferenceReader([i.number for i in invoices], [i.number for i in invoices if i.amount < 0])
     unpaid = defaultdict(dict)
     for invoice in invoices:
         unpaid[invoice.customer][invoice.number] = invoice

@@ -50,8 +50,11 @@ fn read_rows<T: csv.Csv + Owned>(file: cli.File) -> List<T> {
 }
 
 fn report_on(decided: Decisions, options: Options) -> Text {
+  // References are read in the books as given, where a credit note that's used up still has its
+  // sign.
+  named = old_module.named_documents(decided.postings.books)
   month = decided.books_to_match()
-  quoted = references.all(month, old_module.named_documents(month))
+  quoted = references.all(month, decided.undecided().map(at => named[at]))
   effort = findings.usual_effort
   if options.candidates {
     return report.candidates(month, quoted, effort.listing_steps)

@@ -2,8 +2,8 @@
 import invoice_matcher
 
 
-def read_references(references, numbers):
-    reader = invoice_matcher.ReferenceReader(numbers)
+def read_references(references, numbers, credit_notes):
+    reader = invoice_matcher.ReferenceReader(numbers, credit_notes)
     return [reader.read(reference) for reference in references]
 
 

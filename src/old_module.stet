@@ -4,9 +4,9 @@ import ./books { Books, Document, Payment }
 import ./ledger { Ledger }
 
 pub port OldModule {
-  // Returns, for each reference, the numbers that it names.
-  read_references(references: [Text], numbers: [Text]) readonly -> List<List<Text>>
-    fails glue.LibraryError
+  // Returns, for each reference, the numbers that it names. `credit_notes` are among `numbers`.
+  read_references(references: [Text], numbers: [Text], credit_notes: [Text]) readonly
+    -> List<List<Text>> fails glue.LibraryError
 
   // Returns, for each payment, the numbers that it settles.
   match_payments(documents: [Document], payments: [Payment]) readonly -> List<List<Text>>
@@ -28,7 +28,9 @@ pub WrongAnswer is Shown {
 pub fn named_documents(books: Books) -> List<List<Size>> {
   references = books.payments.map(payment => payment.reference)
   numbers: List<Text> = books.documents.map(document => document.number)
-  positions_of(books, OldModule.read_references(references, numbers))
+  credit_notes: List<Text> =
+    books.documents.filter(document => document.amount < 0).map(document => document.number)
+  positions_of(books, OldModule.read_references(references, numbers, credit_notes))
     .map(named => { Set.of(named).keys() })
 }
 

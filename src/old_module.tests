@@ -1,11 +1,16 @@
 import random
 import ./helpers { books_of }
 
+// The reader is left to know a credit note by its letters.
+fn read_all(references: [Text], numbers: [Text]) -> List<List<Text>> {
+  OldModule.read_references(references, numbers, [])
+}
+
 fn read(reference: Str) -> Text {
   numbers: List<Text> = [
     "INV-1041", "INV-1042", "INV-2027", "INV-7", "CN-7", "2026/015", "88", "A-500", "B-500",
   ]
-  OldModule.read_references([reference], numbers)[0].join(" ")
+  read_all([reference], numbers)[0].join(" ")
 }
 
 test "a number is read however it's punctuated" {
@@ -38,7 +43,7 @@ test "dates, amounts, orders and unclear digits name nothing" {
 }
 
 test "part of a date isn't a number, but a number may look like a date" {
-  expect OldModule.read_references(["paid 2026-12-14", "2026-12-15"], ["2026/012", "2026-12-15"])
+  expect read_all(["paid 2026-12-14", "2026-12-15"], ["2026/012", "2026-12-15"])
     == [[], ["2026-12-15"]]
 }
 
@@ -100,7 +105,7 @@ test "an old match that breaks a rule doesn't count" {
 
 test "a number that isn't open doesn't name another with the same last digits" {
   expect read(each("INV-2025-015", "2025/015")) == ""
-  expect OldModule.read_references(["INV-31"], ["INV-40", "CN-31"]) == [[]]
+  expect read_all(["INV-31"], ["INV-40", "CN-31"]) == [[]]
 }
 
 // Ways to number invoices and credit notes, with # for a count. A business may have two at once.
@@ -127,17 +132,17 @@ test "a reference names just the open numbers that it spells out" (seed: u64) {
     open = all.filter(_ => rng.below(2) == 0)
     quoted = all.filter(_ => rng.below(3) == 0)
     reference = quoted.join(separator)
-    expect OldModule.read_references([reference], open) == [quoted.filter(one => open.has(one))]
+    expect read_all([reference], open) == [quoted.filter(one => open.has(one))]
   }
 }
 
 test "the end of a number that isn't open doesn't begin another" {
-  expect OldModule.read_references(["25-26 26-150"], ["26-26", "26-150"]) == [["26-150"]]
+  expect read_all(["25-26 26-150"], ["26-26", "26-150"]) == [["26-150"]]
 }
 
 test "a list may shorten its later numbers, and keeps to invoices or to credit notes" {
   numbers: List<Text> = ["INV-101", "CN-102", "2026/103", "2026/104"]
-  expect OldModule.read_references(
+  expect read_all(
     ["invoices 100/101/102", "CN-100/101/102", "101 less 102", "2026/103/104", "inv 103, 104"],
     numbers,
   )
@@ -151,11 +156,11 @@ test "a list may shorten its later numbers, and keeps to invoices or to credit n
 }
 
 test "a number is read even if part of it looks like a date" {
-  expect OldModule.read_references(["FV 15/2026"], ["FV 15/2026", "FV 16/2026"]) == [["FV 15/2026"]]
+  expect read_all(["FV 15/2026"], ["FV 15/2026", "FV 16/2026"]) == [["FV 15/2026"]]
 }
 
 test "the last three digits of an amount aren't a number" {
-  expect OldModule.read_references(["paid 1,250"], ["INV-250"]) == [[]]
+  expect read_all(["paid 1,250"], ["INV-250"]) == [[]]
 }
 
 // From 100,000 to 999,999, whole amounts are left out: "101,102" is just as likely two invoices.
@@ -174,12 +179,11 @@ test "what was paid, and when, adds nothing to what a reference names" (seed: u6
     "2026-{month.zero_pad(2)}-{day.zero_pad(2)}",
   ]
   references: List<Text> = remarks.map(remark => "INV-1041 paid {remark}")
-  expect OldModule.read_references(references, open).all(named => named == ["INV-1041"])
+  expect read_all(references, open).all(named => named == ["INV-1041"])
 }
 
 test "a list of open invoices is read even if it looks like an amount" {
-  expect OldModule.read_references(["invoices 99,100"], ["INV-99", "INV-100"])
-    == [["INV-99", "INV-100"]]
+  expect read_all(["invoices 99,100"], ["INV-99", "INV-100"]) == [["INV-99", "INV-100"]]
 }
 
 // Returns some numbers from each of two series that share their counts.
@@ -209,18 +213,16 @@ test "a word for \"number\" changes nothing after \"invoice\", and names nothing
   for forms in series {
     open = random_numbers(edit rng, forms)
     quotes = open.flat_map(number => ways_to_quote(number))
-    expect OldModule.read_references(quotes.map(quote => "{word} {number_word} {quote}"), open)
-      == OldModule.read_references(quotes.map(quote => "{word} {quote}"), open)
-    expect OldModule.read_references(quotes.map(quote => "Order {number_word} {quote}"), open)
-      == OldModule.read_references(quotes.map(quote => "Order {quote}"), open)
+    expect read_all(quotes.map(quote => "{word} {number_word} {quote}"), open)
+      == read_all(quotes.map(quote => "{word} {quote}"), open)
+    expect read_all(quotes.map(quote => "Order {number_word} {quote}"), open)
+      == read_all(quotes.map(quote => "Order {quote}"), open)
   }
 }
 
 test "a word for \"number\" is still read if it's part of an open number" {
-  expect OldModule.read_references(
-    ["Invoice nr 12/2026", "inv no 7"],
-    ["NR 12/2026", "INV-NO-7", "INV-7"],
-  ) == [["NR 12/2026"], ["INV-NO-7"]]
+  expect read_all(["Invoice nr 12/2026", "inv no 7"], ["NR 12/2026", "INV-NO-7", "INV-7"])
+    == [["NR 12/2026"], ["INV-NO-7"]]
 }
 
 // Returns the numbers that each of Ash's references names, in books with these rows.
