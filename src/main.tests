@@ -1220,3 +1220,54 @@ test "nor does a credit note that a decision used up, however it's numbered" {
   expect paid_with_decisions() == 0
   expect Stdout.out.contains("Ashby  100.00  nothing adds up with what the reference names\n")
 }
+
+test "a date or an amount isn't read as a number" {
+  set_invoices("""
+    INV-250,Ashby,2026-12-01,100.00
+    INV-251,Ashby,2026-12-02,150.00
+    INV-252,Ashby,2026-12-03,250.00
+    2027/001,Birch,2026-12-04,100.00
+    2027/002,Birch,2026-12-05,100.00
+    INV-2026,Hart,2026-12-06,55.00
+    INV-2030,Cole,2026-12-07,10.00
+    INV-2031,Dunn,2026-12-08,250.00
+    INV-11,Eden,2026-12-09,35.00
+    INV-12,Eden,2026-12-10,35.00
+    2027/003,Fenn,2026-12-11,60.00
+    2027/004,Fenn,2026-12-12,60.00
+    """)
+  set_payments("""
+    P1,Ashby,2027-01-07,250.00,£250
+    P2,Birch,2027-01-08,100.00,2027/01/08
+    P3,Cole,2027-01-09,10.00,"INV-2030 Dec 14, 2026"
+    P4,Dunn,2027-01-10,250.00,2031 250€
+    P5,Eden,2027-01-11,35.00,INV-12 Dec 2026
+    P6,Fenn,2027-01-12,60.00,2027/004 paid 2027.01.08
+    """)
+  expect paid() == 0
+  expect Stdout.out == """
+    Matched
+    P3  2027-01-09  Cole   10.00  INV-2030
+    P4  2027-01-10  Dunn  250.00  INV-2031
+    P5  2027-01-11  Eden   35.00  INV-12
+    P6  2027-01-12  Fenn   60.00  2027/004
+
+    Set aside
+    P1  2027-01-07  Ashby  250.00  uncertain  INV-252
+                                   or         INV-250 + INV-251
+    P2  2027-01-08  Birch  100.00  uncertain  2027/001
+                                   or         2027/002
+
+    What the old module chose instead
+    P1  2027-01-07  Ashby  250.00  INV-250 + INV-251
+
+    Comparison                   payments   money
+    Received                            6  705.00
+    Explained by the old module         6  705.00
+    Explained by this version           6  705.00
+      certain                           4  355.00
+      set aside                         2  350.00
+    Gain                                0    0.00
+
+    """
+}
