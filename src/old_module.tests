@@ -254,3 +254,96 @@ test "digits name the same invoices whichever credit notes share them, except af
   expect named_among(invoices + credit_notes, references) == named_among(invoices, references)
   expect named_among(invoices + ["CN-{counts[1]},Ash,2027-01-02,-1"], ["less {counts[1]}"]) == [[]]
 }
+
+const months: List<Text> = [
+  "January", "February", "March", "April", "May", "June", "July", "August", "September", "October",
+  "November", "December",
+]
+
+// Returns a day in each form that README.md gives, beginning with 2027-01-08's.
+fn random_dates(edit rng: random.Rng) -> List<Text> {
+  (year, month, day) = (2025 + rng.below(3), 1 + rng.below(12), 1 + rng.below(31))
+  digits: List<Text> = ["{year}", month.zero_pad(2), day.zero_pad(2)]
+  name = months[month - 1]
+  worded: List<Text> = [name, name[..3], name[..3].upper_ascii(), name.lower_ascii()].flat_map(
+    word => {
+      [
+        "{word} {day}, {year}",
+        "{word} {digits[2]} {year}",
+        "{day} {word} {year}",
+        "{digits[2]} {word}, {year}",
+      ]
+    }
+  )
+
+  [digits.join("-"), digits.join("/"), digits.join(".")] + worded
+}
+
+// Likewise for an amount, beginning with £250.00's form.
+fn random_amounts(edit rng: random.Rng) -> List<Text> {
+  whole = 1 + rng.below([12, 2100, 2_000_000][rng.below(3)])
+  sign = ["£", "$", "€"][rng.below(3)]
+  grouped = whole.with_commas()
+  ["{whole}.00", "{whole}", grouped, "{whole}.5", "{whole},50", grouped.replace(",", ".")].flat_map(
+    digits => ["{sign}{digits}", "{digits}{sign}"]
+  )
+}
+
+test "a date or an amount is read alike in every form, wherever it stands" (seed: u64) {
+  var rng = random.new(seed)
+  form = ["#", "INV-#", "2026/#"][rng.below(3)]
+  open = List.filled_by(2100, count => form.replace("#", "{count}"))
+  before = ["", "paid ", "ref ", "INV ", "Invoice no. ", "1041 ", "INV-7, ", "less "][rng.below(8)]
+  after = ["", " thanks", " 1042", " and 1042", ", INV-9"][rng.below(5)]
+  for forms in [random_dates(edit rng), random_amounts(edit rng)] {
+    readings = read_all(forms.map(text => before + text + after), open)
+    expect readings.all(named => named == readings[0])
+    expect read_all(forms, open).all(named => named.is_empty())
+  }
+}
+
+test "a date or an amount after an open number and a space changes nothing" (seed: u64) {
+  var rng = random.new(seed)
+  remarks = random_dates(edit rng) + random_amounts(edit rng)
+  awkward: List<(Text, Text)> = [("#", "#A"), ("DEC #", "# MAY"), ("2027/01/#", "2027/#")]
+  for forms in series + awkward {
+    numbers = random_numbers(edit rng, forms)
+    number = rng.choice(numbers) else continue
+
+    // Even a number that the remark would spell, alone or after this one, stays unnamed.
+    remark = remarks[rng.below(remarks.size)]
+    open = numbers + [remark, "{number} {remark}"].filter(_ => rng.below(2) == 0)
+    start = ["", "Invoice ", "inv no ", "order ", "less ", "Invoices {numbers[0]}, "][rng.below(6)]
+    for quote in ways_to_quote(number) {
+      readings = read_all([start + quote] + remarks.map(text => "{start}{quote} {text}"), open)
+      expect readings.all(named => named == readings[0])
+    }
+  }
+}
+
+test "the end of a number isn't taken for the day of a date" {
+  expect read_all(
+    [
+      "INV-12 Dec 2026",
+      "inv12 Dec 2026",
+      "Invoice #12 Dec 2026",
+      "2027/11 Dec 2026",
+      "INV 32 Dec 2026",
+    ],
+    ["INV-12", "2027/011", "INV-32"],
+  ) == [["INV-12"], ["INV-12"], ["INV-12"], ["2027/011"], ["INV-32"]]
+}
+
+test "what has no likely year, month or day isn't a date" {
+  expect read_all(
+    ["INV-1001/02/03", "INV-2030/31/32", "paid Dec 14, 1001"],
+    ["INV-1001", "INV-2030"],
+  ) == [["INV-1001"], ["INV-2030"], ["INV-1001"]]
+}
+
+test "a date that spells an open number is read as one, unless it follows another and a space" {
+  expect read_all(
+    ["2027/01/07 and 2027/01/08", "2027/01/07 2027/01/08"],
+    ["2027/01/07", "2027/01/08"],
+  ) == [["2027/01/07", "2027/01/08"], ["2027/01/07"]]
+}
