@@ -1,5 +1,8 @@
 # Notes
 
+## Open questions
+- Should rule 20 give way where invoice numbers look like dates? With 2027/01/07 and 2027/01/08 both open, "2027/01/07 2027/01/08" names only the first, since the second can't be told from a date. With a comma or "and" between them, it names both.
+
 ## Rules that must always hold
 The bookkeeper's decisions are posted first, and aren't matches. Rules 1 to 10 are about the payments that aren't decided, and what the decisions leave of each document.
 
@@ -22,6 +25,7 @@ The bookkeeper's decisions are posted first, and aren't matches. Rules 1 to 10 a
 17. A payment that's recognized by its cut name gets just the answers that it would get under the full name.
 18. Every other payment keeps the name that it would have if no names were cut.
 19. In a run on the exported invoices and payments alone, every payment is the same customer's as before, or still nobody's.
+20. A reference that ends in an open number names just the same when a space and a date or an amount, in the forms that README.md gives, follow it.
 
 ## Other rules
 - The stand-in, legacy/invoice_matcher.py, is the old module, and the comparison is with its answers.

@@ -7,6 +7,18 @@ TOKEN = re.compile(r"[^\W\d_]+|\d+")
 # Without a limit on an amount's length, a long run of digits and commas would be scanned again from each digit.
 DATE_OR_AMOUNT = re.compile(r"\b(\d{4}-\d\d-\d\d|\d\d?[./-]\d\d?[./-]\d{2,4}|\d\d?/\d{4}|[\d,]{0,30}\d\.\d\d)\b")
 THOUSANDS = re.compile(r"\b\d\d?(,\d{3})+\b")
+DIGITS_OF_AMOUNT = r"(?<!\d)(\d{1,3}([,.]\d{3}){1,10}|\d+)([.,]\d\d?)?(?!\d)"
+CURRENCY_AMOUNT = re.compile(rf"(?<=[£$€]){DIGITS_OF_AMOUNT}|{DIGITS_OF_AMOUNT}(?=[£$€])")
+
+# These only take a likely year, month and day, since "INV-1001/02/03" and "41 Dec 2026" begin with numbers.
+YEAR, MONTH, DAY = r"(19|20)\d\d", r"(0?[1-9]|1[0-2])", r"(0?[1-9]|[12]\d|3[01])"
+MONTH_NAMES = "january february march april may june july august september october november december".split()
+MONTH_NAME = f"({'|'.join(MONTH_NAMES + [name[:3] for name in MONTH_NAMES])})"
+AND_YEAR = rf"(,\s*|\s+){YEAR}\b"
+YEAR_FIRST_DATE = re.compile(rf"\b(\d{{4}}-\d\d-\d\d|{YEAR}[./](?=\d\d[./]\d\d){MONTH}[./]{DAY})\b")
+# A day isn't joined to what comes before it, as the 12 is in "INV-12 Dec 2026".
+WORDED_DATE = re.compile(rf"\b({MONTH_NAME}\s+{DAY}|(?<![-–./#]){DAY}\s+{MONTH_NAME}){AND_YEAR}", re.IGNORECASE)
+
 OPENING_WORDS = {"INV", "INVOICE", "INVOICES"}
 INVOICE_WORDS = OPENING_WORDS | {"INVS"}
 NUMBER_WORDS = {"NO", "NOS", "NR", "NUMBER", "NUMBERS"}
@@ -37,17 +49,31 @@ class Token:
     word: str = ""  # The last word before it, other than "and".
     is_joined: bool = False  # A hyphen or a slash follows it.
     is_in_thousands: bool = False  # As in "1,250", which may also be two numbers.
-    is_in_date: bool = False  # Here and below, an amount with cents counts as a date.
+    is_in_date: bool = False  # Here and below, an amount with cents or a currency sign counts as a date.
     continues_date: bool = False
     is_date_unfinished: bool = False
+    is_only_date: bool = False  # Even if it spells a known number.
 
 
-def tokens_in(reference):
-    dates = positions_in(DATE_OR_AMOUNT, reference)
+def worded_dates_in(reference, taken):
+    """Returns their positions. In "DEC 14 2026-12-20", the year is `taken` by another date."""
+    spans = (range(*match.span()) for match in WORDED_DATE.finditer(reference))
+    return {at for span in spans if taken.isdisjoint(span) for at in span}
+
+
+def tokens_in(reference, endings):
+    """`endings` has the key that each known number ends in."""
+    amounts = positions_in(CURRENCY_AMOUNT, reference)
+    full_dates = positions_in(YEAR_FIRST_DATE, reference)
+    dates = positions_in(DATE_OR_AMOUNT, reference) | amounts | full_dates
+    full_dates |= worded_dates_in(reference, dates)
+    dates |= full_dates
     thousands = positions_in(THOUSANDS, reference)
-    word = ""
+    word, key, end = "", "", 0
     for match in TOKEN.finditer(reference):
+        gap = reference[end : match.start()]
         start, end = match.span()
+        is_date_after_number = key in endings and gap.isspace() and start in full_dates and start - 1 not in dates
         key = key_of(match.group())
         yield Token(
             key=key,
@@ -58,8 +84,9 @@ def tokens_in(reference):
             is_in_date=start in dates,
             continues_date=start in dates and start - 1 in dates,
             is_date_unfinished=start in dates and end in dates,
+            is_only_date=start in amounts or is_date_after_number,
         )
-        if not key.isdigit() and key != "AND":
+        if not key.isdigit() and key != "AND" and start not in dates:
             word = key
 
 
@@ -90,8 +117,10 @@ class ReferenceReader:
         self.credit_notes = {*credit_notes, *filter(looks_like_credit_note, numbers)}
         self.by_tokens = defaultdict(list)
         self.by_last_digits = defaultdict(list)
+        self.endings = set()
         for number in numbers:
             tokens = keys_of(number)
+            self.endings.update(tokens[-1:])
             if len(tokens) > 1:
                 self.by_tokens[tokens].append(number)
             if tokens and tokens[-1].isdigit():
@@ -99,7 +128,7 @@ class ReferenceReader:
         self.most_tokens = max(map(len, self.by_tokens), default=0)
 
     def read(self, reference):
-        tokens = list(tokens_in(reference))
+        tokens = list(tokens_in(reference, self.endings))
         named = []
         numbers = []
         at = 0
@@ -129,7 +158,8 @@ class ReferenceReader:
         for size in range(len(tokens), 1, -1):
             numbers = self.by_tokens.get(tuple(token.key for token in tokens[:size]))
             if numbers and not tokens[0].continues_date and not tokens[size - 1].is_date_unfinished:
-                return size, numbers
+                if not any(token.is_only_date for token in tokens[:size]):
+                    return size, numbers
         return 1, []
 
     def digits_alone(self, token, previous, follows_unknown):

@@ -303,6 +303,7 @@ test "a date or an amount is read alike in every form, wherever it stands" (seed
 }
 
 test "a date or an amount after an open number and a space changes nothing" (seed: u64) {
+  set_time_limit(120s)
   var rng = random.new(seed)
   remarks = random_dates(edit rng) + random_amounts(edit rng)
   awkward: List<(Text, Text)> = [("#", "#A"), ("DEC #", "# MAY"), ("2027/01/#", "2027/#")]

@@ -4,7 +4,8 @@ import os
 import subprocess
 
 # Each is a long run of the characters that numbers, dates and amounts are made of.
-pieces = [digits + mark for digits in ["1", "111", "A1"] for mark in ["", ",", ".", "-", "/", " "]]
+pieces = [digits + mark for digits in ["1", "111", "A1"] for mark in ["", ",", ".", "-", "/", " ", "€"]]
+pieces += ["14 Dec ", "Dec 14, 2026 "]
 references = [piece * (80_000 // len(piece)) for piece in pieces]
 
 with open("invoices.csv", "w") as file:
@@ -12,7 +13,7 @@ with open("invoices.csv", "w") as file:
     for i in range(len(references)):
         print(f"INV-{500 + i},C{i},2026-12-01,85", file=file)
 
-with open("payments.csv", "w") as file:
+with open("payments.csv", "w", encoding="utf-8") as file:
     print("id,customer,date,amount,reference", file=file)
     for i, reference in enumerate(references):
         print(f'P{i},C{i},2026-11-30,85,"{reference} INV-{500 + i}"', file=file)
