@@ -1271,3 +1271,50 @@ test "a date or an amount isn't read as a number" {
 
     """
 }
+
+test "every number in a list of invoices is read, however short" {
+  set_invoices("""
+    41,Ashby,2026-12-01,100.00
+    42,Ashby,2026-12-02,250.00
+    43,Ashby,2026-12-03,200.00
+    INV-51,Birch,2026-12-04,10.00
+    INV-52,Birch,2026-12-05,20.00
+    INV-53,Birch,2026-12-06,20.00
+    INV-7,Cole,2026-12-07,5.00
+    INV-8,Cole,2026-12-08,15.00
+    INV-9,Cole,2026-12-09,15.00
+    INV-61,Dunn,2026-12-10,45.00
+    INV-62,Dunn,2026-12-11,45.00
+    INV-71,Eden,2026-12-12,80.00
+    """)
+  set_payments("""
+    P1,Ashby,2026-12-20,300.00,Invoices 41 and 42
+    P2,Birch,2026-12-21,30.00,INV-51/53
+    P3,Cole,2026-12-22,20.00,invoice nos 7 & 9
+    P4,Dunn,2026-12-23,45.00,62
+    P5,Eden,2026-12-24,80.00,"Invoice 71, 9 Dec 2026"
+    """)
+  expect paid() == 0
+  expect Stdout.out == """
+    Matched
+    P2  2026-12-21  Birch  30.00  INV-51 + INV-53
+    P3  2026-12-22  Cole   20.00  INV-7 + INV-9
+    P5  2026-12-24  Eden   80.00  INV-71
+
+    Set aside
+    P4  2026-12-23  Dunn  45.00  uncertain  INV-61
+                                 or         INV-62
+
+    Unexplained
+    P1  2026-12-20  Ashby  300.00  nothing adds up with what the reference names
+
+    Comparison                   payments   money
+    Received                            5  475.00
+    Explained by the old module         4  175.00
+    Explained by this version           4  175.00
+      certain                           3  130.00
+      set aside                         1   45.00
+    Gain                                0    0.00
+
+    """
+}
