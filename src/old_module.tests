@@ -348,3 +348,76 @@ test "a date that spells an open number is read as one, unless it follows anothe
     ["2027/01/07", "2027/01/08"],
   ) == [["2027/01/07", "2027/01/08"], ["2027/01/07"]]
 }
+
+test "a list of invoices names each of its open numbers, and nothing in a date or an amount" (
+  seed: u64,
+) {
+  var rng = random.new(seed)
+  form = ["#", "INV-#", "A-#", "INV-2026-#"][rng.below(4)]
+  open = List.filled_by(150, count => form.replace("#", "{count}"))
+  for _ in 0..20 {
+    var reference = Text(["Invoices ", "inv ", "Invoice nos. ", "paid INV-"][rng.below(4)])
+    var named = List<Text>()
+    joiner = [", ", ",", "/", " / ", " & ", "&", " and ", ", and ", ", #"][rng.below(9)]
+    for at in 0..1 + rng.below(5) {
+      // Lower numbers between slashes could be a date.
+      count = if joiner == "/" {
+        32 + rng.below(118)
+      } else {
+        rng.below([10, 100, 150][rng.below(3)])
+      }
+
+      if at > 0 { reference += joiner }
+      reference += if rng.below(4) == 0 and at > 0 { open[count] } else { "{count}" }
+      named.push_unique(open[count])
+      if rng.below(4) == 0 and joiner.contains(" ") {
+        remarks = random_dates(edit rng) + random_amounts(edit rng) + ["9/1/27", "01/2027", "7.50"]
+        reference += ", " + remarks[rng.below(remarks.size)]
+      }
+    }
+
+    expect read_all([reference], open) == [named]
+  }
+}
+
+fn read_short(reference: Str) -> Text {
+  read_all([reference], ["INV-1", "INV-2", "INV-9", "INV-41", "INV-42", "DEP-41", "1002"])[0]
+    .join(" ")
+}
+
+test "a list goes on past a closed number, and between slashes where there's no such date" {
+  expect read_short(each("Invoices 40, 42", "inv 40/42/43", "inv 98/99/42")) == "INV-42"
+  expect read_short("INV-41/42/43") == "INV-41 INV-42"
+  expect read_short("Invoices 42/1002") == "INV-42 1002"
+}
+
+test "a list ends at another word or mark, and leaves out a date, an amount or an ordinal" {
+  rest = each(
+    " 2",
+    " + 2",
+    "-2",
+    ", order 2",
+    ", PO/2",
+    ", 2nd part",
+    ", £ 2",
+    ", 1,250",
+    "/9 Dec 2026",
+    "/9/1/2027",
+  )
+  expect read_short("Invoice 42{rest}") == "INV-42"
+}
+
+test "outside a list of invoices, one or two digits name nothing" {
+  expect read_short(
+    each(
+      "42",
+      "2 and 42",
+      "#42",
+      "ref 2, 42",
+      "order 2/42",
+      "Invoice and 42",
+      "Invoice paid, 42",
+      "40/42/1002",
+    )
+  ) == ""
+}
