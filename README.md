@@ -133,8 +133,9 @@ Reading a reference is a guess, and **if a number is missed or misread, a wrong 
 
 - Case, punctuation and leading zeros don't matter, so "inv 0042" names INV-42.
 - A number's last digits will do after "invoice", "invoices" or "inv", and "no", "nos", "nr", "number" or "numbers" after one of those is passed over. "Order no 1002" names nothing.
+- In a list that begins with one of those three words, and is joined by commas, slashes, "&" or "and", each number is read however short, unless it's in a date or an amount. So "Invoices 41 and 42" and "INV-41/42/43" name each, but "Invoices 10/11/12" is a date, and "Invoice 41, 2 boxes" names 2. Elsewhere, one or two digits alone name nothing, as in "42" or the end of "Invoices 41 42".
 - Digits that could mean two invoices name neither. If one invoice and any credit notes share them, they name the invoice, but after "less", or in a list of credit notes, they name none.
-- Digits that touch £, $ or € are an amount, and name nothing. Nor do the parts of a date: "2027-01-08", "2027/01/08", "2027.01.08", "Dec 14, 2026" or "14 Dec 2026", with or without the comma, and with the English month in three letters or in full. "14/12/2026", "12/2026" and "250.00" are passed over too. So are digits alone that come straight after any of these, as in "£250 1002".
+- Digits that touch £, $ or € are an amount, and name nothing. Nor do the parts of a date: "2027-01-08", "2027/01/08", "2027.01.08", "Dec 14, 2026" or "14 Dec 2026", with or without the comma, and with the English month in three letters or in full. "14/12/2026", "12/2026" and "250.00" are passed over too. So are digits alone that come straight after any of these outside a list, as in "£250 1002".
 - "INV-12 Dec 2026" names INV-12, but "Invoice 12 Dec 2026" is a date. A date that spells a whole open number names it, unless it follows the end of another and a space.
 - **Other dates and amounts can be read as numbers,** such as "2027/1/8", "Sept 14, 2026", "£ 250" and "payment 250". So can a year before 1900 or after 2099 in "2027/01/08" or "Dec 14, 2026", which lets "INV-1001/02/03" name INV-1001.
 

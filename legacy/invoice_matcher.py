@@ -18,6 +18,14 @@ AND_YEAR = rf"(,\s*|\s+){YEAR}\b"
 YEAR_FIRST_DATE = re.compile(rf"\b(\d{{4}}-\d\d-\d\d|{YEAR}[./](?=\d\d[./]\d\d){MONTH}[./]{DAY})\b")
 # A day isn't joined to what comes before it, as the 12 is in "INV-12 Dec 2026".
 WORDED_DATE = re.compile(rf"\b({MONTH_NAME}\s+{DAY}|(?<![-–./#]){DAY}\s+{MONTH_NAME}){AND_YEAR}", re.IGNORECASE)
+# Slashes also join a list, so there "41/42/43" isn't a date, and "41/9 Dec 2026" ends in one.
+LISTED_DATE_OR_AMOUNT = re.compile(
+    rf"\b(({DAY}[./-]{MONTH}|{MONTH}[./-]{DAY})[./-]({YEAR}|\d\d(?!/{YEAR}\b))|\d\d?[.-]\d\d?[.-]\d{{2,4}}|\d\d?/{YEAR}"
+    rf"|(?<=\d/){DAY}\s+{MONTH_NAME}{AND_YEAR}|[\d,]{{0,30}}\d\.\d\d)\b",
+    re.IGNORECASE,
+)
+LIST_GAP = re.compile(r"[£$€]?[\s,/&#]*[£$€]?")
+ORDINAL_ENDING = re.compile(r"(st|nd|rd|th)\b", re.IGNORECASE)
 
 OPENING_WORDS = {"INV", "INVOICE", "INVOICES"}
 INVOICE_WORDS = OPENING_WORDS | {"INVS"}
@@ -46,10 +54,13 @@ class Token:
 
     key: str = ""
     length: int = 0
-    word: str = ""  # The last word before it, other than "and".
+    gap: str = ""  # The spaces and punctuation before it.
+    word: str = ""  # The last word before it, other than "and" or a date's month.
     is_joined: bool = False  # A hyphen or a slash follows it.
+    is_ordinal: bool = False  # As in "2nd".
     is_in_thousands: bool = False  # As in "1,250", which may also be two numbers.
     is_in_date: bool = False  # Here and below, an amount with cents or a currency sign counts as a date.
+    is_in_listed_date: bool = False  # It would be in a date even in a list of invoices.
     continues_date: bool = False
     is_date_unfinished: bool = False
     is_only_date: bool = False  # Even if it spells a known number.
@@ -68,6 +79,7 @@ def tokens_in(reference, endings):
     dates = positions_in(DATE_OR_AMOUNT, reference) | amounts | full_dates
     full_dates |= worded_dates_in(reference, dates)
     dates |= full_dates
+    listed_dates = positions_in(LISTED_DATE_OR_AMOUNT, reference) | amounts | full_dates
     thousands = positions_in(THOUSANDS, reference)
     word, key, end = "", "", 0
     for match in TOKEN.finditer(reference):
@@ -78,16 +90,29 @@ def tokens_in(reference, endings):
         yield Token(
             key=key,
             length=end - start,
+            gap=gap,
             word=word,
             is_joined=reference.startswith(("-", "/"), end),
+            is_ordinal=bool(ORDINAL_ENDING.match(reference, end)),
             is_in_thousands=start in thousands,
             is_in_date=start in dates,
+            is_in_listed_date=start in listed_dates,
             continues_date=start in dates and start - 1 in dates,
             is_date_unfinished=start in dates and end in dates,
             is_only_date=start in amounts or is_date_after_number,
         )
         if not key.isdigit() and key != "AND" and start not in dates:
             word = key
+
+
+def continues_list(previous, token):
+    """Says whether a list of invoices that has got as far as `previous` goes on to `token`."""
+    if previous.key in OPENING_WORDS:
+        return token.key != "AND"
+    if token.continues_date and token.is_in_listed_date:
+        return True
+    has_joiner = "AND" in (previous.key, token.key) or any(mark in token.gap for mark in ",/&")
+    return has_joiner and bool(LIST_GAP.fullmatch(token.gap))
 
 
 def looks_like_credit_note(number):
@@ -131,25 +156,36 @@ class ReferenceReader:
         tokens = list(tokens_in(reference, self.endings))
         named = []
         numbers = []
+        is_listed = False  # In a list that begins with "invoice".
+        follows_unknown = False
         at = 0
         while at < len(tokens):
             token, previous = tokens[at], tokens[at - 1] if at else Token()
-            follows_unknown = previous.key.isdigit() and not numbers
+            is_listed = token.key in OPENING_WORDS or (is_listed and continues_list(previous, token))
+
+            # In "invoices 40, 41" the 41 stands by itself, but in "invoices 2025/40, 41" it's still 2025's.
+            is_tied = previous.is_joined or token.is_in_thousands or (follows_unknown and not previous.is_in_date)
+            follows_unknown = previous.key.isdigit() and not numbers and (is_tied or not is_listed)
 
             # The end of an unknown number doesn't begin another, so "25-26 26-150" doesn't name 26-26.
             ends_unknown = follows_unknown and previous.is_joined and token.key.isdigit() and not token.is_joined
-            size, numbers = (1, []) if ends_unknown else self.whole_number(tokens[at : at + self.most_tokens])
+            ahead = tokens[at : at + self.most_tokens]
+            size, numbers = (1, []) if ends_unknown else self.whole_number(ahead, is_listed)
             if not numbers and token.key in NUMBER_WORDS and previous.key in OPENING_WORDS:
                 tokens[at] = previous  # So "inv no 7" is read on as "inv 7".
                 continue
             if not numbers:
-                numbers = self.digits_alone(token, previous, follows_unknown)
+                numbers = self.digits_alone(token, previous, follows_unknown, is_listed)
             if len(numbers) == 1 and numbers[0] not in named:
                 named.append(numbers[0])
+
+            # A list ends at any other word, and may begin inside a number, as in "ASH-INV-41, 42".
+            is_item = bool(numbers) or token.key.isdigit() or token.key == "AND" or token.is_in_date
+            is_listed = (is_listed and is_item) or any(part.key in OPENING_WORDS for part in tokens[at : at + size])
             at += size
         return named
 
-    def whole_number(self, tokens):
+    def whole_number(self, tokens, is_listed):
         """Returns how many tokens to move on by, and the longest known numbers that the tokens begin with.
 
         A number may have a date or an amount in it, as FV 15/2026 does, but not part of one: "2026-12-14" doesn't
@@ -157,17 +193,22 @@ class ReferenceReader:
         """
         for size in range(len(tokens), 1, -1):
             numbers = self.by_tokens.get(tuple(token.key for token in tokens[:size]))
-            if numbers and not tokens[0].continues_date and not tokens[size - 1].is_date_unfinished:
-                if not any(token.is_only_date for token in tokens[:size]):
-                    return size, numbers
+            if not numbers or tokens[0].continues_date or any(token.is_only_date for token in tokens[:size]):
+                continue
+            last = tokens[size - 1]
+            if not last.is_date_unfinished or (is_listed and not last.is_in_listed_date):
+                return size, numbers
         return 1, []
 
-    def digits_alone(self, token, previous, follows_unknown):
+    def digits_alone(self, token, previous, follows_unknown, is_listed):
         """After any other word, as in "order 1041" or "January 2027", digits aren't an invoice's."""
-        if token.is_in_date or previous.is_in_date or (follows_unknown and token.is_in_thousands):
+        could_be_date = token.is_in_listed_date if is_listed else token.is_in_date or previous.is_in_date
+        if could_be_date or (follows_unknown and token.is_in_thousands):
             return []
+        # "Invoice 71, 1,250" ends in an amount, but "invoices 98,99,100" doesn't.
+        may_be_short = is_listed and not token.is_ordinal and (token.gap == "," or not token.is_in_thousands)
         could_be_invoice = not previous.key or previous.key.isdigit() or previous.key in LINKING_WORDS
-        if not (previous.key in INVOICE_WORDS or (could_be_invoice and token.length >= 3)):
+        if not (may_be_short or previous.key in INVOICE_WORDS or (could_be_invoice and token.length >= 3)):
             return []
         numbers = self.by_last_digits.get(token.key, [])
         if token.word != "LESS" and token.word not in CREDIT_WORDS:

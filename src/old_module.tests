@@ -389,6 +389,7 @@ test "a list goes on past a closed number, and between slashes where there's no 
   expect read_short(each("Invoices 40, 42", "inv 40/42/43", "inv 98/99/42")) == "INV-42"
   expect read_short("INV-41/42/43") == "INV-41 INV-42"
   expect read_short("Invoices 42/1002") == "INV-42 1002"
+  expect read_all(["Invoices 40, 41", "Invoices 2025/40, 41"], ["2026/041"]) == [["2026/041"], []]
 }
 
 test "a list ends at another word or mark, and leaves out a date, an amount or an ordinal" {

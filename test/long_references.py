@@ -5,8 +5,9 @@ import subprocess
 
 # Each is a long run of the characters that numbers, dates and amounts are made of.
 pieces = [digits + mark for digits in ["1", "111", "A1"] for mark in ["", ",", ".", "-", "/", " ", "€"]]
-pieces += ["14 Dec ", "Dec 14, 2026 "]
+pieces += ["14 Dec ", "Dec 14, 2026 ", "inv no 1, "]
 references = [piece * (80_000 // len(piece)) for piece in pieces]
+references += ["invoices " + "1, " * 27_000, "invoices 1" + " " * 80_000 + "-"]
 
 with open("invoices.csv", "w") as file:
     print("number,customer,date,amount", file=file)
