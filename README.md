@@ -138,6 +138,8 @@ Reading a reference is a guess, and **if a number is missed or misread, a wrong 
 - Digits that touch £, $ or € are an amount, and name nothing. Nor do the parts of a date: "2027-01-08", "2027/01/08", "2027.01.08", "Dec 14, 2026" or "14 Dec 2026", with or without the comma, and with the English month in three letters or in full. "14/12/2026", "12/2026" and "250.00" are passed over too. So are digits alone that come straight after any of these outside a list, as in "£250 1002".
 - "INV-12 Dec 2026" names INV-12, but "Invoice 12 Dec 2026" is a date. A date that spells a whole open number names it, unless it follows the end of another and a space.
 - **Other dates and amounts can be read as numbers,** such as "2027/1/8", "Sept 14, 2026", "£ 250" and "payment 250". So can a year before 1900 or after 2099 in "2027/01/08" or "Dec 14, 2026", which lets "INV-1001/02/03" name INV-1001.
+- **The letters before the digits aren't always checked,** so a closed "INV-900" can be read as an open DEP-900.
+- **A number that's listed at 0.00 isn't closed,** so a second payment that quotes it can settle another invoice too. Leave paid invoices out of the file.
 
 ## Closed numbers
 The invoices file only has what's open, so a number that's closed has to be guessed at. A reference quotes one if it has both of these:
@@ -154,7 +156,7 @@ The rule misses some closed numbers, and **such a payment can still be matched, 
 It also takes some other things for a closed number: a date or an amount, as in "invoice 14/12/2026", a mistyped number, and an open one that the old module can't make out.
 
 ## The old module
-legacy/invoice_matcher.py is a stand-in, since the real module wasn't supplied, and it stays as the old module. To use another, put it there, and adapt the two calls in src/old_module.py. The tests in src/old_module.tests then show where it reads a reference differently. It runs in a sandbox, with no access to your files or the network.
+legacy/invoice_matcher.py is a stand-in, since the real module wasn't supplied, and it stays as the old module. Its reading is described above. To use another, put it there, and adapt the two calls in src/old_module.py. The tests in src/old_module.tests then show where it reads a reference differently. It runs in a sandbox, with no access to your files or the network.
 
 ## What's proved, and what's tested
 The proofs cover one run. They start after the files and references are read, and stop at the finished result that the report and the exports are printed from. So they take two things on trust:
@@ -208,5 +210,6 @@ The proofs cover one run. They start after the files and references are read, an
 | Which name each payment gets | Examples, and against a plain model, on 3,000 drawn sets of names that often clash |
 | A cut name gets the same answers as the full name | The report, `--candidates` and the four exports are compared, on a month of 6,000 payments with decisions |
 | Which references quote a closed number | Examples |
-| Headings, the values that a row can hold, and the stand-in's reading of references | Examples, and drawn cases |
+| A date or an amount after an open number and a space changes nothing | Drawn numbers in 28 styles, each with a drawn date and amount in every form |
+| Headings, the values that a row can hold, and the rest of the stand-in's reading of references | Examples, and drawn cases |
 | The rest of reading the files, and the exit codes | Examples |

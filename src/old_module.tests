@@ -422,3 +422,15 @@ test "outside a list of invoices, one or two digits name nothing" {
     )
   ) == ""
 }
+
+test "the reader misreads what README.md says that it can" {
+  expect read_all(
+    ["INV-900", "2027/1/8", "Sept 14, 2026", "£ 250", "payment 250", "Invoice 41, 2 boxes"],
+    ["DEP-900", "2027/001", "INV-2026", "INV-250", "INV-2"],
+  ) == [["DEP-900"], ["2027/001"], ["INV-2026"], ["INV-250"], ["INV-250"], ["INV-2"]]
+}
+
+test "the reader passes over what README.md says that it does" {
+  expect read_short(each("£250 1002", "Invoice 9 Dec 2026", "Invoices 1/2/42", "Invoices 40 42"))
+    == ""
+}
