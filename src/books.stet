@@ -63,6 +63,12 @@ pub fn read_rows<T: csv.Csv + Owned>(text: Str) -> List<T> {
 pub fn read_invoices(text: Str) -> Invoices {
   plain = with_plain_headings(text, csv.column_names<Document>())
   var reader = csv.named_reader(plain, ','), invoices = Invoices {}
+
+  // A missing heading is a mistake in the heading row, even if no other follows.
+  var headings = csv.Writer.for_programs(',')
+  headings.write_row(reader.names)
+  _ = read_rows<Document>(headings.take_text())
+
   while reader.next() {
     if reader.row.all(cell => cell.is_empty()) { continue }
 
@@ -75,9 +81,6 @@ pub fn read_invoices(text: Str) -> Invoices {
     invoices.customers.push(document.customer)
     invoices.documents.push(document)
   }
-
-  // If there was no row to show that the headings are right, they still have to be.
-  if invoices.customers.is_empty() { _ = read_rows<Document>(text) }
 
   invoices
 }

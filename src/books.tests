@@ -117,7 +117,7 @@ test "a row with just a name lists a customer, and isn't a document" {
 test "a name's row may have other columns, but needs every heading" {
   invoices = read_invoices("note,amount,date,Customer,number\npaid up,,,Ash,\n")
   expect invoices == Invoices { customers: ["Ash"] }
-  expect read_invoices("number,customer,date\n,Ash,\n") fails csv.RecordError { .. }
+  expect read_invoices("number,customer,date\n,Ash,\n") fails csv.RecordError { line: 1, .. }
 }
 
 test "any other incomplete row is refused, for the first cell that it lacks" {
