@@ -24,6 +24,7 @@ LISTED_DATE_OR_AMOUNT = re.compile(
     rf"|(?<=\d/){DAY}\s+{MONTH_NAME}{AND_YEAR}|[\d,]{{0,30}}\d\.\d\d)\b",
     re.IGNORECASE,
 )
+HINT_OF_DATE = re.compile(rf"[£$€]|\d[./-]\d|{YEAR}")  # Every date and amount above has one.
 LIST_GAP = re.compile(r"[£$€]?[\s,/&#]*[£$€]?")
 ORDINAL_ENDING = re.compile(r"(st|nd|rd|th)\b", re.IGNORECASE)
 
@@ -48,7 +49,7 @@ def positions_in(pattern, text):
     return {at for match in pattern.finditer(text) for at in range(*match.span())}
 
 
-@dataclass
+@dataclass(slots=True)
 class Token:
     """A run of letters or digits in a reference."""
 
@@ -66,20 +67,23 @@ class Token:
     is_only_date: bool = False  # Even if it spells a known number.
 
 
-def worded_dates_in(reference, taken):
-    """Returns their positions. In "DEC 14 2026-12-20", the year is `taken` by another date."""
-    spans = (range(*match.span()) for match in WORDED_DATE.finditer(reference))
-    return {at for span in spans if taken.isdisjoint(span) for at in span}
+def dates_in(reference):
+    """Returns the positions of amounts with a sign, of full dates, of all dates, and of those that count in a list."""
+    if not HINT_OF_DATE.search(reference):
+        return (), (), (), ()
+    amounts = positions_in(CURRENCY_AMOUNT, reference)
+    full_dates = positions_in(YEAR_FIRST_DATE, reference)
+    dates = positions_in(DATE_OR_AMOUNT, reference) | amounts | full_dates
+    for match in WORDED_DATE.finditer(reference):
+        if dates.isdisjoint(range(*match.span())):  # In "DEC 14 2026-12-20", the year is another date's.
+            full_dates.update(range(*match.span()))
+    listed_dates = positions_in(LISTED_DATE_OR_AMOUNT, reference) | amounts | full_dates
+    return amounts, full_dates, dates | full_dates, listed_dates
 
 
 def tokens_in(reference, endings):
     """`endings` has the key that each known number ends in."""
-    amounts = positions_in(CURRENCY_AMOUNT, reference)
-    full_dates = positions_in(YEAR_FIRST_DATE, reference)
-    dates = positions_in(DATE_OR_AMOUNT, reference) | amounts | full_dates
-    full_dates |= worded_dates_in(reference, dates)
-    dates |= full_dates
-    listed_dates = positions_in(LISTED_DATE_OR_AMOUNT, reference) | amounts | full_dates
+    amounts, full_dates, dates, listed_dates = dates_in(reference)
     thousands = positions_in(THOUSANDS, reference)
     word, key, end = "", "", 0
     for match in TOKEN.finditer(reference):
@@ -115,10 +119,6 @@ def continues_list(previous, token):
     return has_joiner and bool(LIST_GAP.fullmatch(token.gap))
 
 
-def looks_like_credit_note(number):
-    return any(key in CREDIT_WORDS for key in keys_of(number)[:-1])
-
-
 def could_be_short_for(number, word, follows_unknown):
     """Says whether a number's last digits stand for it, when they come after `word` and perhaps unknown digits.
 
@@ -127,7 +127,7 @@ def could_be_short_for(number, word, follows_unknown):
     start = keys_of(number)[:-1]
     if follows_unknown and start and start[-1].isdigit():
         return False
-    return word == "LESS" or (word in CREDIT_WORDS) == looks_like_credit_note(number)
+    return word == "LESS" or (word in CREDIT_WORDS) == any(key in CREDIT_WORDS for key in start)
 
 
 class ReferenceReader:
@@ -139,9 +139,10 @@ class ReferenceReader:
     """
 
     def __init__(self, numbers, credit_notes):
-        self.credit_notes = {*credit_notes, *filter(looks_like_credit_note, numbers)}
+        credit_notes = set(credit_notes)
         self.by_tokens = defaultdict(list)
         self.by_last_digits = defaultdict(list)
+        self.invoices_by_last_digits = defaultdict(list)
         self.endings = set()
         for number in numbers:
             tokens = keys_of(number)
@@ -150,6 +151,8 @@ class ReferenceReader:
                 self.by_tokens[tokens].append(number)
             if tokens and tokens[-1].isdigit():
                 self.by_last_digits[tokens[-1]].append(number)
+                if number not in credit_notes and CREDIT_WORDS.isdisjoint(tokens):
+                    self.invoices_by_last_digits[tokens[-1]].append(number)
         self.most_tokens = max(map(len, self.by_tokens), default=0)
 
     def read(self, reference):
@@ -212,7 +215,7 @@ class ReferenceReader:
             return []
         numbers = self.by_last_digits.get(token.key, [])
         if token.word != "LESS" and token.word not in CREDIT_WORDS:
-            numbers = [number for number in numbers if number not in self.credit_notes] or numbers
+            numbers = self.invoices_by_last_digits.get(token.key, numbers)
         if len(numbers) == 1 and not could_be_short_for(numbers[0], token.word, follows_unknown):
             return []
         return numbers
