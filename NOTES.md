@@ -40,7 +40,7 @@ The bookkeeper's decisions are posted first, and aren't matches. Rules 1 to 10 a
 - A payment whose reference names another customer's invoice is left unexplained. That reason, and the one for an unknown customer, come before the one for what a decision settled, and then the one for a closed number. All of them go by the whole invoices file.
 - In the rule for a closed number, anything but a letter or a digit counts as a space or punctuation, and a number that doesn't begin with a letter gives no letters. A number that the rule misses is ignored, so the payment is matched as if it hadn't been given.
 - The stand-in reader guesses whether digits alone are a number. They aren't in a date or an amount, at the end of another year's number, or if they'd be a credit note in a list of invoices, or the reverse. For that it knows a credit note by CN, CR, CRN, CM or CREDIT. Where an invoice has the same digits, a negative amount makes a credit note too, even if a decision used it up. It still reads "payment 500" and "INV-500A" as INV-500.
-- A list of invoices goes on past a closed number's digits, a date, an amount or another open number in full, and ends at any other word or mark but #. In it, "2nd" and the "1,250" of "Invoice 71, 1,250" aren't numbers, and digits between slashes are a date only if they could be a day, a month and a year, or end in one or two digits and a year.
+- A list of invoices goes on past a closed number's digits, a date, an amount or another open number in full, and ends at any other word or mark but #. "Invoice 71, 2nd part" and "Invoice 71, 1,250" name only 71. In a list, digits between slashes are a date only if they could be one, or look like "15/2026".
 - Customers' names that differ only in case, outer spaces or how an accent is encoded are one customer, shown as first spelled. Invoice numbers or payment ids that differ only so are refused as repeats.
 - A payment is a customer's if its name is the first 18 characters of theirs. A cut that two customers in the invoices file share is neither's, whatever the reference or the amount, since a guess could break rule 3. A customer's full name comes before another's cut.
 - A name is cut after its outer spaces are dropped, and before case is ignored, so ß is one character. A character is what a person sees as one. If the invoices file spells a customer with both ß and SS, each spelling has its cut.
@@ -53,4 +53,4 @@ The bookkeeper's decisions are posted first, and aren't matches. Rules 1 to 10 a
 - Giving `--decisions` or `--export` twice exits with 2.
 - If the decisions have several mistakes, only one is reported.
 - A payment that's set aside with "no match" on its first line has no proposal, since its "or" line may need another payment's documents.
-- But for such a second spelling, an export has each customer's name as first spelled, which may be in a row with just a name. Its other text is as it was read, even a control character or what a spreadsheet would take for a formula. Its lines end in LF.
+- An export has each customer's name as first spelled, even by a row with just a name, apart from the second spellings that rule 19 needs. Its other text is as it was read, even a control character or what a spreadsheet would take for a formula. Its lines end in LF.
