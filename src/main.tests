@@ -1318,3 +1318,213 @@ test "every number in a list of invoices is read, however short" {
 
     """
 }
+
+test "a larger payment outbids a smaller one, and an invoice that's dated later is out of reach" {
+  set_invoices("""
+    INV-1,Ashby,2026-12-01,60.00
+    INV-2,Ashby,2026-12-02,40.00
+    INV-3,Birch,2026-12-03,80.00
+    INV-4,Birch,2026-12-04,30.00
+    CN-1,Birch,2026-12-05,-30.00
+    INV-5,Cole,2026-12-20,50.00
+    """)
+  set_payments("""
+    P1,Ashby,2026-12-10,60.00,
+    P2,Ashby,2026-12-11,100.00,
+    P3,Birch,2026-12-12,80.00,
+    P4,Cole,2026-12-13,50.00,
+    """)
+  expect paid() == 0
+  expect Stdout.out == """
+    Matched
+    P2  2026-12-11  Ashby  100.00  INV-1 + INV-2
+    P3  2026-12-12  Birch   80.00  INV-3
+
+    Unexplained
+    P1  2026-12-10  Ashby  60.00  what adds up is needed for other payments
+    P4  2026-12-13  Cole   50.00  nothing adds up
+
+    What the old module chose instead
+    P1  2026-12-10  Ashby   60.00  INV-1
+    P2  2026-12-11  Ashby  100.00  no match
+
+    Comparison                   payments   money
+    Received                            4  290.00
+    Explained by the old module         2  140.00
+    Explained by this version           2  180.00
+      certain                           2  180.00
+      set aside                         0    0.00
+    Gain                                0   40.00
+
+    """
+}
+
+test "a candidate shows how many of the equal invoices it takes, and leaves out a later one" {
+  set_invoices("""
+    INV-1,Ashby,2026-12-01,50.00
+    INV-2,Ashby,2026-12-02,50.00
+    INV-3,Ashby,2026-12-03,50.00
+    INV-4,Ashby,2026-12-04,120.00
+    CN-1,Ashby,2026-12-05,-20.00
+    INV-5,Ashby,2026-12-20,50.00
+    """)
+  set_payments("P1,Ashby,2026-12-10,100.00,")
+  Env.arguments = ["--candidates", "invoices", "payments"]
+  expect main() == 0
+  expect Stdout.out == """
+    P1  2026-12-10  Ashby  100.00
+      INV-4 - CN-1
+      2 of (INV-1, INV-2, INV-3)
+
+    """
+}
+
+test "headings in any case and order are read, and exported in the usual ones" {
+  Fs.files["invoices"] = concat([
+    """
+      Note,Amount, Date ,Customer,NUMBER,Note
+      paid up,,,Whitmore Brothers,,
+      ,,,,,
+      x, 1250.4 ,2026-12-02,Whitmore Brothers Haulage,INV-2,y
+      ,0,2026-12-01,Ashby,INV-1,
+      ,75,2026-12-01,Ashby,INV-3,
+      """,
+  ])
+  Fs.files["payments"] =
+    concat(["Reference,ID,Customer,Date,Amount,Bank\n,P1,ASHBY,2026-12-10,75,x\n"])
+  Env.arguments = ["--export", "invoices", "invoices", "payments"]
+  expect main() == 0
+  expect Stdout.out == """
+    number,customer,date,amount
+    INV-2,Whitmore Brothers Haulage,2026-12-02,1250.40
+    ,Whitmore Brothers,,
+
+    """
+}
+
+test "an invoices file that lacks a heading is refused, even if its rows only have names" {
+  Fs.files["invoices"] = concat(["number,customer,date\n,Ashby,\n"])
+  set_payments("")
+  expect paid() == 2 and Stdout.out == ""
+  expect Log.lines == ["paid: invoices: amount: there's no column with this name, on line 1"]
+}
+
+test "a number that looks like a date isn't read after another number and a space" {
+  set_invoices("""
+    2027/01/07,Ashby,2026-12-01,10.00
+    2027/01/08,Ashby,2026-12-02,20.00
+    2027/01/09,Ashby,2026-12-03,20.00
+    2027/02/07,Birch,2026-12-04,10.00
+    2027/02/08,Birch,2026-12-05,20.00
+    2027/02/09,Birch,2026-12-06,20.00
+    INV-1001,Cole,2026-12-07,45.00
+    INV-1002,Cole,2026-12-08,45.00
+    """)
+  set_payments("""
+    P1,Ashby,2026-12-20,30.00,2027/01/07 2027/01/09
+    P2,Birch,2026-12-21,30.00,2027/02/07 and 2027/02/09
+    P3,Cole,2026-12-22,45.00,INV-1002/02/03
+    """)
+  expect paid() == 0
+  expect Stdout.out == """
+    Matched
+    P2  2026-12-21  Birch  30.00  2027/02/07 + 2027/02/09
+    P3  2026-12-22  Cole   45.00  INV-1002
+
+    Set aside
+    P1  2026-12-20  Ashby  30.00  uncertain  2027/01/07 + 2027/01/08
+                                  or         2027/01/07 + 2027/01/09
+
+    Comparison                   payments   money
+    Received                            3  105.00
+    Explained by the old module         3  105.00
+    Explained by this version           3  105.00
+      certain                           2   75.00
+      set aside                         1   30.00
+    Gain                                0    0.00
+
+    """
+}
+
+test "an ordinal, a date, and digits after an amount name nothing, but \"invs\" and \"less\" do" {
+  set_invoices("""
+    INV-2,Ashby,2026-12-01,15.00
+    INV-71,Ashby,2026-12-02,80.00
+    INV-1003,Birch,2026-12-03,250.00
+    INV-1004,Birch,2026-12-04,250.00
+    INV-41,Cole,2026-12-05,35.00
+    INV-42,Cole,2026-12-06,35.00
+    INV-501,Dunn,2026-12-07,130.00
+    CN-601,Dunn,2026-12-08,-30.00
+    CN-602,Dunn,2026-12-09,-30.00
+    INV-10,Eden,2026-12-10,60.00
+    INV-11,Eden,2026-12-11,60.00
+    """)
+  set_payments("""
+    P1,Ashby,2026-12-20,80.00,"Invoice 71, 2nd part"
+    P2,Birch,2026-12-21,250.00,£250 1004
+    P3,Cole,2026-12-22,35.00,invs 42
+    P4,Dunn,2026-12-23,100.00,501 less 602
+    P5,Eden,2026-12-24,60.00,Invoices 10/11/12
+    """)
+  expect paid() == 0
+  expect Stdout.out == """
+    Matched
+    P1  2026-12-20  Ashby   80.00  INV-71
+    P3  2026-12-22  Cole    35.00  INV-42
+    P4  2026-12-23  Dunn   100.00  INV-501 - CN-602
+
+    Set aside
+    P2  2026-12-21  Birch  250.00  uncertain  INV-1003
+                                   or         INV-1004
+    P5  2026-12-24  Eden    60.00  uncertain  INV-10
+                                   or         INV-11
+
+    Comparison                   payments   money
+    Received                            5  525.00
+    Explained by the old module         5  525.00
+    Explained by this version           5  525.00
+      certain                           3  215.00
+      set aside                         2  310.00
+    Gain                                0    0.00
+
+    """
+}
+
+test "a payment under a cut that one spelling shares leaves that spelling in the export" {
+  set_invoices("""
+    INV-1,Großmann Baustoffe GmbH,2026-12-01,10.00
+    INV-2,GROSSMANN BAUSTOFFE GMBH,2026-12-02,20.00
+    INV-3,Grossmann Baustoffhandel,2026-12-03,30.00
+    """)
+  set_payments("P1,GROSSMANN BAUSTOFF,2026-12-10,30.00,")
+  Env.arguments = ["--export", "invoices", "invoices", "payments"]
+  expect main() == 0
+  expect Stdout.out == """
+    number,customer,date,amount
+    INV-1,Großmann Baustoffe GmbH,2026-12-01,10.00
+    INV-2,Großmann Baustoffe GmbH,2026-12-02,20.00
+    INV-3,Grossmann Baustoffhandel,2026-12-03,30.00
+    ,GROSSMANN BAUSTOFFE GMBH,,
+
+    """
+}
+
+test "an invoice that two payments name is proposed for just the first" {
+  set_invoices("""
+    INV-1,Ashby,2026-12-01,85.00
+    INV-2,Birch,2026-12-02,40.00
+    """)
+  set_payments("""
+    P1,Ashby,2026-12-10,85.00,INV-1
+    P2,Ashby,2026-12-11,85.00,INV-1
+    P3,Birch,2026-12-12,40.00,
+    """)
+  Env.arguments = ["--export", "proposals", "invoices", "payments"]
+  expect main() == 0
+  expect Stdout.out == """
+    payment,date,customer,number,amount
+    P1,2026-12-10,Ashby,INV-1,85.00
+
+    """
+}
