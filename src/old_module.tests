@@ -408,6 +408,10 @@ test "a list ends at another word or mark, and leaves out a date, an amount or a
   expect read_short("Invoice 42{rest}") == "INV-42"
 }
 
+test "\"invs\" comes before one number, but begins no list and takes no word for \"number\"" {
+  expect read_short("invs 2, 42") == "INV-2" and read_short("invs no 42") == ""
+}
+
 test "outside a list of invoices, one or two digits name nothing" {
   expect read_short(
     each(
