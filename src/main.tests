@@ -20,17 +20,34 @@ with Env = FakeEnv.new(),
   Log = FakeLog.new(),
   Stdout, Console = FakeStdout.new()
 
-fn paid() -> u8 {
-  Env.arguments = ["invoices", "payments"]
+// Runs the command with these options on the files "invoices" and "payments", and returns its exit
+// code. Stdout and Log then have just what this run printed.
+fn paid(options: Str = "") -> u8 {
+  Stdout.out = ""
+  Log.lines = []
+  Env.arguments = "{options} invoices payments".words().map(word => Text(word))
   main()
 }
 
-fn set_invoices(rows: Str) {
-  Fs.files["invoices"] = concat(["number,customer,date,amount\n", rows])
-}
+fn set_file(name: Str, text: Str) { Fs.files[name] = copy text.bytes }
+fn set_invoices(rows: Str) { set_file("invoices", "number,customer,date,amount\n{rows}") }
 
 fn set_payments(rows: Str) {
-  Fs.files["payments"] = concat(["id,customer,date,amount,reference\n", rows])
+  set_file("payments", "id,customer,date,amount,reference\n{rows}")
+}
+
+fn set_decisions(rows: Str) { set_file("decisions", "payment,number,amount\n{rows}") }
+
+fn exported(kind: Str, options: Str = "") -> Text {
+  expect paid("{options} --export {kind}") == 0
+  Stdout.out.utf8_lossy()
+}
+
+// Replaces the invoices and the payments with their exports.
+fn start_next_month(options: Str = "") {
+  (invoices, payments) = (exported("invoices", options), exported("payments", options))
+  set_file("invoices", invoices)
+  set_file("payments", payments)
 }
 
 test "the sample month" {
@@ -66,8 +83,7 @@ test "the sample month" {
 }
 
 test "the sample month's candidates" {
-  Env.arguments = ["--candidates", "invoices", "payments"]
-  expect main() == 0
+  expect paid("--candidates") == 0
   expect Stdout.out == """
     P1  2026-12-14  Ashby Bakery  600.00
       INV-1003
@@ -89,8 +105,8 @@ test "the sample month's candidates" {
 
 test "a candidate shows a choice among equal invoices" {
   set_payments("P1,Cole & Sons,2026-12-31,600,\n")
-  Env.arguments = ["--candidates", "invoices", "payments"]
-  expect main() == 0 and Stdout.out.ends_with("\n  INV-1006 + 1 of (INV-1007, INV-1008)\n")
+  expect paid("--candidates") == 0
+    and Stdout.out.ends_with("\n  INV-1006 + 1 of (INV-1007, INV-1008)\n")
 }
 
 test "a month with no payments has only the comparison" {
@@ -148,10 +164,7 @@ test "a report that's lost isn't taken for a success" {
 }
 
 test "the largest amounts that are accepted are matched to the cent" {
-  Fs.files["invoices"] = concat([
-    "number,customer,date,amount\n",
-    "A,Oak,2026-12-01,46116860184273879.03\nCN,Oak,2026-12-02,-0.01\n",
-  ])
+  set_invoices("A,Oak,2026-12-01,46116860184273879.03\nCN,Oak,2026-12-02,-0.01\n")
   set_payments("P1,Oak,9999-12-31,46116860184273879.02,\n")
   expect paid() == 0
   expect Stdout.out.starts_with("Matched\nP1  9999-12-31  Oak  46,116,860,184,273,879.02  A - CN\n")
@@ -162,19 +175,18 @@ test "a customer with too many combinations gets the old module's match, as unco
   // run. The old module finds it at once.
   amounts = List.filled_by(60, i => if i == 1 { 1 << 50 } else { (i + 3).pow(9) % 999_999_999_989 })
   rows = List.filled_by(60, i => "N{i},Oak,2026-12-01,{amounts[i]}\n")
-  Fs.files["invoices"] = concat(["number,customer,date,amount\n", rows.join("")])
+  set_invoices(rows.join(""))
   set_payments("P1,Oak,2026-12-14,{amounts[..40].sum() - amounts[1]},\n")
   expect paid() == 0 and Stdout.out.starts_with("Set aside\n")
   expect Stdout.out.contains("  unconfirmed  N0 + N2 + N3 + ")
   expect Stdout.out.contains(" + N39\n\nUnconfirmed means")
 
-  Env.arguments = ["--candidates", "invoices", "payments"]
-  expect main() == 0 and Stdout.out.ends_with("\n  (there may be more)\n")
+  expect paid("--candidates") == 0 and Stdout.out.ends_with("\n  (there may be more)\n")
 }
 
 test "a file without its heading row is refused, even if it has one line or none" {
   file = each("invoices", "payments")
-  Fs.files[file] = concat([each("", "P1,Oak,2026-12-14,5,\n", "Your session has expired\n")])
+  set_file(file, each("", "P1,Oak,2026-12-14,5,\n", "Your session has expired\n"))
   expect paid() == 2 and Stdout.out == ""
 }
 
@@ -193,11 +205,8 @@ test "a row is either reported on or refused as a mistake, whatever it holds" (
   var row = csv.Writer.for_programs(',')
   row.write_row([name, name, "{date}", "{amount}", name])
   file = each("invoices", "payments")
-  Fs.files[file] = concat([
-    if file == "invoices" { "number" } else { "id" },
-    ",customer,date,amount,reference\n",
-    row.take_text(),
-  ])
+  first_heading = if file == "invoices" { "number" } else { "id" }
+  set_file(file, "{first_heading},customer,date,amount,reference\n{row.take_text()}")
 
   code = paid()
   expect (code == 0 and Stdout.out.contains("\nGain")) or (code == 2 and Stdout.out == "")
@@ -263,9 +272,7 @@ test "a payment that quotes a closed number keeps what it names, and competes fo
 
     """
 
-  Stdout.out = ""
-  Env.arguments = ["--candidates", "invoices", "payments"]
-  expect main() == 0
+  expect paid("--candidates") == 0
   expect Stdout.out == """
     P1  2026-12-14  Ashby  190.00
       (none)
@@ -476,16 +483,6 @@ test "one invoice that's paid twice doesn't put 22 plain payments in doubt" {
     """
 }
 
-fn set_decisions(rows: Str) {
-  Fs.files["decisions"] = concat(["payment,number,amount\n", rows])
-}
-
-fn paid_with_decisions(options: [Text] = []) -> u8 {
-  Stdout.out = ""
-  Env.arguments = options + ["--decisions", "decisions", "invoices", "payments"]
-  main()
-}
-
 fn set_month_with_part_payments() {
   set_invoices("""
     INV-1001,Ashby Bakery,2026-12-01,1000.00
@@ -517,7 +514,7 @@ fn set_month_with_part_payments() {
 
 test "decisions enter an instalment, a short payment and an overpayment" {
   set_month_with_part_payments()
-  expect paid_with_decisions() == 0
+  expect paid("--decisions decisions") == 0
   expect Stdout.out == """
     Decided
     P1  2026-12-14  Ashby Bakery    400.00  INV-1001 (400.00)
@@ -564,7 +561,8 @@ fn set_month_with_a_tie() {
     Q6,Gale Books,2026-12-15,70.00,INV-2005
     Q7,Gale Books,2026-12-16,70.00,
     """)
-  Fs.files["decisions"] = concat([
+  set_file(
+    "decisions",
     """
       Payment,Number,Amount,Note
       q1,inv-2002,,asked them
@@ -572,12 +570,12 @@ fn set_month_with_a_tie() {
       Q4,CN-40,-20.00,
       Q6,,,sent in error
       """,
-  ])
+  )
 }
 
 test "decisions settle a tie, overrule dates and references, and hold a payment back" {
   set_month_with_a_tie()
-  expect paid_with_decisions() == 0
+  expect paid("--decisions decisions") == 0
   expect Stdout.out == """
     Decided
     Q1  2026-12-10  Eden Hall    95.00  INV-2002
@@ -609,7 +607,7 @@ test "decisions settle a tie, overrule dates and references, and hold a payment 
 
 test "candidates are only listed for payments that aren't decided" {
   set_month_with_a_tie()
-  expect paid_with_decisions(["--candidates"]) == 0
+  expect paid("--decisions decisions --candidates") == 0
   expect Stdout.out == """
     Q2  2026-12-11  Eden Hall  95.00
       INV-2001
@@ -637,28 +635,29 @@ test "a mistake in the decisions is named, and nothing is printed" {
   )
   set_month_with_a_tie()
   set_decisions(rows)
-  expect paid_with_decisions() == 2 and Stdout.out == ""
+  expect paid("--decisions decisions") == 2 and Stdout.out == ""
   expect Log.lines == ["paid: in the decisions, {message}"]
 }
 
 test "a decisions file that's missing, or lacks a column, is refused" {
-  expect paid_with_decisions() == 2 and Log.lines == ["paid: decisions: no such file or folder"]
-  Fs.files["decisions"] = concat([each("", "payment,number\nP4,INV-1009\n", "payment,amount\n")])
-  expect paid_with_decisions() == 2 and Stdout.out == ""
+  expect paid("--decisions decisions") == 2
+    and Log.lines == ["paid: decisions: no such file or folder"]
+  set_file("decisions", each("", "payment,number\nP4,INV-1009\n", "payment,amount\n"))
+  expect paid("--decisions decisions") == 2 and Stdout.out == ""
 }
 
 test "if nothing is decided, the report is as it is without decisions" {
   expect paid() == 0
   plain = copy Stdout.out
-  set_decisions(",,\n")
-  expect paid_with_decisions() == 0 and Stdout.out == plain
+  set_decisions(each("", ",,\n"))
+  expect paid("--decisions decisions") == 0 and Stdout.out == plain
 }
 
 test "a part and a leftover are written like the report's other amounts" {
   set_invoices("CN-1,Oak,2026-12-01,-3000\nINV-1,Oak,2026-12-02,9000\n")
   set_payments("P1,Oak,2026-12-14,5000,\n")
   set_decisions("P1,INV-1,2000\nP1,CN-1,-2000\n")
-  expect paid_with_decisions() == 0
+  expect paid("--decisions decisions") == 0
   expect Stdout.out.lines()[1]
     == "P1  2026-12-14  Oak  5,000.00  INV-1 (2,000.00) - CN-1 (2,000.00), 5,000.00 left over"
 }
@@ -667,14 +666,13 @@ test "a number that a decision used up still gives its letters to the rule for c
   set_invoices("R-1,Oak,2026-12-01,50\nINV-2,Oak,2026-12-02,70\n")
   set_payments("P1,Oak,2026-12-14,50,\nP2,Oak,2026-12-15,70,R-9\n")
   set_decisions("P1,R-1,\n")
-  expect paid_with_decisions() == 0
+  expect paid("--decisions decisions") == 0
   expect Stdout.out.contains("70.00  the reference quotes a number that isn't open\n")
 }
 
 test "the postings are the decisions and the certain matches" {
   set_month_with_part_payments()
-  expect paid_with_decisions(["--export", "postings"]) == 0
-  expect Stdout.out == """
+  expect exported("postings", "--decisions decisions") == """
     payment,date,customer,number,amount
     P1,2026-12-14,Ashby Bakery,INV-1001,400.00
     P2,2026-12-15,"Birch, Hale",INV-1004,1250.40
@@ -688,8 +686,7 @@ test "the postings are the decisions and the certain matches" {
 
 test "the proposals are the matches that are set aside" {
   set_month_with_part_payments()
-  expect paid_with_decisions(["--export", "proposals"]) == 0
-  expect Stdout.out == """
+  expect exported("proposals", "--decisions decisions") == """
     payment,date,customer,number,amount
     P4,2026-12-18,Dunn Garage,INV-1009,500.00
 
@@ -698,8 +695,7 @@ test "the proposals are the matches that are set aside" {
 
 test "the exported invoices are what's left open" {
   set_month_with_part_payments()
-  expect paid_with_decisions(["--export", "invoices"]) == 0
-  expect Stdout.out == """
+  expect exported("invoices", "--decisions decisions") == """
     number,customer,date,amount
     INV-1002,Ashby Bakery,2026-12-03,240.00
     INV-1009,Dunn Garage,2026-12-05,500.00
@@ -712,8 +708,7 @@ test "the exported invoices are what's left open" {
 
 test "the exported payments are what's left over" {
   set_month_with_part_payments()
-  expect paid_with_decisions(["--export", "payments"]) == 0
-  expect Stdout.out == """
+  expect exported("payments", "--decisions decisions") == """
     id,customer,date,amount,reference
     P3,Cole & Sons,2026-12-17,5.00,inv 1006
     P4,Dunn Garage,2026-12-18,500.00,thanks
@@ -731,16 +726,14 @@ test "an export needs no decisions, and has its heading even if it has no rows" 
   )
   set_invoices("")
   set_payments("")
-  Env.arguments = ["--export", kind, "invoices", "payments"]
-  expect main() == 0 and Stdout.out == "{heading}\n"
+  expect exported(kind) == "{heading}\n"
 }
 
 test "postings are oldest first, in file order within a date, however they came about" {
   set_invoices("C,Oak,2026-12-02,1\nB,Oak,2026-12-02,20\nA,Oak,2026-12-01,300\n")
   set_payments("P3,Oak,2026-12-15,5,\nP2,Oak,2026-12-14,311,\nP1,Oak,2026-12-14,5,\n")
   set_decisions("P3,B,5\nP1,B,5\n")
-  expect paid_with_decisions(["--export", "postings"]) == 0
-  expect Stdout.out == """
+  expect exported("postings", "--decisions decisions") == """
     payment,date,customer,number,amount
     P2,2026-12-14,Oak,A,300.00
     P2,2026-12-14,Oak,C,1.00
@@ -752,23 +745,19 @@ test "postings are oldest first, in file order within a date, however they came 
 }
 
 test "the proposals can be given as decisions" {
-  Env.arguments = ["--export", "proposals", "invoices", "payments"]
-  expect main() == 0
-  Fs.files["decisions"] = copy Stdout.out
-  expect paid_with_decisions() == 0 and not Stdout.out.contains("Set aside")
+  set_file("decisions", exported("proposals"))
+  expect paid("--decisions decisions") == 0 and not Stdout.out.contains("Set aside")
   expect Stdout.out.starts_with("Decided\nP4  2026-12-18  Dunn Garage  500.00  INV-1009\n\n")
 }
 
 test "an unknown export, or one with --candidates, is refused" {
-  set_decisions("")
-  options: List<Text> = each(["--export", "report"], ["--export", "postings", "--candidates"])
-  expect paid_with_decisions(options) == 2 and Stdout.out == ""
+  expect paid(each("--export report", "--export postings --candidates")) == 2 and Stdout.out == ""
 }
 
 test "a second decisions file is refused, so that the first isn't ignored" {
-  set_decisions("")
-  expect paid_with_decisions(["--decisions", "others"]) == 2 and Stdout.out == ""
-  expect paid_with_decisions(["--candidates", "--candidates"]) == 0
+  set_decisions("P4,INV-1009,")
+  expect paid("--decisions others --decisions decisions") == 2 and Stdout.out == ""
+  expect paid("--decisions decisions --candidates --candidates") == 0
 }
 
 test "a payment under a name that the bank cut short is the customer's" {
@@ -878,9 +867,7 @@ test "an accented letter is one character of a cut name, however it's encoded" {
     CN-1,Cafe\u{301} Beaumont Catering,2026-12-02,-15.00
     """)
   set_payments("P1,CAFÉ BEAUMONT CATE,2026-12-10,75.00,")
-  Env.arguments = ["--export", "postings", "invoices", "payments"]
-  expect main() == 0
-  expect Stdout.out == """
+  expect exported("postings") == """
     payment,date,customer,number,amount
     P1,2026-12-10,Cafe\u{301} Beaumont Catering,INV-1,90.00
     P1,2026-12-10,Cafe\u{301} Beaumont Catering,CN-1,-15.00
@@ -899,8 +886,7 @@ test "a payment under a cut name can be decided, and is exported under the full 
     P3,NORWOOD ELECTRICAL,2026-12-12,60.00,
     """)
   set_decisions("P1,INV-1,")
-  expect paid_with_decisions(["--export", "payments"]) == 0
-  expect Stdout.out == """
+  expect exported("payments", "--decisions decisions") == """
     id,customer,date,amount,reference
     P1,Harrington Building Supplies,2026-12-10,20.00,
     P2,Harrington Building Supplies,2026-12-11,7.00,on account
@@ -918,8 +904,7 @@ test "candidates are listed under the full name" {
     P1,WHITMORE BROTHERS,2026-12-10,65.00,
     P2,Whitmore Brothers Haulage,2026-12-11,25.00,
     """)
-  Env.arguments = ["--candidates", "invoices", "payments"]
-  expect main() == 0
+  expect paid("--candidates") == 0
   expect Stdout.out == """
     P1  2026-12-10  Whitmore Brothers Haulage  65.00
       INV-1 + INV-2
@@ -941,7 +926,7 @@ test "a cut name that two customers share settles nothing, even by reference or 
   )
 
   set_decisions("P1,INV-1,")
-  expect paid_with_decisions() == 2
+  expect paid("--decisions decisions") == 2
 }
 
 test "a cut name is still shared after a decision uses up one customer's invoices" {
@@ -954,7 +939,7 @@ test "a cut name is still shared after a decision uses up one customer's invoice
     P2,HARRINGTON BUILDIN,2026-12-11,60.00,
     """)
   set_decisions("P1,INV-1,")
-  expect paid_with_decisions() == 0
+  expect paid("--decisions decisions") == 0
   expect Stdout.out.contains("HARRINGTON BUILDIN  60.00  the customer has no invoices\n")
 }
 
@@ -977,19 +962,6 @@ test "a row with an amount but no number is still refused" {
   expect Log.lines == ["paid: invoices: number: can't be blank, on line 3"]
 }
 
-fn exported(kind: Text) -> Text {
-  expect paid_with_decisions(["--export", kind]) == 0
-  Stdout.out.utf8_lossy()
-}
-
-// Replaces the files with their exports, and leaves no decisions.
-fn start_next_month() {
-  (invoices, payments) = (exported("invoices"), exported("payments"))
-  Fs.files["invoices"] = copy invoices.bytes
-  Fs.files["payments"] = copy payments.bytes
-  set_decisions("")
-}
-
 test "an overpayment, or a payment under a shared cut, doesn't change hands next month" {
   set_invoices("""
     INV-1,Whitmore Brothers,2026-12-01,100.00
@@ -1005,7 +977,7 @@ test "an overpayment, or a payment under a shared cut, doesn't change hands next
     P4,HARRINGTON BUILDIN,2026-12-13,75.00,
     """)
   set_decisions("P1,INV-1,")
-  expect exported("invoices") == """
+  expect exported("invoices", "--decisions decisions") == """
     number,customer,date,amount
     INV-2,Whitmore Brothers Haulage,2026-12-02,50.00
     INV-4,Northfield Primary Care,2026-12-04,200.00
@@ -1014,8 +986,8 @@ test "an overpayment, or a payment under a shared cut, doesn't change hands next
 
     """
 
-  start_next_month()
-  expect paid_with_decisions() == 0
+  start_next_month("--decisions decisions")
+  expect paid() == 0
   expect Stdout.out == """
     Unexplained
     P1  2026-12-10  Whitmore Brothers    50.00  the customer has no invoices
@@ -1064,7 +1036,6 @@ test "in a run on the exports, every payment is whose it was, or still nobody's"
 
     set_invoices(invoices.join(""))
     set_payments(payments.join(""))
-    set_decisions("")
     for _ in 0..2 {
       start_next_month()
       carried = books.read_rows<Payment>(Fs.files["payments"].utf8_lossy())
@@ -1085,7 +1056,6 @@ test "the exports list who has paid up and shares a cut, in the order first list
     INV-6,Whitmore Brothers,2027-01-04,80.00
     """)
   set_payments("P5,Northfield Primary Care,2027-01-05,200.00,INV-4\n")
-  set_decisions("")
   expect exported("invoices") == """
     number,customer,date,amount
     INV-2,Whitmore Brothers Haulage,2026-12-02,50.00
@@ -1104,7 +1074,6 @@ test "a customer is listed once, as first spelled, and only if nothing of theirs
     CN,Whitmore Brothers,2026-12-02,-5
     """)
   set_payments("")
-  set_decisions("")
   expect exported("invoices") == """
     number,customer,date,amount
     CN,Whitmore Brothers,2026-12-02,-5.00
@@ -1124,7 +1093,6 @@ test "a second spelling is only listed if its own cut is shared" {
     F,WEISSMANN BAUSTOFFE GMBH,2026-12-01,1
     """)
   set_payments("")
-  set_decisions("")
   expect exported("invoices").lines()[7..] == [",GROSSMANN BAUSTOFFE GMBH,,"]
 }
 
@@ -1217,7 +1185,7 @@ test "nor does a credit note that a decision used up, however it's numbered" {
     """)
   set_payments("P1,Birch,2026-12-19,100.00,1003\nP2,Ashby,2026-12-20,100.00,INV 1002\n")
   set_decisions("P1,1003,\nP1,RET-1002,\n")
-  expect paid_with_decisions() == 0
+  expect paid("--decisions decisions") == 0
   expect Stdout.out.contains("Ashby  100.00  nothing adds up with what the reference names\n")
 }
 
@@ -1369,8 +1337,7 @@ test "a candidate shows how many of the equal invoices it takes, and leaves out 
     INV-5,Ashby,2026-12-20,50.00
     """)
   set_payments("P1,Ashby,2026-12-10,100.00,")
-  Env.arguments = ["--candidates", "invoices", "payments"]
-  expect main() == 0
+  expect paid("--candidates") == 0
   expect Stdout.out == """
     P1  2026-12-10  Ashby  100.00
       INV-4 - CN-1
@@ -1380,7 +1347,8 @@ test "a candidate shows how many of the equal invoices it takes, and leaves out 
 }
 
 test "headings in any case and order are read, and exported in the usual ones" {
-  Fs.files["invoices"] = concat([
+  set_file(
+    "invoices",
     """
       Note,Amount, Date ,Customer,NUMBER,Note
       paid up,,,Whitmore Brothers,,
@@ -1389,12 +1357,9 @@ test "headings in any case and order are read, and exported in the usual ones" {
       ,0,2026-12-01,Ashby,INV-1,
       ,75,2026-12-01,Ashby,INV-3,
       """,
-  ])
-  Fs.files["payments"] =
-    concat(["Reference,ID,Customer,Date,Amount,Bank\n,P1,ASHBY,2026-12-10,75,x\n"])
-  Env.arguments = ["--export", "invoices", "invoices", "payments"]
-  expect main() == 0
-  expect Stdout.out == """
+  )
+  set_file("payments", "Reference,ID,Customer,Date,Amount,Bank\n,P1,ASHBY,2026-12-10,75,x\n")
+  expect exported("invoices") == """
     number,customer,date,amount
     INV-2,Whitmore Brothers Haulage,2026-12-02,1250.40
     ,Whitmore Brothers,,
@@ -1403,7 +1368,7 @@ test "headings in any case and order are read, and exported in the usual ones" {
 }
 
 test "an invoices file that lacks a heading is refused, even if its rows only have names" {
-  Fs.files["invoices"] = concat(["number,customer,date\n,Ashby,\n"])
+  set_file("invoices", "number,customer,date\n,Ashby,\n")
   set_payments("")
   expect paid() == 2 and Stdout.out == ""
   expect Log.lines == ["paid: invoices: amount: there's no column with this name, on line 1"]
@@ -1498,9 +1463,7 @@ test "a payment under a cut that one spelling shares leaves that spelling in the
     INV-3,Grossmann Baustoffhandel,2026-12-03,30.00
     """)
   set_payments("P1,GROSSMANN BAUSTOFF,2026-12-10,30.00,")
-  Env.arguments = ["--export", "invoices", "invoices", "payments"]
-  expect main() == 0
-  expect Stdout.out == """
+  expect exported("invoices") == """
     number,customer,date,amount
     INV-1,Großmann Baustoffe GmbH,2026-12-01,10.00
     INV-2,Großmann Baustoffe GmbH,2026-12-02,20.00
@@ -1520,9 +1483,7 @@ test "an invoice that two payments name is proposed for just the first" {
     P2,Ashby,2026-12-11,85.00,INV-1
     P3,Birch,2026-12-12,40.00,
     """)
-  Env.arguments = ["--export", "proposals", "invoices", "payments"]
-  expect main() == 0
-  expect Stdout.out == """
+  expect exported("proposals") == """
     payment,date,customer,number,amount
     P1,2026-12-10,Ashby,INV-1,85.00
 
