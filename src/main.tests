@@ -1,4 +1,5 @@
-// These tests run the real main on a simulated machine.
+// These tests run the real main on a simulated machine, and cover the sample month and the exit
+// codes. Those in command/ use the same helpers, with a file for each subject.
 import glue
 import system { FakeDisk, FakeEnv, FakeLog, FakeStdout }
 import time
@@ -48,6 +49,8 @@ pub fn start_next_month(options: Str = "") {
   set_file("invoices", invoices)
   set_file("payments", payments)
 }
+
+// The report.
 
 test "the sample month" {
   expect paid() == 0
@@ -119,10 +122,16 @@ test "a name from a file can't control the terminal" {
   expect paid() == 0 and Stdout.out.contains("Oak\u{fffd}[2J\u{fffd}Matched")
 }
 
-test "a mistake in a file is reported with its place, and nothing is printed" {
-  set_payments("P1,Oak,2026-12-14,-5,\n")
-  expect paid() == 2 and Stdout.out == ""
-  expect Log.lines == ["paid: payments: amount: has to be above zero, on line 2"]
+// Mistakes in the command or the files, which exit with 2.
+
+test "an unknown export, or one with --candidates, is refused" {
+  expect paid(each("--export report", "--export postings --candidates")) == 2 and Stdout.out == ""
+}
+
+test "a second decisions file is refused, so that the first isn't ignored" {
+  set_decisions("P4,INV-1009,")
+  expect paid("--decisions others --decisions decisions") == 2 and Stdout.out == ""
+  expect paid("--decisions decisions --candidates --candidates") == 0
 }
 
 test "a missing file is reported" {
@@ -130,10 +139,46 @@ test "a missing file is reported" {
   expect paid() == 2 and Log.lines == ["paid: invoices: no such file or folder"]
 }
 
-test "an error in Python is reported, and nothing is printed" {
-  OldModule.read_references.answer_next(glue.LibraryError { message: "KeyError" })
-  expect paid() == 1 and Stdout.out == ""
-  expect Log.lines == ["paid: the Python module failed: KeyError"]
+test "a decisions file that's missing, or lacks a column, is refused" {
+  expect paid("--decisions decisions") == 2
+    and Log.lines == ["paid: decisions: no such file or folder"]
+  set_file("decisions", each("", "payment,number\nP4,INV-1009\n", "payment,amount\n"))
+  expect paid("--decisions decisions") == 2 and Stdout.out == ""
+}
+
+test "a file without its heading row is refused, even if it has one line or none" {
+  file = each("invoices", "payments")
+  set_file(file, each("", "P1,Oak,2026-12-14,5,\n", "Your session has expired\n"))
+  expect paid() == 2 and Stdout.out == ""
+}
+
+test "an invoices file that lacks a heading is refused, even if its rows only have names" {
+  set_file("invoices", "number,customer,date\n,Ashby,\n")
+  set_payments("")
+  expect paid() == 2 and Stdout.out == ""
+  expect Log.lines == ["paid: invoices: amount: there's no column with this name, on line 1"]
+}
+
+test "a mistake in a file is reported with its place, and nothing is printed" {
+  set_payments("P1,Oak,2026-12-14,-5,\n")
+  expect paid() == 2 and Stdout.out == ""
+  expect Log.lines == ["paid: payments: amount: has to be above zero, on line 2"]
+}
+
+test "a row with an amount but no number is refused" {
+  set_invoices("""
+    INV-2,Whitmore Brothers Haulage,2026-12-02,50.00
+    ,Whitmore Brothers,2026-12-01,100.00
+    """)
+  set_payments("P1,Whitmore Brothers,2026-12-10,100.00,\n")
+  expect paid() == 2 and Stdout.out == ""
+  expect Log.lines == ["paid: invoices: number: can't be blank, on line 3"]
+}
+
+test "a date in the year 0 is a mistake in the file" {
+  set_payments("P1,Oak,0000-12-14,5,\n")
+  expect paid() == 2 and Stdout.out == ""
+  expect Log.lines == ["paid: payments: date: has to be in the years 1 to 9999, on line 2"]
 }
 
 test "books that can't be matched safely are refused, and nothing is printed" {
@@ -143,29 +188,6 @@ test "books that can't be matched safely are refused, and nothing is printed" {
   )
   set_payments(rows)
   expect paid() == 2 and Stdout.out == "" and Log.lines == ["paid: {message}"]
-}
-
-test "an answer from Python that doesn't fit the books is reported, and nothing is printed" {
-  OldModule.match_payments.answer_next([])
-  expect paid() == 1 and Stdout.out == ""
-  expect Log.lines == ["paid: the Python module failed: it didn't give one answer for each payment"]
-}
-
-test "a report that's lost isn't taken for a success" {
-  Stdout.lost = true
-  expect paid() == 3
-}
-
-test "a file without its heading row is refused, even if it has one line or none" {
-  file = each("invoices", "payments")
-  set_file(file, each("", "P1,Oak,2026-12-14,5,\n", "Your session has expired\n"))
-  expect paid() == 2 and Stdout.out == ""
-}
-
-test "a date in the year 0 is a mistake in the file" {
-  set_payments("P1,Oak,0000-12-14,5,\n")
-  expect paid() == 2 and Stdout.out == ""
-  expect Log.lines == ["paid: payments: date: has to be in the years 1 to 9999, on line 2"]
 }
 
 // Every cell is passed to Python, which can't hold all the values that Stet can.
@@ -184,36 +206,21 @@ test "a row is either reported on or refused as a mistake, whatever it holds" (
   expect (code == 0 and Stdout.out.contains("\nGain")) or (code == 2 and Stdout.out == "")
 }
 
-test "a decisions file that's missing, or lacks a column, is refused" {
-  expect paid("--decisions decisions") == 2
-    and Log.lines == ["paid: decisions: no such file or folder"]
-  set_file("decisions", each("", "payment,number\nP4,INV-1009\n", "payment,amount\n"))
-  expect paid("--decisions decisions") == 2 and Stdout.out == ""
+// Other failures.
+
+test "an error in Python is reported, and nothing is printed" {
+  OldModule.read_references.answer_next(glue.LibraryError { message: "KeyError" })
+  expect paid() == 1 and Stdout.out == ""
+  expect Log.lines == ["paid: the Python module failed: KeyError"]
 }
 
-test "an unknown export, or one with --candidates, is refused" {
-  expect paid(each("--export report", "--export postings --candidates")) == 2 and Stdout.out == ""
+test "an answer from Python that doesn't fit the books is reported, and nothing is printed" {
+  OldModule.match_payments.answer_next([])
+  expect paid() == 1 and Stdout.out == ""
+  expect Log.lines == ["paid: the Python module failed: it didn't give one answer for each payment"]
 }
 
-test "a second decisions file is refused, so that the first isn't ignored" {
-  set_decisions("P4,INV-1009,")
-  expect paid("--decisions others --decisions decisions") == 2 and Stdout.out == ""
-  expect paid("--decisions decisions --candidates --candidates") == 0
-}
-
-test "a row with an amount but no number is still refused" {
-  set_invoices("""
-    INV-2,Whitmore Brothers Haulage,2026-12-02,50.00
-    ,Whitmore Brothers,2026-12-01,100.00
-    """)
-  set_payments("P1,Whitmore Brothers,2026-12-10,100.00,\n")
-  expect paid() == 2 and Stdout.out == ""
-  expect Log.lines == ["paid: invoices: number: can't be blank, on line 3"]
-}
-
-test "an invoices file that lacks a heading is refused, even if its rows only have names" {
-  set_file("invoices", "number,customer,date\n,Ashby,\n")
-  set_payments("")
-  expect paid() == 2 and Stdout.out == ""
-  expect Log.lines == ["paid: invoices: amount: there's no column with this name, on line 1"]
+test "a report that's lost isn't taken for a success" {
+  Stdout.lost = true
+  expect paid() == 3
 }
