@@ -41,7 +41,7 @@ test "a customer's name may differ in case, but in nothing else" {
 fn payers_among(customers: [Text], payers: [Text]) -> List<Text> {
   documents = List.filled_by(customers.size, n => "D{n},\"{customers[n]}\",2027-01-01,1")
   payments = List.filled_by(payers.size, n => "P{n},\"{payers[n]}\",2027-01-02,1,")
-  month = books_of(documents.map(row => row[..]), payments.map(row => row[..]))
+  month = books_of(documents, payments)
   month.payments.map(payment => payment.customer)
 }
 

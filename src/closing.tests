@@ -1,17 +1,14 @@
 import ./findings { Effort, usual_effort }
-import ./helpers { books_of, decisions_of }
-import ./references { Reference }
+import ./helpers { books_of, by_amounts_alone, decisions_of, no_steps }
 
 fn closed(
-  documents: [Str],
-  payments: [Str],
-  rows: [Str],
+  documents: [Text],
+  payments: [Text],
+  rows: [Text],
   effort: Effort = usual_effort,
 ) -> Closing {
   decided = decisions_of(books_of(documents, payments), rows)
-  rest = decided.books_to_match()
-  references = rest.payments.map(_ => Reference {})
-  Closing(decided, Reconciliation(rest, references, references.map(_ => List<Size>()), effort))
+  Closing(decided, by_amounts_alone(decided.books_to_match(), effort))
 }
 
 test "a certain match is posted after a decision, for what that left" {
@@ -35,8 +32,7 @@ test "an invoice that's paid twice is proposed once, and isn't posted" {
 }
 
 test "an unconfirmed match is proposed, and isn't posted" {
-  no_effort = Effort { listing_steps: 0, choosing_steps: 0 }
-  closing = closed(["A,Ash,2027-01-01,85"], ["P1,Ash,2027-01-10,85,"], [], no_effort)
+  closing = closed(["A,Ash,2027-01-01,85"], ["P1,Ash,2027-01-10,85,"], [], no_steps)
   expect closing.posted.rows.is_empty()
   expect closing.proposals == [Posting { payment: 0, document: 0, amount: 85 }]
 }

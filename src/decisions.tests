@@ -1,7 +1,7 @@
 import ./decisions_model
 import ./helpers { books_of, decisions_of }
 
-fn decided(rows: [Str]) -> Decisions {
+fn decided(rows: [Text]) -> Decisions {
   month = books_of(
     [
       "A,Ash,2027-01-01,100", "É,Ash,2027-01-02,50", "CN,Ash,2027-01-03,-20",
@@ -12,7 +12,7 @@ fn decided(rows: [Str]) -> Decisions {
   decisions_of(month, rows)
 }
 
-fn postings_for(rows: [Str]) -> List<Text> {
+fn postings_for(rows: [Text]) -> List<Text> {
   decided(rows).postings.rows.map(row => "{row.payment} {row.document} {row.amount}")
 }
 

@@ -2,7 +2,8 @@ import time
 import ./books { Document, Name, Payment }
 import ./decisions { Decision, Decisions }
 import ./decisions_model { taken }
-import ./findings { Effort, usual_effort }
+import ./findings { usual_effort }
+import ./helpers { few_steps }
 import ./reconcile { Reconciliation }
 
 // Reads a row as the program would, and checks that what's written for it reads back the same.
@@ -106,8 +107,7 @@ test "a drawn month's exports have its decisions and matches, and lose no cent" 
     if not decisions_model.are_allowed(given, rows) { continue }
 
     rest = decisions_model.rest_of(month, rows)
-    few_steps = Effort { listing_steps: seed % 13, choosing_steps: seed % 151 }
-    effort = if seed % 2 == 0 { usual_effort } else { few_steps }
+    effort = if seed % 2 == 0 { usual_effort } else { few_steps(seed) }
     found = Reconciliation(rest.books, rest.references, rest.blind_plan(), effort)
     closing = Closing(Decisions(given, rows), found)
     posted = books.read_rows<Decision>(text(:postings, closing))

@@ -1,10 +1,10 @@
 // These back up what README.md says about when a search is cut short.
 import random
-import ./helpers { books_of }
+import ./helpers { books_of, no_old_matches }
 import ./wide_model
 
 fn finishes(month: Books, references: [Reference]) -> Bool {
-  old_matches = references.map(_ => List<Size>())
+  old_matches = no_old_matches(month)
   customers.all(month, references)
     .flat_map(customer => Findings(month, customer, references, old_matches, usual_effort).outcomes)
     .all(outcome => outcome.is_complete)
@@ -14,7 +14,7 @@ fn finishes(month: Books, references: [Reference]) -> Bool {
 fn finishes_amounts(documents: [Int], payments: [Int]) -> Bool {
   document_rows = List.filled_by(documents.size, i => "D{i},Ash,2027-01-01,{documents[i]}")
   payment_rows = List.filled_by(payments.size, i => "P{i},Ash,2027-01-02,{payments[i]},")
-  month = books_of(document_rows.map(row => row[..]), payment_rows.map(row => row[..]))
+  month = books_of(document_rows, payment_rows)
   finishes(month, payments.map(_ => Reference {}))
 }
 

@@ -27,10 +27,7 @@ pub fn random_month(seed: u64) -> Month {
     references.push(Reference { named: names.keys().sorted() })
   }
 
-  var month = Month {
-    books: books_of(documents.map(row => row[..]), payments.map(row => row[..])),
-    references,
-  }
+  var month = Month { books: books_of(documents, payments), references }
 
   for payer in 0..payments.size {
     if rng.below(10) == 0 { month.quote_closed_number(edit rng, payer) }

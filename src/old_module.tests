@@ -123,13 +123,22 @@ const series: List<(Text, Text)> = [
   ("F25.#", "F 26.#"),
 ]
 
+// Returns a few numbers from each of two series that share their counts.
+fn random_series(edit rng: random.Rng, forms: (Text, Text)) -> List<Text> {
+  counts = [1 + rng.below(12), 13 + rng.below(87), 100 + rng.below(1900)]
+  counts.flat_map(count => [forms.0, forms.1].map(form => form.replace("#", "{count}")))
+}
+
+fn about_half_of(edit rng: random.Rng, numbers: [Text]) -> List<Text> {
+  numbers.filter(_ => rng.below(2) == 0)
+}
+
 test "a reference names just the open numbers that it spells out" (seed: u64) {
   var rng = random.new(seed)
   separator = each(" ", ", ", " and ")
-  for (first, second) in series {
-    counts = [1 + rng.below(12), 13 + rng.below(87), 100 + rng.below(1900)]
-    all = counts.flat_map(count => [first, second].map(form => form.replace("#", "{count}")))
-    open = all.filter(_ => rng.below(2) == 0)
+  for forms in series {
+    all = random_series(edit rng, forms)
+    open = about_half_of(edit rng, all)
     quoted = all.filter(_ => rng.below(3) == 0)
     reference = quoted.join(separator)
     expect read_all([reference], open) == [quoted.filter(one => open.has(one))]
@@ -186,14 +195,6 @@ test "a list of open invoices is read even if it looks like an amount" {
   expect read_all(["invoices 99,100"], ["INV-99", "INV-100"]) == [["INV-99", "INV-100"]]
 }
 
-// Returns some numbers from each of two series that share their counts.
-fn random_numbers(edit rng: random.Rng, forms: (Text, Text)) -> List<Text> {
-  counts = [1 + rng.below(12), 13 + rng.below(87), 100 + rng.below(1900)]
-  counts
-    .flat_map(count => [forms.0, forms.1].map(form => form.replace("#", "{count}")))
-    .filter(_ => rng.below(2) == 0)
-}
-
 // A customer may give a number in full, or just what follows its letters, or just its end.
 fn ways_to_quote(number: Str) -> List<Text> {
   var ways: List<Text> = [number]
@@ -211,7 +212,7 @@ test "a word for \"number\" changes nothing after \"invoice\", and names nothing
   word = ["Invoice", "invoices", "INV", "Inv."][rng.below(4)]
   number_word = ["no", "No.", "NOS", "nr.", "number", "Numbers:"][rng.below(6)]
   for forms in series {
-    open = random_numbers(edit rng, forms)
+    open = about_half_of(edit rng, random_series(edit rng, forms))
     quotes = open.flat_map(number => ways_to_quote(number))
     expect read_all(quotes.map(quote => "{word} {number_word} {quote}"), open)
       == read_all(quotes.map(quote => "{word} {quote}"), open)
@@ -228,7 +229,7 @@ test "a word for \"number\" is still read if it's part of an open number" {
 // Returns the numbers that each of Ash's references names, in books with these rows.
 fn named_among(documents: [Text], references: [Text]) -> List<List<Text>> {
   payments = List.filled_by(references.size, n => "P{n},Ash,2027-01-05,1,\"{references[n]}\"")
-  month = books_of(documents.map(row => row[..]), payments.map(row => row[..]))
+  month = books_of(documents, payments)
   named_documents(month).map(named => named.map(at => Text(month.documents[at].number)))
 }
 
@@ -308,7 +309,7 @@ test "a date or an amount after an open number and a space changes nothing" (see
   remarks = random_dates(edit rng) + random_amounts(edit rng)
   awkward: List<(Text, Text)> = [("#", "#A"), ("DEC #", "# MAY"), ("2027/01/#", "2027/#")]
   for forms in series + awkward {
-    numbers = random_numbers(edit rng, forms)
+    numbers = about_half_of(edit rng, random_series(edit rng, forms))
     number = rng.choice(numbers) else continue
 
     // Even a number that the remark would spell, alone or after this one, stays unnamed.

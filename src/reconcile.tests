@@ -1,10 +1,14 @@
 import ./findings { usual_effort }
-import ./helpers { books_of }
+import ./helpers { books_of, few_steps, fewest_steps, no_old_matches, no_steps }
 import ./model
 import ./old_module
 import ./wide_model
 
-fn reconciled(documents: [Str], payments: [Str], effort: Effort = usual_effort) -> Reconciliation {
+fn reconciled(
+  documents: [Text],
+  payments: [Text],
+  effort: Effort = usual_effort,
+) -> Reconciliation {
   reconciled_books(books_of(documents, payments), effort)
 }
 
@@ -39,7 +43,7 @@ test "two combinations that are as good as each other make a match uncertain" {
 }
 
 test "equal invoices are a tie, unless their dates tell them apart" {
-  payments: List<Str> = ["P1,Ash,2027-01-05,85,", "P2,Ash,2027-01-12,85,"]
+  payments: List<Text> = ["P1,Ash,2027-01-05,85,", "P2,Ash,2027-01-12,85,"]
   tied = reconciled(["A,Ash,2027-01-01,85", "B,Ash,2027-01-05,85"], payments)
   expect tied.verdicts == [:uncertain([1], :finished), :uncertain([0], :finished)]
   apart = reconciled(["A,Ash,2027-01-01,85", "B,Ash,2027-01-06,85"], payments)
@@ -55,7 +59,7 @@ test "an invoice that's paid twice leaves both payments uncertain" {
 
 test "a reference isn't certain however many other payments name its invoice" {
   rows = List.filled_by(each(3, 4), i => "P{i},Ash,2027-01-05,85,A-1")
-  month = reconciled(["A-1,Ash,2027-01-01,85"], rows.map(row => row[..]))
+  month = reconciled(["A-1,Ash,2027-01-01,85"], rows)
   expect month.verdicts[0] == :uncertain([], :finished)
   expect month.verdicts[1..].all(verdict => verdict == :uncertain([0], :finished))
 }
@@ -83,7 +87,7 @@ test "a payment keeps its match but is uncertain if another's tie frees an equal
 test "a tie that frees an equal invoice is found even when its own payment is already uncertain" {
   amounts = [100, 17, 9, 8, 41, 39, 37]
   rows = amounts.map(amount => "N{amount},Ash,2027-01-01,{amount}") + ["LATE,Ash,2027-01-06,100"]
-  month = reconciled(rows.map(row => row[..]), ["P1,Ash,2027-01-05,117,", "P2,Ash,2027-01-07,100,"])
+  month = reconciled(rows, ["P1,Ash,2027-01-05,117,", "P2,Ash,2027-01-07,100,"])
   expect month.ledger.settled == [[0, 1], [7]]
   expect month.verdicts == [:uncertain([0, 2, 3], :finished), :uncertain([0], :finished)]
 }
@@ -112,7 +116,7 @@ test "each unexplained payment has its reason" {
 }
 
 // A-1 and all of Elm's invoices are used up.
-fn after_decisions(payments: [Str]) -> List<Verdict> {
+fn after_decisions(payments: [Text]) -> List<Verdict> {
   var open =
     books_of(["A-1,Ash,2027-01-01,60", "A-2,Ash,2027-01-02,40", "E-1,Elm,2027-01-03,40"], payments)
   open.reduce(0, 0)
@@ -172,13 +176,11 @@ test "a match can't be certain if an alternative has one of its documents" {
   expect month.accepts(1, :uncertain([0], :finished)) and not month.accepts(1, :certain)
 }
 
-const no_effort = Effort { listing_steps: 0, choosing_steps: 0 }
-
 test "a reference that adds up is certain, even if the customer's search is cut short" {
   month = reconciled(
     ["A-1,Ash,2027-01-01,60", "A-2,Ash,2027-01-02,40"],
     ["P1,Ash,2027-01-10,40,", "P2,Ash,2027-01-11,60,A-1"],
-    no_effort,
+    no_steps,
   )
   expect month.verdicts == [:unconfirmed, :certain]
 }
@@ -187,26 +189,26 @@ test "a search that's cut short doesn't take the old module's match for a closed
   month = reconciled(
     ["A-1,Ash,2027-01-01,60", "A-2,Ash,2027-01-02,40"],
     ["P1,Ash,2027-01-10,100,A-1 and A-9", "P2,Ash,2027-01-11,40,"],
-    no_effort,
+    no_steps,
   )
   expect month.verdicts == [:unexplained(:closed_number), :unconfirmed]
 }
 
 test "the old reason stays if there are too many combinations to find one that's named" {
-  documents: List<Str> = ["A-1,Ash,2027-01-01,60", "A-2,Ash,2027-01-02,7", "A-3,Ash,2027-01-03,40"]
-  payments: List<Str> = ["P1,Ash,2027-01-10,107,A-1 A-2 A-3", "P2,Ash,2027-01-11,100,"]
+  documents: List<Text> = ["A-1,Ash,2027-01-01,60", "A-2,Ash,2027-01-02,7", "A-3,Ash,2027-01-03,40"]
+  payments: List<Text> = ["P1,Ash,2027-01-10,107,A-1 A-2 A-3", "P2,Ash,2027-01-11,100,"]
   expect reconciled(documents, payments).verdicts[1] == :unexplained(:named_by_another)
-  expect reconciled(documents, payments, no_effort).verdicts[1] == :unexplained(:nothing_adds_up)
+  expect reconciled(documents, payments, no_steps).verdicts[1] == :unexplained(:nothing_adds_up)
 }
 
 // There are steps enough to list a payment for one invoice, but not P1's candidates.
-fn beside_a_crowded_payment(documents: [Str], payments: [Str]) -> List<Verdict> {
+fn beside_a_crowded_payment(documents: [Text], payments: [Text]) -> List<Verdict> {
   crowd: List<Text> = List.filled_by(20, i => "N{i},Ash,2027-01-01,{100 + 2 * i}")
-  month = reconciled(
-    crowd.map(row => row[..]) + documents,
-    ["P1,Ash,2027-01-10,1101,"] + payments,
-    Effort { ..usual_effort, listing_steps: 100 },
-  )
+  month = reconciled(crowd + documents, ["P1,Ash,2027-01-10,1101,"] + payments, Effort {
+    ..usual_effort,
+    listing_steps: 100,
+  })
+
   expect month.verdicts[0] == :unconfirmed
   month.verdicts[1..]
 }
@@ -241,11 +243,11 @@ test "doubt reaches a payment through another that competes with both" {
 test "a payment for a long statement is matched, but isn't called certain" {
   amounts = List.filled_by(60, i => 1000 + i * i * 7919 % 90_000)
   rows = List.filled_by(60, i => "N{i},Ash,2027-01-01,{amounts[i]}")
-  month = reconciled(
-    rows.map(row => row[..]),
-    ["P1,Ash,2027-01-10,{amounts[..40].sum()},"],
-    Effort { ..usual_effort, listing_steps: 1000 },
-  )
+  month = reconciled(rows, ["P1,Ash,2027-01-10,{amounts[..40].sum()},"], Effort {
+    ..usual_effort,
+    listing_steps: 1000,
+  })
+
   expect month.ledger.settled == [List.filled_by(40, i => Size(i))]
   expect month.verdicts == [:unconfirmed]
 }
@@ -254,7 +256,7 @@ test "a search that's cut short falls back on the old module's matches" {
   month = reconciled(
     ["A,Ash,2027-01-01,60", "B,Ash,2027-01-02,7", "C,Ash,2027-01-03,40"],
     ["P1,Ash,2027-01-10,100,"],
-    no_effort,
+    no_steps,
   )
   expect month.ledger.settled == [[0, 2]] and month.verdicts == [:unconfirmed]
 }
@@ -263,7 +265,7 @@ test "an old match that ties with a cut-short search's is an alternative" {
   month = reconciled(
     ["A,Ash,2027-01-01,60", "B,Ash,2027-01-02,100", "C,Ash,2027-01-03,40"],
     ["P1,Ash,2027-01-10,100,"],
-    no_effort,
+    no_steps,
   )
   expect month.ledger.settled == [[1]] and month.verdicts == [:uncertain([0, 2], :cut_short)]
 }
@@ -275,7 +277,7 @@ test "falling back on the old module's matches loses no tie or match that doesn'
       "Y,Ash,2027-01-05,20", "Z,Ash,2027-01-06,35", "CN,Ash,2027-01-07,-2",
     ],
     ["P1,Ash,2027-01-10,100,", "P2,Ash,2027-01-11,20,", "P3,Ash,2027-01-12,33,"],
-    no_effort,
+    no_steps,
   )
   expect month.verdicts == [:unconfirmed, :uncertain([4], :cut_short), :unconfirmed]
   expect month.ledger.settled == [[0, 2], [3], [5, 6]]
@@ -284,7 +286,7 @@ test "falling back on the old module's matches loses no tie or match that doesn'
 test "however early a search stops, old matches that are as good make a payment uncertain" {
   for seed in 0..3000 {
     month = model.random_month(u64(seed))
-    effort = Effort { listing_steps: seed % 7, choosing_steps: seed % 61 }
+    effort = fewest_steps(seed)
     for old_plan in month.plans() {
       found = Reconciliation(month.books, month.references, old_plan, effort)
       if month.explained(found.ledger.settled) != month.explained(old_plan) { continue }
@@ -300,7 +302,7 @@ test "however early a search stops, it explains as much as the old matches that 
     month = model.random_month(u64(seed))
     for plans in [month.plans(), month.plans(with_padded: true)] {
       old_plan = plans[seed % plans.size]
-      effort = Effort { listing_steps: seed % 7, choosing_steps: seed % 61 }
+      effort = fewest_steps(seed)
       found = Reconciliation(month.books, month.references, old_plan, effort)
       expect month.explained(found.ledger.settled) >= month.explained(old_plan)
     }
@@ -356,10 +358,7 @@ test "every reason is the model's, unless there are too many combinations to tel
 test "however early a search stops, what it calls certain or unexplained is so" {
   for seed in 0..3000 {
     month = model.random_month(u64(seed))
-    found = Reconciliation(month.books, month.references, month.blind_plan(), Effort {
-      listing_steps: seed % 7,
-      choosing_steps: seed % 61,
-    })
+    found = Reconciliation(month.books, month.references, month.blind_plan(), fewest_steps(seed))
 
     best = month.best_plans()
     for payment, documents in found.ledger.settled {
@@ -380,7 +379,7 @@ test "however early a search stops, an alternative is from a plan that explains 
     efforts = [
       Effort { ..usual_effort, listing_steps: seed % 7 },
       Effort { ..usual_effort, choosing_steps: seed % 61 },
-      Effort { listing_steps: seed % 13, choosing_steps: seed % 151 },
+      few_steps(seed),
     ]
     for effort in efforts {
       found = Reconciliation(month.books, month.references, old_plan, effort)
@@ -436,7 +435,7 @@ fn keeps_certain_matches(plan: model.Plan, found: Reconciliation) -> Bool {
 const unlimited = Effort { listing_steps: Int.max_value(), choosing_steps: Int.max_value() }
 
 fn without_old_matches(month: model.Month, effort: Effort) -> Reconciliation {
-  Reconciliation(month.books, month.references, month.references.map(_ => List<Size>()), effort)
+  Reconciliation(month.books, month.references, no_old_matches(month.books), effort)
 }
 
 test "customers with 15 to 30 documents agree with the wide model, tie for tie" {

@@ -1,5 +1,5 @@
 import ./findings { Effort }
-import ./helpers { books_of }
+import ./helpers { books_of, by_amounts_alone, few_steps }
 import ./ledger { Ledger }
 import ./model
 
@@ -98,7 +98,7 @@ fn read_match(books: Books, text: Str) -> List<Size> {
 test "each payment is printed once, with its own verdict, match and alternative" {
   for seed in 0..2000 {
     month = model.random_month(u64(seed))
-    effort = Effort { listing_steps: seed % 13, choosing_steps: seed % 151 }
+    effort = few_steps(seed)
     found = Reconciliation(month.books, month.references, month.blind_plan(), effort)
     text = matches(found)
     matched = rows_under(text, "Matched")
@@ -158,7 +158,7 @@ test "the comparison counts each version's matches, and lists where they differ"
     var ledger = Ledger(month.books)
     for at, documents in old_plan { expect documents.is_empty() or ledger.settle(at, documents) }
 
-    effort = Effort { listing_steps: seed % 13, choosing_steps: seed % 151 }
+    effort = few_steps(seed)
     found = Reconciliation(month.books, month.references, old_plan, effort)
     text = comparison(Decisions(month.books, []), found, OldMatches { ledger, refused: 0 })
     before = old_plan.map(documents => min(documents.size, 1))
@@ -196,7 +196,7 @@ test "a tie from a search that was cut short says so" {
     ["P1,Ash,2027-01-10,100,", "P2,Ash,2027-01-11,203,"],
   )
   effort = Effort { listing_steps: 1, choosing_steps: 1000 }
-  text = matches(Reconciliation(month, [Reference {}, Reference {}], [[], []], effort))
+  text = matches(by_amounts_alone(month, effort))
   expect lines_below(text, "P1") == ["or           B", stopped_early]
 }
 
@@ -204,7 +204,7 @@ test "unless the report says that a search stopped, all that it shows is from so
   var warned = 0, trusted = 0
   for seed in 0..3000 {
     month = model.random_month(u64(seed))
-    effort = Effort { listing_steps: seed % 13, choosing_steps: seed % 151 }
+    effort = few_steps(seed)
     found = Reconciliation(month.books, month.references, month.blind_plan(), effort)
     text = matches(found)
     best = month.best_plans()
@@ -241,7 +241,7 @@ test "however early a search stops, a known match that no other payment needs is
     month = model.random_month(u64(seed))
     plans = month.plans()
     old_plan = plans[seed % plans.size]
-    effort = Effort { listing_steps: seed % 13, choosing_steps: seed % 151 }
+    effort = few_steps(seed)
     found = Reconciliation(month.books, month.references, old_plan, effort)
     shown = found.ledger.settled
     listed = candidates(month.books, month.references, effort.listing_steps)

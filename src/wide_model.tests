@@ -28,7 +28,7 @@ pub fn random_month(seed: Int) -> Month {
   documents =
     List.filled_by(amounts.size, at => { "D{at},Ash,2027-01-{(at + 1).zero_pad(2)},{amounts[at]}" })
 
-  Month { books: books_of(documents.map(row => row[..]), payments.map(row => row[..])), references }
+  Month { books: books_of(documents, payments), references }
 }
 
 // The spread grows with the count, so that ties by chance are neither rare nor everywhere. Some
