@@ -36,7 +36,7 @@ test "neither a document nor a payment is matched twice" {
   expect ledger.settle(1, [4])
 }
 
-test "an alternative keeps the same rules, and differs from the match" {
+test "an alternative adds up, is the payer's own, has nothing twice and differs from the match" {
   var ledger = empty_ledger()
   expect ledger.settle(0, [1, 2])
   expect ledger.accepts_alternative(0, [4]) and ledger.accepts_alternative(0, [])

@@ -221,7 +221,7 @@ test "a word for \"number\" changes nothing after \"invoice\", and names nothing
   }
 }
 
-test "a word for \"number\" is still read if it's part of an open number" {
+test "a word for \"number\" is read if it's part of an open number" {
   expect read_all(["Invoice nr 12/2026", "inv no 7"], ["NR 12/2026", "INV-NO-7", "INV-7"])
     == [["NR 12/2026"], ["INV-NO-7"]]
 }

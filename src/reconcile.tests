@@ -194,7 +194,7 @@ test "a search that's cut short doesn't take the old module's match for a closed
   expect month.verdicts == [:unexplained(:closed_number), :unconfirmed]
 }
 
-test "the old reason stays if there are too many combinations to find one that's named" {
+test "nothing is said to add up if there are too many combinations to find one that's named" {
   documents: List<Text> = ["A-1,Ash,2027-01-01,60", "A-2,Ash,2027-01-02,7", "A-3,Ash,2027-01-03,40"]
   payments: List<Text> = ["P1,Ash,2027-01-10,107,A-1 A-2 A-3", "P2,Ash,2027-01-11,100,"]
   expect reconciled(documents, payments).verdicts[1] == :unexplained(:named_by_another)
@@ -222,7 +222,7 @@ test "a payment whose candidates weren't all listed competes for whatever it mig
   ) == [:unconfirmed]
 }
 
-test "it doesn't compete for an invoice that's too late, too large or named by another payment" {
+test "a crowded payment doesn't compete for what's too late, too large or named by another" {
   expect beside_a_crowded_payment(["A,Ash,2027-01-11,8"], ["P2,Ash,2027-01-11,8,"]) == [:certain]
   expect beside_a_crowded_payment(["A,Ash,2027-01-02,9000"], ["P2,Ash,2027-01-11,9000,"])
     == [:certain]

@@ -395,7 +395,7 @@ test "a closed number doesn't spoil a reference that adds up, or hide a worse re
     """
 }
 
-test "a number that a decision used up still gives its letters to the rule for closed numbers" {
+test "a number that a decision used up gives its letters to the rule for closed numbers" {
   set_invoices("R-1,Oak,2026-12-01,50\nINV-2,Oak,2026-12-02,70\n")
   set_payments("P1,Oak,2026-12-14,50,\nP2,Oak,2026-12-15,70,R-9\n")
   set_decisions("P1,R-1,\n")
