@@ -1,4 +1,4 @@
-// The month's open invoices, credit notes and payments, as they're read from CSV.
+// The month's open invoices, credit notes and payments.
 import csv
 import time
 import unicode
@@ -15,15 +15,11 @@ pub type Date = time.Date where 1 <= it.year <= 9999, "has to be in the years 1 
 pub data Document { number: Name, customer: Name, date: Date, amount: Money }
 pub data Payment { id: Name, customer: Name, date: Date, amount: Received, reference: Text }
 
-// A row of the invoices file that only lists a customer, so that names can be looked up.
-pub data NameRow { number: Empty = "", customer: Name, date: Empty = "", amount: Empty = "" }
-pub type Empty = Text where it.is_empty()
-
-// `customers` has the name in each row of the file, whether or not that's a document.
-pub data Invoices { documents: List<Document> = [], customers: List<Name> = [] }
+// A row of the invoices file. One with just a name lists a customer who has nothing open, so that
+// payers' names can be looked up.
+pub type InvoiceRow = document(Document) | name(Name)
 
 pub Document is csv.Csv
-pub NameRow is csv.Csv
 pub Payment is csv.Csv
 
 // Both lists are oldest first, and other modules refer to their items by position. Each customer's
@@ -52,60 +48,18 @@ pub BooksError is Shown {
   }
 }
 
-const cell_options = csv.RecordOptions { trim_cells: true }
-
-// Reads a file whose rows are all of one kind. Columns that aren't needed are ignored.
-pub fn read_rows<T: csv.Csv + Owned>(text: Str) -> List<T> {
-  plain = with_plain_headings(text, csv.column_names<T>())
-  csv.decode<T>(plain, ',', cell_options)
-}
-
-pub fn read_invoices(text: Str) -> Invoices {
-  plain = with_plain_headings(text, csv.column_names<Document>())
-  var reader = csv.named_reader(plain, ','), invoices = Invoices {}
-
-  // A missing heading is a mistake in the heading row, even if no other follows.
-  var headings = csv.Writer.for_programs(',')
-  headings.write_row(reader.names)
-  _ = read_rows<Document>(headings.take_text())
-
-  while reader.next() {
-    if reader.row.all(cell => cell.is_empty()) { continue }
-
-    document = reader.decode<Document>(cell_options) catch mistake {
-      row = reader.decode<NameRow>(cell_options) catch _ { fail mistake }
-      invoices.customers.push(row.customer)
-      continue
+pub fn Books.new(take invoices: List<InvoiceRow>, take payments: List<Payment>) -> Books {
+  var documents = List<Document>(), listed = Set<Name>()
+  for row in take invoices {
+    match take row {
+      :name(customer) => _ = listed.add(customer)
+      :document(document) => {
+        _ = listed.add(document.customer)
+        documents.push(document)
+      }
     }
-
-    invoices.customers.push(document.customer)
-    invoices.documents.push(document)
   }
 
-  invoices
-}
-
-// Returns the file with its headings in lower case, and without spaces around them. csv refuses a
-// repeated heading, so that's left blank unless it's `needed`.
-fn with_plain_headings(text: Str, needed: [Text]) -> Text {
-  var reader = csv.reader(text, ','), changes = List<csv.Change>(), seen = Set<Text>()
-  if not reader.next() { return text }
-
-  for column, heading in reader.row {
-    name = heading.trim().lower_ascii()
-    is_kept = seen.add(name) or needed.has(name)
-    changes.push(:set(reader.row_number, column, if is_kept { name } else { "" }))
-  }
-
-  csv.with_changes(text, csv.Writer.for_programs(','), changes)
-}
-
-// `listed` has the customers in the order of the invoices file, even those who have no document.
-pub fn Books.new(
-  take documents: List<Document>,
-  take payments: List<Payment>,
-  listed: [Name] = [],
-) -> Books {
   if first_repeat(documents.map(document => document.number)) is some(number) {
     fail BooksError.repeated_number(number)
   }
@@ -118,7 +72,7 @@ pub fn Books.new(
     + payments.sum(payment => i128(payment.amount.units))
   if cents > Int.max_value() { fail BooksError.too_much_money }
 
-  customers = Set.of(listed + documents.map(document => document.customer)).keys()
+  customers = listed.keys()
   var spellings = spellings_of(customers)
   for edit document in documents {
     document.customer = first_spelling(edit spellings, document.customer)

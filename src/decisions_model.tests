@@ -3,12 +3,13 @@
 import random
 import ./books { Books, Money }
 import ./decisions { Decision }
+import ./helpers { with_payments }
 import ./model { Month }
 
 // Nothing in it is used up yet.
 pub fn random_month(seed: u64) -> Month {
   month = model.random_month(seed)
-  Month { ..month, books: Books(month.books.documents, month.books.payments) }
+  Month { ..month, books: with_payments(month.books, month.books.payments) }
 }
 
 // The numbers in these are all known, and the amounts are often a little out of range.
@@ -59,7 +60,7 @@ pub fn rest_of(month: Month, rows: [Decision]) -> Month {
   others = List
     .filled_by(month.references.size, at => at)
     .filter(at => rows.all(row => row.payment != month.books.payments[at].id))
-  var rest = Books(month.books.documents, others.map(at => month.books.payments[at]))
+  var rest = with_payments(month.books, others.map(at => month.books.payments[at]))
   for at, document in month.books.documents {
     own = rows.filter(row => row.number == document.number)
     if not own.is_empty() {

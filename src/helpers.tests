@@ -1,4 +1,5 @@
-import ./books { Books, Payment }
+import ./books { Books, InvoiceRow, Payment }
+import ./csv_files { read_invoices, read_rows }
 import ./decisions { Decision, Decisions }
 import ./findings { Effort }
 import ./reconcile { Reconciliation }
@@ -6,16 +7,19 @@ import ./references { Reference }
 
 // Makes books from the rows of the two files, which are given without their headings.
 pub fn books_of(documents: [Text], payments: [Text]) -> Books {
-  invoices = books.read_invoices("number,customer,date,amount\n{documents.join("\n")}")
   Books(
-    invoices.documents,
-    books.read_rows<Payment>("id,customer,date,amount,reference\n{payments.join("\n")}"),
-    invoices.customers,
+    read_invoices("number,customer,date,amount\n{documents.join("\n")}"),
+    read_rows<Payment>("id,customer,date,amount,reference\n{payments.join("\n")}"),
   )
 }
 
+// Makes new books with the same documents, none of which is used up, and these payments.
+pub fn with_payments(books: Books, payments: [Payment]) -> Books {
+  Books(books.documents.map(document => InvoiceRow.document(document)), payments)
+}
+
 pub fn decisions_of(month: Books, rows: [Text]) -> Decisions {
-  Decisions(month, books.read_rows<Decision>("payment,number,amount\n{rows.join("\n")}"))
+  Decisions(month, read_rows<Decision>("payment,number,amount\n{rows.join("\n")}"))
 }
 
 pub const no_steps = Effort { listing_steps: 0, choosing_steps: 0 }

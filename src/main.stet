@@ -7,6 +7,7 @@ import io
 import system
 import ./books { Books, Payment }
 import ./closing { Closing }
+import ./csv_files
 import ./decisions { Decision, Decisions }
 import ./export
 import ./findings
@@ -46,7 +47,7 @@ fn read_file<T: Owned, E: Shown>(file: cli.File, parse: fn(Str) -> T fails E) ->
 }
 
 fn read_rows<T: csv.Csv + Owned>(file: cli.File) -> List<T> {
-  read_file(file, text => books.read_rows<T>(text))
+  read_file(file, text => csv_files.read_rows<T>(text))
 }
 
 fn report_on(decided: Decisions, options: Options) -> Text {
@@ -68,11 +69,9 @@ fn report_on(decided: Decisions, options: Options) -> Text {
 }
 
 fn run(options: Options) {
-  invoices = read_file(options.invoices, books.read_invoices)
+  invoices = read_file(options.invoices, csv_files.read_invoices)
   payments = read_rows<Payment>(options.payments)
-  month = Books(invoices.documents, payments, invoices.customers) catch e {
-    fail Failure { stage: :input, message: "{e}" }
-  }
+  month = Books(invoices, payments) catch e { fail Failure { stage: :input, message: "{e}" } }
 
   rows = if options.decisions is some(file) { read_rows<Decision>(file) } else { [] }
   decided = Decisions(month, rows) catch e {

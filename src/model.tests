@@ -2,7 +2,7 @@
 // rules in README.md, and calls none of the program's matching.
 import random
 import ./books { Books }
-import ./helpers { books_of }
+import ./helpers { books_of, with_payments }
 import ./references { Reference }
 
 pub data Month { books: Books, references: List<Reference> }
@@ -166,7 +166,7 @@ pub fn Month.with_only(self, payers: Set<Int>) -> Month {
     if not payers.has(at) { payment.amount = 1_000_000 }
   }
 
-  var changed = Books(@books.documents, payments)
+  var changed = with_payments(@books, payments)
   for at, is_used_up in @books.is_used_up {
     if is_used_up { changed.reduce(at, 0) }
   }

@@ -194,7 +194,7 @@ test "a search that's cut short doesn't take the old module's match for a closed
   expect month.verdicts == [:unexplained(:closed_number), :unconfirmed]
 }
 
-test "nothing is said to add up if there are too many combinations to find one that's named" {
+test "the reason is that nothing adds up if there are too many combinations to find a named one" {
   documents: List<Text> = ["A-1,Ash,2027-01-01,60", "A-2,Ash,2027-01-02,7", "A-3,Ash,2027-01-03,40"]
   payments: List<Text> = ["P1,Ash,2027-01-10,107,A-1 A-2 A-3", "P2,Ash,2027-01-11,100,"]
   expect reconciled(documents, payments).verdicts[1] == :unexplained(:named_by_another)

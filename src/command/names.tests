@@ -2,6 +2,7 @@
 import random
 import system { FakeEnv, FakeLog, FakeStdout }
 import ../books { Payment }
+import ../csv_files { read_rows }
 import ../main {
   exported, paid, sample_disk, set_decisions, set_invoices, set_payments, start_next_month,
 }
@@ -346,8 +347,8 @@ test "in a run on the exports, every payment is whose it was, or still nobody's"
     set_payments(payments.join(""))
     for _ in 0..2 {
       start_next_month()
-      carried = books.read_rows<Payment>(Fs.files["payments"].utf8_lossy())
-      for payment in books.read_rows<Payment>(exported("payments")) {
+      carried = read_rows<Payment>(Fs.files["payments"].utf8_lossy())
+      for payment in read_rows<Payment>(exported("payments")) {
         expect payment.customer == carried.first_where(row => row.id == payment.id)?.customer
       }
     }
