@@ -2,7 +2,7 @@
 import csv
 import time
 import unicode
-import ./names { first_spelling, spellings_of }
+import ./names { Directory }
 
 pub type Money = Decimal(2)
 pub type Name = Text where not it.is_blank(), "can't be blank"
@@ -32,7 +32,7 @@ pub type Books {
   pub readonly documents: List<Document>,
   pub readonly payments: List<Payment>,
   pub readonly is_used_up: List<Bool>,
-  pub readonly customers: List<Name>,  // Each spelling in the invoices file, as first listed.
+  pub readonly listed_names: List<Name>,  // Each spelling in the invoices file, once and in order.
 }
   claim @is_used_up.size == @documents.size
 
@@ -72,19 +72,14 @@ pub fn Books.new(take invoices: List<InvoiceRow>, take payments: List<Payment>) 
     + payments.sum(payment => i128(payment.amount.units))
   if cents > Int.max_value() { fail BooksError.too_much_money }
 
-  customers = listed.keys()
-  var spellings = spellings_of(customers)
-  for edit document in documents {
-    document.customer = first_spelling(edit spellings, document.customer)
-  }
-
-  for edit payment in payments {
-    payment.customer = first_spelling(edit spellings, payment.customer)
-  }
+  listed_names = listed.keys()
+  var directory = Directory(listed_names)
+  for edit document in documents { document.customer = directory.look_up(document.customer) }
+  for edit payment in payments { payment.customer = directory.look_up(payment.customer) }
 
   documents.sort_by(document => document.date)
   payments.sort_by(payment => payment.date)
-  Books { is_used_up: List.filled(documents.size, false), documents, payments, customers }
+  Books { is_used_up: List.filled(documents.size, false), documents, payments, listed_names }
 }
 
 // Leaves only `open` of a document, which a decision has drawn on.

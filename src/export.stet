@@ -20,7 +20,7 @@ pub fn text(kind: Kind, month: Closing) -> Text {
 fn invoices_left(posted: Postings) -> List<InvoiceRow> {
   documents = posted.documents_left()
   remembered =
-    names.to_remember(posted.books.customers, documents.map(document => document.customer))
+    names.to_remember(posted.books.listed_names, documents.map(document => document.customer))
   var rows = List<InvoiceRow>()
   for document in take documents { rows.push(:document(document)) }
   rows + remembered.map(customer => InvoiceRow.name(customer))

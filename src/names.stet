@@ -11,40 +11,44 @@ fn cut_key(name: Str) -> Text {
   name_key(unicode.first_graphemes(unicode.trim(name), bank_name_length))
 }
 
-// Returns each customer's name as it's first spelled, under its own key and that of its cut.
-pub fn spellings_of(customers: [Name]) -> Map<Text, Name> {
+// The table in which names are looked up. Under each key that it knows, it has the name to use.
+pub type Directory { names: Map<Text, Name> }
+
+// `listed` has the names in the invoices file. Each customer is entered as first spelled there,
+// under the key of their full name and that of its cut.
+pub fn Directory.new(listed: [Name]) -> Directory {
   // A full name is always its own customer's.
-  claim every customer in customers {
-    result.get(name_key(customer)) is some(name) and name_key(name) == name_key(customer)
+  claim every customer in listed {
+    result.names.get(name_key(customer)) is some(name) and name_key(name) == name_key(customer)
   }
 
   // A cut name is recognized if no other customer could have sent it.
-  claim every customer in customers {
-    if is_only_sender(customers, customer, cut_key(customer)) {
-      result.get(cut_key(customer)) is some(name) and name_key(name) == name_key(customer)
+  claim every customer in listed {
+    if is_only_sender(listed, customer, cut_key(customer)) {
+      result.names.get(cut_key(customer)) is some(name) and name_key(name) == name_key(customer)
     }
   }
 
   // Nothing else is, so a name is never changed to one customer's if it may be another's.
-  claim every key, name in result {
-    customers.has(name) and (name_key(name) == key or is_only_sender(customers, name, key))
+  claim every key, name in result.names {
+    listed.has(name) and (name_key(name) == key or is_only_sender(listed, name, key))
   }
 
-  full_names = first_spellings(customers)
-  cuts = owners_of_cuts(customers)
-  var spellings = copy full_names
+  full_names = full_names_by_key(listed)
+  cuts = owners_of_cuts(listed)
+  var names = copy full_names
   for cut, owner in cuts {
-    invariant every key, name in full_names { spellings.get(key) == name }
-    invariant every key, name in spellings {
-      customers.has(name) and (full_names.has(key) or cuts.get(key) == Owner.only(name_key(name)))
+    invariant every key, name in full_names { names.get(key) == name }
+    invariant every key, name in names {
+      listed.has(name) and (full_names.has(key) or cuts.get(key) == Owner.only(name_key(name)))
     }
 
-    invariant every key, other in cuts { _rest.has(key) or other is :several or spellings.has(key) }
+    invariant every key, other in cuts { _rest.has(key) or other is :several or names.has(key) }
 
-    if owner is :only(key) and not full_names.has(cut) { spellings[cut] = full_names[key] }
+    if owner is :only(key) and not full_names.has(cut) { names[cut] = full_names[key] }
   }
 
-  spellings
+  Directory { names }
 }
 
 // A payment under a name with this key could be from `customer`, and from no other.
@@ -53,19 +57,32 @@ spec fn is_only_sender(customers: [Name], customer: Name, key: Text) -> Bool {
   not senders.is_empty() and every sender in senders { name_key(sender) == name_key(customer) }
 }
 
-// Banks often put a name in capitals, so names that differ only in case are one customer's.
-pub fn first_spelling(edit spellings: Map<Text, Name>, name: Name) -> Name {
-  spellings.get_or_insert(name_key(name), name)
+// Returns the customer's full name as first spelled, whether `written` is in capitals or is the
+// bank's cut of it. A name that stands for no customer is entered as it's written, so that it has
+// one spelling too.
+pub fn Directory.look_up(edit self, written: Name) -> Name {
+  @names.get_or_insert(name_key(written), written)
 }
 
-// Returns the names that next month's invoices file has to list, beside the `open` ones that still
-// have a document. Without them, a name that two customers could send would become one's.
-pub fn to_remember(customers: [Name], open: [Name]) -> List<Name> {
-  claim every name in result { customers.has(name) }
+fn full_names_by_key(listed: [Name]) -> Map<Text, Name> {
+  claim every customer in listed { result.has(name_key(customer)) }
+  claim every key, name in result { name_key(name) == key and listed.has(name) }
+
+  var names = Map<Text, Name>()
+  for name in listed { _ = names.get_or_insert(name_key(name), name) }
+
+  names
+}
+
+// Returns those of the `listed` names that next month's invoices file needs a row for, beside the
+// `open` ones that still have a document. Without them, a name that two customers could send would
+// become one's.
+pub fn to_remember(listed: [Name], open: [Name]) -> List<Name> {
+  claim every name in result { listed.has(name) }
 
   // Whoever could send another's cut still could next month, so it doesn't become the other's.
-  claim every name in customers {
-    every other in customers {
+  claim every name in listed {
+    every other in listed {
       if name_key(name) != name_key(other) and could_send(name, cut_key(other)) {
         any kept in open + result {
           name_key(kept) == name_key(name) and could_send(kept, cut_key(other))
@@ -74,42 +91,56 @@ pub fn to_remember(customers: [Name], open: [Name]) -> List<Name> {
     }
   }
 
-  cuts = owners_of_cuts(customers)
-  contested = Set.of(customers.filter(name => is_contested(cuts, name)).map(name => name_key(name)))
-  var listed = Set.of(open.map(name => name_key(name)))
-  var listed_cuts = Set.of(open.map(name => (name_key(name), cut_key(name))))
-  var names = List<Name>()
-  for at, name in customers {
-    invariant every key in listed {
-      any kept in open + names { name_key(kept) == key }
+  cuts = owners_of_cuts(listed)
+  contested = Set.of(listed.filter(name => is_contested(cuts, name)).map(name => name_key(name)))
+  var known = Known(open), names = List<Name>()
+  for at, name in listed {
+    invariant known.is_from(open + names)
+    invariant every earlier in listed[..at] {
+      if is_contested(cuts, earlier) { known.customers.has(name_key(earlier)) }
     }
 
-    invariant every pair in listed_cuts {
-      listed.has(pair.0)
-        and any kept in open + names { name_key(kept) == pair.0 and cut_key(kept) == pair.1 }
-    }
-
-    invariant every earlier in customers[..at] {
-      if is_contested(cuts, earlier) { listed.has(name_key(earlier)) }
-    }
-
-    invariant every earlier in customers[..at] {
+    invariant every earlier in listed[..at] {
       if cuts[cut_key(earlier)] is :several {
-        listed_cuts.has((name_key(earlier), cut_key(earlier)))
+        known.cuts.has((name_key(earlier), cut_key(earlier)))
       }
     }
 
     (key, cut) = (name_key(name), cut_key(name))
 
-    // A second spelling is only needed if it has a cut of its own, and that one is shared.
-    is_needed = if listed.has(key) { cuts[cut] is :several } else { contested.has(key) }
-    if is_needed and listed_cuts.add((key, cut)) {
-      _ = listed.add(key)
+    // A customer whose name or cut is another's cut has to stay known, as first spelled.
+    would_lose_customer = contested.has(key) and not known.customers.has(key)
+
+    // A shared cut has to stay shared, even if only a second spelling has it, as with ß and SS.
+    would_lose_cut = cuts[cut] is :several and not known.cuts.has((key, cut))
+    if would_lose_customer or would_lose_cut {
+      _ = known.customers.add(key)
+      _ = known.cuts.add((key, cut))
       names.push(name)
     }
   }
 
   names
+}
+
+// What a run next month would learn from some names: each customer's key, and that key with the
+// cut of each of their spellings.
+data Known { customers: Set<Text>, cuts: Set<(Text, Text)> }
+
+fn Known.new(names: [Name]) -> Known {
+  Known {
+    customers: Set.of(names.map(name => name_key(name))),
+    cuts: Set.of(names.map(name => (name_key(name), cut_key(name)))),
+  }
+}
+
+spec fn Known.is_from(self, names: [Name]) -> Bool {
+  (every key in @customers {
+    any name in names { name_key(name) == key }
+  })
+    and every pair in @cuts {
+      any name in names { name_key(name) == pair.0 and cut_key(name) == pair.1 }
+    }
 }
 
 spec fn could_send(customer: Name, key: Text) -> Bool {
@@ -120,16 +151,6 @@ spec fn could_send(customer: Name, key: Text) -> Bool {
 fn is_contested(cuts: Map<Text, Owner>, name: Name) -> Bool {
   key = name_key(name)
   cuts[cut_key(name)] is :several or (cuts.get(key) is some(owner) and owner != Owner.only(key))
-}
-
-fn first_spellings(customers: [Name]) -> Map<Text, Name> {
-  claim every customer in customers { result.has(name_key(customer)) }
-  claim every key, name in result { name_key(name) == key and customers.has(name) }
-
-  var spellings = Map<Text, Name>()
-  for customer in customers { _ = first_spelling(edit spellings, customer) }
-
-  spellings
 }
 
 // Whose name a cut is from. If it's several customers', a guess could settle the wrong invoice.
