@@ -16,7 +16,6 @@ pub const usual_effort = Effort { listing_steps: 2_000_000, choosing_steps: 50_0
 pub data Findings {
   by_reference: List<Size> = [],
   without_candidates: List<Size> = [],
-  held_back: Set<Size> = Set(),  // Those that only lack candidates because of others' references.
   open: List<Size> = [],
   outcomes: List<Outcome> = [],  // One for each of `open`.
 }
@@ -95,28 +94,8 @@ pub fn Findings.new(
     })
   }
 
-  held_back = Set.of(found.without_candidates.filter(at => {
-    is_held_back(books, customer, books.payments[at], references[at], effort.listing_steps)
-  }))
-
   outcomes = rivals.choose(account.pools, entrants, effort.choosing_steps)
-  Findings { ..found, held_back, outcomes }
-}
-
-// Says whether a payment without candidates would have one, if other payments' references kept
-// nothing from it. It's false if the steps run out before one is found.
-fn is_held_back(
-  books: Books,
-  customer: Customer,
-  payment: Payment,
-  reference: Reference,
-  steps: Int,
-) -> Bool {
-  own = Set.of(reference.named)
-  if customer.times_named.all((at, _) => own.has(at)) { return false }
-
-  released = Account(books, customer.documents, own)
-  not released.candidates(payment, reference, steps, :first).list.is_empty()
+  Findings { ..found, outcomes }
 }
 
 // What the reference names adds up, and nothing else can take it, so the match stands however the

@@ -4,6 +4,7 @@ import ./choice { Explanation }
 import ./customers { Customer }
 import ./findings { Effort, Findings }
 import ./ledger { Ledger }
+import ./reasons { Reason, why_no_candidates }
 import ./references { Reference }
 import ./rivals { Outcome }
 
@@ -15,17 +16,6 @@ pub type Verdict =
 
 // If the search was cut short, there may be a better match than either of those that tie.
 pub type Ending = finished | cut_short
-
-pub table Reason    | text: Str {
-  unknown_customer  | "the customer has no invoices"
-  foreign_reference | "the reference names another customer's invoice"
-  already_settled   | "the reference names what a decision settled"
-  closed_number     | "the reference quotes a number that isn't open"
-  reference_differs | "nothing adds up with what the reference names"
-  nothing_adds_up   | "nothing adds up"
-  named_by_another  | "what adds up is named by another payment"
-  outbid            | "what adds up is needed for other payments"
-}
 
 // This is what the report is printed from.
 pub type Reconciliation {
@@ -89,7 +79,7 @@ pub fn Reconciliation.new(
 
     // No two customers share a payment, so this leaves the earlier verdicts alone.
     spec before = month
-    month.add_customer(customer, found[done])
+    month.add_customer(customer, found[done], effort)
     prove every i in 0..done { month.reports(found[i]) } by {
       prove every at in payers[i].payments { not customer.payments.has(at) }
       still_reports(before, month, found[i])
@@ -136,7 +126,7 @@ proof fn still_reports(before: Reconciliation, after: Reconciliation, found: Fin
   claim after.reports(found)
 }
 
-fn Reconciliation.add_customer(edit self, customer: Customer, found: Findings) {
+fn Reconciliation.add_customer(edit self, customer: Customer, found: Findings, effort: Effort) {
   require found.outcomes.size == found.open.size
   claim if customers.is_rising(found.open) { @reports(found) }
   claim @ledger.books == old @ledger.books and @references == old @references
@@ -144,7 +134,9 @@ fn Reconciliation.add_customer(edit self, customer: Customer, found: Findings) {
 
   for at in found.by_reference { @record(at, @references[at].named, :certain) }
   for at in found.without_candidates {
-    reason = why_no_candidates(@ledger.books, customer, @references[at], found.held_back.has(at))
+    payment = @ledger.books.payments[at]
+    reason =
+      why_no_candidates(@ledger.books, customer, payment, @references[at], effort.listing_steps)
     @record(at, [], :unexplained(reason))
   }
 
@@ -152,20 +144,6 @@ fn Reconciliation.add_customer(edit self, customer: Customer, found: Findings) {
     Outcome { explanation, is_complete } = found.outcomes[i]
     @record(at, explanation.documents, verdict_on(explanation, is_complete))
   }
-}
-
-fn why_no_candidates(
-  books: Books,
-  customer: Customer,
-  reference: Reference,
-  is_held_back: Bool,
-) -> Reason {
-  if customer.documents.is_empty() { return :unknown_customer }
-  if reference.named.any(at => not customer.documents.has(at)) { return :foreign_reference }
-  if reference.named.any(at => books.is_used_up[at]) { return :already_settled }
-  if reference.quotes_closed { return :closed_number }
-  if is_held_back { return :named_by_another }
-  if reference.named.is_empty() { :nothing_adds_up } else { :reference_differs }
 }
 
 fn verdict_on(explanation: Explanation, is_complete: Bool) -> Verdict {
