@@ -59,12 +59,19 @@ fn Account.issued_by(self, payment: Payment, documents: [Size]) -> [Size] {
   documents[..documents.partition_point(at => @books.documents[at].date <= payment.date)]
 }
 
-// Returns the documents that a payment may have besides those that its reference names.
-fn Account.extras(self, payment: Payment, reference: Reference) -> [Size] {
-  if reference.quotes_closed { [] } else { @issued_by(payment, @unnamed) }
+// What a payment has to make up besides what its reference names, and the amounts that it may use
+// for that, oldest first.
+data Rest { cents: Int, amounts: List<Int> }
+
+fn Account.rest_of(self, payment: Payment, reference: Reference) -> Rest {
+  extras = if reference.quotes_closed { [] } else { @issued_by(payment, @unnamed) }
+  Rest {
+    cents: payment.amount.units - reference.named.sum(at => @cents(at)),
+    amounts: extras.map(at => @cents(at)),
+  }
 }
 
-// Every candidate has all that the payment's reference names, and extras for the rest.
+// Every candidate has all that the payment's reference names, and other documents for the rest.
 pub fn Account.candidates(
   self,
   payment: Payment,
@@ -78,14 +85,16 @@ pub fn Account.candidates(
     return Candidates { list: [], is_complete: true }
   }
 
-  rest = payment.amount.units - named.sum(at => @cents(at))
-  amounts = @extras(payment, reference).map(at => @cents(at))
-  listing = combinations.adding_up_to(rest, amounts, steps, extent)
+  rest = @rest_of(payment, reference)
+  listing = combinations.adding_up_to(rest.cents, rest.amounts, steps, extent)
 
   // A list that's cut short lacks the longest combinations, and the likeliest of those is a run of
   // invoices, such as a whole statement.
   var found = Set<Combination>()
-  if not listing.is_complete { found.extend(combinations.runs_adding_up_to(rest, amounts)) }
+  if not listing.is_complete {
+    found.extend(combinations.runs_adding_up_to(rest.cents, rest.amounts))
+  }
+
   found.extend(listing.combinations)
 
   Candidates {
@@ -97,12 +106,11 @@ pub fn Account.candidates(
 // Returns the pools that a payment's candidates might draw on, without listing them. An invoice is
 // out of reach if it's too large even after every credit note, and the reverse.
 pub fn Account.pools_in_reach(self, payment: Payment, reference: Reference) -> List<Size> {
-  rest = payment.amount.units - reference.named.sum(at => @cents(at))
-  amounts = @extras(payment, reference).map(at => @cents(at))
-  credited = amounts.sum(cents => min(cents, 0))
-  invoiced = amounts.sum(cents => max(cents, 0))
-  in_reach = amounts.filter(cents => {
-    if cents > 0 { cents + credited <= rest } else { cents + invoiced >= rest }
+  rest = @rest_of(payment, reference)
+  credited = rest.amounts.sum(cents => min(cents, 0))
+  invoiced = rest.amounts.sum(cents => max(cents, 0))
+  in_reach = rest.amounts.filter(cents => {
+    if cents > 0 { cents + credited <= rest.cents } else { cents + invoiced >= rest.cents }
   })
 
   reference.named.map(at => @pool_by_named[at]) + in_reach.map(cents => @pool_by_cents[cents])

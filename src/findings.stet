@@ -37,23 +37,19 @@ pub fn Findings.new(
   claim if customers.is_rising(customer.payments) { customers.is_rising(result.open) }
   claim result.outcomes.size == result.open.size
 
-  // A list of candidates that was cut short is never taken for a whole one.
+  // A payment is only left out of the choice if it has no entrant.
   claim every at in result.without_candidates {
-    listed =
-      customer.account(books).candidates(books.payments[at], references[at], effort.listing_steps)
-    listed.is_complete and listed.list.is_empty()
+    account = customer.account(books)
+    entrant_for(account, books.payments[at], references[at], old_matches[at], effort) is none
   }
 
-  // The choice is made among all the candidates that were listed, for the amounts that were paid.
+  // The choice is made among the entrants for all the other payments.
   claim last rivals.choose(_, entrants, _) returned _
     and entrants.size == result.open.size
     and every i, at in result.open {
       account = customer.account(books)
-      listed = account.candidates(books.payments[at], references[at], effort.listing_steps)
-      stands_for(entrants[i], books.payments[at], listed)
-        and if entrants[i].unlisted is some(pools) {
-          pools == account.pools_in_reach(books.payments[at], references[at])
-        }
+      entrant_for(account, books.payments[at], references[at], old_matches[at], effort)
+        == entrants[i]
     }
 
   // Its matches and alternatives are all passed on, and so is whether each was cut short.
@@ -61,13 +57,11 @@ pub fn Findings.new(
 
   account = customer.account(books)
   var found = Findings {}, entrants = List<Entrant>()
-  for at in customer.payments {
-    invariant entrants.size == found.open.size and every i, open in found.open {
-      listed = account.candidates(books.payments[open], references[open], effort.listing_steps)
-      stands_for(entrants[i], books.payments[open], listed)
-        and if entrants[i].unlisted is some(pools) {
-          pools == account.pools_in_reach(books.payments[open], references[open])
-        }
+  for done, at in customer.payments {
+    invariant every other: Size { found.covers(other) == customer.payments[..done].has(other) }
+    invariant entrants.size == found.open.size and every i, each in found.open {
+      entrant_for(account, books.payments[each], references[each], old_matches[each], effort)
+        == entrants[i]
     }
 
     if reference_settles(books, customer, references, at) {
@@ -75,27 +69,49 @@ pub fn Findings.new(
       continue
     }
 
-    payment = books.payments[at]
-    candidates = account.candidates(payment, references[at], effort.listing_steps)
-    if candidates.list.is_empty() and candidates.is_complete {
-      found.without_candidates.push(at)
-      continue
+    match entrant_for(account, books.payments[at], references[at], old_matches[at], effort) {
+      none => found.without_candidates.push(at)
+      some(entrant) => {
+        found.open.push(at)
+        entrants.push(entrant)
+      }
     }
-
-    found.open.push(at)
-    old_match = account.as_candidate(payment, references[at], old_matches[at])
-    entrants.push(Entrant {
-      contender: contender(payment.amount.units, candidates.list, old_match),
-      unlisted: if candidates.is_complete {
-        none
-      } else {
-        account.pools_in_reach(payment, references[at])
-      },
-    })
   }
 
-  outcomes = rivals.choose(account.pools, entrants, effort.choosing_steps)
-  Findings { ..found, outcomes }
+  Findings { ..found, outcomes: rivals.choose(account.pools, entrants, effort.choosing_steps) }
+}
+
+// Lists a payment's candidates for the choice, or returns none if it's known to have none.
+fn entrant_for(
+  account: Account,
+  payment: Payment,
+  reference: Reference,
+  old_match: [Size],
+  effort: Effort,
+) -> Entrant? {
+  spec listed = account.candidates(payment, reference, effort.listing_steps)
+
+  // A list of candidates that was cut short is never taken for a whole one.
+  claim (result is none) == (listed.is_complete and listed.list.is_empty())
+
+  // The entrant has all the candidates that were listed, for the amount that was paid.
+  claim if result is some(entrant) {
+    stands_for(entrant, payment, listed)
+      and if entrant.unlisted is some(pools) { pools == account.pools_in_reach(payment, reference) }
+  }
+
+  candidates = account.candidates(payment, reference, effort.listing_steps)
+  if candidates.is_complete and candidates.list.is_empty() { return none }
+
+  fallback = account.as_candidate(payment, reference, old_match)
+  Entrant {
+    contender: contender(payment.amount.units, candidates.list, fallback),
+    unlisted: if candidates.is_complete {
+      none
+    } else {
+      account.pools_in_reach(payment, reference)
+    },
+  }
 }
 
 // What the reference names adds up, and nothing else can take it, so the match stands however the
