@@ -82,10 +82,10 @@ pub fn Books.new(take invoices: List<InvoiceRow>, take payments: List<Payment>) 
   Books { is_used_up: List.filled(documents.size, false), documents, payments, listed_names }
 }
 
-// Leaves only `open` of a document, which a decision has drawn on.
-pub fn Books.reduce(edit self, document: Size, open: Money) {
-  @documents[document].amount = open
-  @is_used_up[document] = open == 0
+// Leaves only `left_open` of a document, which a decision has drawn on.
+pub fn Books.reduce(edit self, document: Size, left_open: Money) {
+  @documents[document].amount = left_open
+  @is_used_up[document] = left_open == 0
 }
 
 // Leaves only the payments at these positions, which have to be in order.

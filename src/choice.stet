@@ -38,7 +38,7 @@ type Search {
   payments: [Contender],
   steps_left: Int,
   is_complete: Bool = true,
-  picks: Picks = [],  // For the payments that this branch has decided.
+  picks: Picks = [],  // For the payments that this branch has got to.
   taken: List<Int>,   // How many documents those picks take from each pool.
   best: Plan = Plan { cents: -1, picks: [], explanations: [] },
 }

@@ -22,7 +22,7 @@ test "a certain match is posted after a decision, for what that left" {
       Posting { payment: 0, document: 0, amount: 40 },
       Posting { payment: 1, document: 0, amount: 60 },
     ]
-  expect closing.posted.open == [0, 7] and closing.posted.left_over == [5, 0, 1]
+  expect closing.posted.left_open == [0, 7] and closing.posted.left_over == [5, 0, 1]
 }
 
 test "an invoice that's paid twice is proposed once, and isn't posted" {

@@ -2,6 +2,7 @@
 import ./account { Account }
 import ./books { Books }
 import ./references { Reference }
+import ./positions
 
 // Everything here is a position in the books, and the lists are oldest first.
 pub data Customer {
@@ -17,7 +18,7 @@ pub fn all(books: Books, references: [Reference]) -> List<Customer> {
     any customer in result { customer.payments.has(at) }
   }
 
-  claim every customer in result { is_rising(customer.payments) }
+  claim every customer in result { positions.is_rising(customer.payments) }
   claim every i, customer in result {
     every earlier in result[..i] {
       every at in customer.payments { not earlier.payments.has(at) }
@@ -40,12 +41,6 @@ pub fn all(books: Books, references: [Reference]) -> List<Customer> {
   by_name.values()
 }
 
-pub spec fn is_rising(positions: [Size]) -> Bool {
-  every j in 0..positions.size {
-    every i in 0..j { positions[i] < positions[j] }
-  }
-}
-
 // Each of the first `count` payments is listed under its own customer's name, and nothing else is.
 spec fn lists_payments(by_name: Map<Text, Customer>, books: Books, count: Int) -> Bool {
   count <= books.payments.size
@@ -53,7 +48,7 @@ spec fn lists_payments(by_name: Map<Text, Customer>, books: Books, count: Int) -
       by_name.get(books.payments[at].customer) is some(customer) and customer.payments.has(at)
     })
     and every name, customer in by_name {
-      is_rising(customer.payments)
+      positions.is_rising(customer.payments)
         and every at in customer.payments { at < count and books.payments[at].customer == name }
     }
 }

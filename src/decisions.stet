@@ -73,22 +73,22 @@ pub fn Decisions.books_to_match(self) -> Books {
   claim result.payments == @undecided().map(at => @postings.books.payments[at])
   claim result.documents.size == @postings.books.documents.size
   claim every at, given in @postings.books.documents {
-    result.documents[at] == Document { ..given, amount: @postings.open[at] }
+    result.documents[at] == Document { ..given, amount: @postings.left_open[at] }
   }
 
   claim every row in @postings.rows {
-    result.is_used_up[row.document] == (@postings.open[row.document] == 0)
+    result.is_used_up[row.document] == (@postings.left_open[row.document] == 0)
   }
 
   var rest = copy @postings.books
   for done, row in @postings.rows {
     invariant every at, document in rest.documents {
-      document.amount == @postings.open[at]
+      document.amount == @postings.left_open[at]
         or (document.amount == @postings.books.documents[at].amount
           and every earlier in @postings.rows[..done] { earlier.document != at })
     }
 
-    rest.reduce(row.document, @postings.open[row.document])
+    rest.reduce(row.document, @postings.left_open[row.document])
   }
 
   rest.keep_payments(@undecided())

@@ -6,22 +6,23 @@ import ./customers { Customer }
 import ./ledger
 import ./references { Reference }
 import ./rivals { Entrant, Outcome }
+import ./positions
 
 // How many steps a search may take. Without a limit, a few dozen invoices could take years.
 pub data Effort { listing_steps: Int, choosing_steps: Int }
 
 pub const usual_effort = Effort { listing_steps: 2_000_000, choosing_steps: 50_000_000 }
 
-// Each of the customer's payments is in `by_reference`, `without_candidates` or `open`.
+// Each of the customer's payments is in `by_reference`, `without_candidates` or `searched`.
 pub data Findings {
   by_reference: List<Size> = [],
   without_candidates: List<Size> = [],
-  open: List<Size> = [],
-  outcomes: List<Outcome> = [],  // One for each of `open`.
+  searched: List<Size> = [],
+  outcomes: List<Outcome> = [],  // One for each of `searched`.
 }
 
 pub spec fn Findings.covers(self, payment: Size) -> Bool {
-  @by_reference.has(payment) or @without_candidates.has(payment) or @open.has(payment)
+  @by_reference.has(payment) or @without_candidates.has(payment) or @searched.has(payment)
 }
 
 pub fn Findings.new(
@@ -34,8 +35,8 @@ pub fn Findings.new(
   claim result.by_reference
     == customer.payments.filter(at => reference_settles(books, customer, references, at))
   claim every at: Size { result.covers(at) == customer.payments.has(at) }
-  claim if customers.is_rising(customer.payments) { customers.is_rising(result.open) }
-  claim result.outcomes.size == result.open.size
+  claim if positions.is_rising(customer.payments) { positions.is_rising(result.searched) }
+  claim result.outcomes.size == result.searched.size
 
   // A payment is only left out of the choice if it has no entrant.
   claim every at in result.without_candidates {
@@ -45,8 +46,8 @@ pub fn Findings.new(
 
   // The choice is made among the entrants for all the other payments.
   claim last rivals.choose(_, entrants, _) returned _
-    and entrants.size == result.open.size
-    and every i, at in result.open {
+    and entrants.size == result.searched.size
+    and every i, at in result.searched {
       account = customer.account(books)
       entrant_for(account, books.payments[at], references[at], old_matches[at], effort)
         == entrants[i]
@@ -59,7 +60,7 @@ pub fn Findings.new(
   var found = Findings {}, entrants = List<Entrant>()
   for done, at in customer.payments {
     invariant every other: Size { found.covers(other) == customer.payments[..done].has(other) }
-    invariant entrants.size == found.open.size and every i, each in found.open {
+    invariant entrants.size == found.searched.size and every i, each in found.searched {
       entrant_for(account, books.payments[each], references[each], old_matches[each], effort)
         == entrants[i]
     }
@@ -72,7 +73,7 @@ pub fn Findings.new(
     match entrant_for(account, books.payments[at], references[at], old_matches[at], effort) {
       none => found.without_candidates.push(at)
       some(entrant) => {
-        found.open.push(at)
+        found.searched.push(at)
         entrants.push(entrant)
       }
     }

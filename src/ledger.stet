@@ -1,4 +1,4 @@
-// The matches that have been made. A search only proposes them, and `settle` decides.
+// The matches that have been made. A search only proposes them, and `settle` checks them.
 import ./books { Books, Payment }
 
 // `settled` has a list for each payment, with the positions of the documents that it settles. The

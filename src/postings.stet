@@ -1,21 +1,21 @@
 // Amounts put against documents, and what they leave. Whether they come from the bookkeeper or from
-// the search, `Postings.new` decides if they can stand together.
+// the search, `Postings.new` checks that they can stand together.
 import ./books { Books, Document, Money, Payment }
 
 // Puts `amount` of a payment against a document. It's negative for a credit note.
 pub data Posting { payment: Size, document: Size, amount: Money }
 
-// `open` has what's left of each document, and `left_over` what's left of each payment.
+// `left_open` has what's left of each document, and `left_over` what's left of each payment.
 pub type Postings {
   pub readonly books: Books,
   pub readonly rows: List<Posting>,
-  pub readonly open: List<Money>,
+  pub readonly left_open: List<Money>,
   pub readonly left_over: List<Money>,
 }
-  claim @open.size == @books.documents.size and @left_over.size == @books.payments.size
+  claim @left_open.size == @books.documents.size and @left_over.size == @books.payments.size
   claim can_stand(@books, @rows)
   claim every at, document in @books.documents {
-    @open[at].units == document.amount.units - taken_from_document(@rows, at)
+    @left_open[at].units == document.amount.units - taken_from_document(@rows, at)
   }
   claim every at, payment in @books.payments {
     @left_over[at].units == payment.amount.units - taken_from_payment(@rows, at)
@@ -74,13 +74,13 @@ pub PostingError is Shown {
 pub fn Postings.new(books: Books, rows: [Posting]) -> Postings {
   claim if succeeds { result.books == books and result.rows == rows }
 
-  var open = books.documents.map(document => document.amount), seen = Set<(Size, Size)>()
+  var left_open = books.documents.map(document => document.amount), seen = Set<(Size, Size)>()
   var left_over: List<Money> = books.payments.map(payment => payment.amount)
   for done, row in rows {
     invariant every earlier in rows[..done] { is_own(books, earlier) }
     invariant every at, given in books.documents {
-      open[at].units == given.amount.units - taken_from_document(rows[..done], at)
-        and is_within(open[at].units, given.amount.units)
+      left_open[at].units == given.amount.units - taken_from_document(rows[..done], at)
+        and is_within(left_open[at].units, given.amount.units)
     }
 
     invariant every at, given in books.payments {
@@ -96,11 +96,11 @@ pub fn Postings.new(books: Books, rows: [Posting]) -> Postings {
     }
 
     if not seen.add((row.payment, row.document)) { fail PostingError.repeated(id, number) }
-    if not is_part_of(row.amount, open[row.document]) {
+    if not is_part_of(row.amount, left_open[row.document]) {
       fail PostingError.exceeds_document(id, number)
     }
 
-    open[row.document] -= row.amount
+    left_open[row.document] -= row.amount
     left_over[row.payment] -= row.amount
   }
 
@@ -110,7 +110,7 @@ pub fn Postings.new(books: Books, rows: [Posting]) -> Postings {
     if left_over[at] > payment.amount { fail PostingError.below_zero(payment.id) }
   }
 
-  Postings { books, rows, open, left_over }
+  Postings { books, rows, left_open, left_over }
 }
 
 fn is_part_of(part: Money, whole: Money) -> Bool { 0 <= part <= whole or whole <= part <= 0 }
@@ -119,7 +119,8 @@ fn is_part_of(part: Money, whole: Money) -> Bool { 0 <= part <= whole or whole <
 pub fn Postings.documents_left(self) -> List<Document> {
   claim every customer: Text {
     invoiced(result, customer)
-      == invoiced(@books.documents, customer) - off_documents(@books, @rows, customer, @open.size)
+      == invoiced(@books.documents, customer)
+        - off_documents(@books, @rows, customer, @left_open.size)
   }
 
   var left = List<Document>()
@@ -129,7 +130,7 @@ pub fn Postings.documents_left(self) -> List<Document> {
         == invoiced(@books.documents[..at], customer) - off_documents(@books, @rows, customer, at)
     }
 
-    if @open[at] != 0 { left.push(Document { ..document, amount: @open[at] }) }
+    if @left_open[at] != 0 { left.push(Document { ..document, amount: @left_open[at] }) }
   }
 
   left

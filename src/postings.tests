@@ -14,7 +14,7 @@ fn posted(rows: [(Size, Size, Money)]) -> Postings {
 
 test "what's posted comes off both the document and the payment" {
   postings = posted([(0, 0, 40), (0, 1, 50), (0, 2, -5), (1, 0, 60)])
-  expect postings.open == [0, 0, -15, 100, 0] and postings.left_over == [5, 10]
+  expect postings.left_open == [0, 0, -15, 100, 0] and postings.left_over == [5, 10]
 }
 
 test "a payment may go over its amount until a credit note brings it back" {
@@ -23,7 +23,7 @@ test "a payment may go over its amount until a credit note brings it back" {
 }
 
 test "a posting of zero takes nothing" {
-  expect posted([(0, each(0, 2, 4), 0)]).open == [100, 50, -20, 100, 0]
+  expect posted([(0, each(0, 2, 4), 0)]).left_open == [100, 50, -20, 100, 0]
 }
 
 test "a posting is to the payer's own document, with its sign, and only once" {

@@ -7,6 +7,7 @@ import ./ledger { Ledger }
 import ./reasons { Reason, why_no_candidates }
 import ./references { Reference }
 import ./rivals { Outcome }
+import ./positions
 
 pub type Verdict =
   | certain
@@ -95,8 +96,8 @@ spec fn Reconciliation.reports(self, found: Findings) -> Bool {
     @verdicts.get(at) is some(:certain) and @ledger.settled.get(at) == @references.get(at)?.named
   })
     and (every at in found.without_candidates { @verdicts.get(at) is some(:unexplained(_)) })
-    and found.outcomes.size == found.open.size
-    and every i, at in found.open {
+    and found.outcomes.size == found.searched.size
+    and every i, at in found.searched {
       @shows(at, found.outcomes[i].explanation, found.outcomes[i].is_complete)
     }
 }
@@ -127,8 +128,8 @@ proof fn still_reports(before: Reconciliation, after: Reconciliation, found: Fin
 }
 
 fn Reconciliation.add_customer(edit self, customer: Customer, found: Findings, effort: Effort) {
-  require found.outcomes.size == found.open.size
-  claim if customers.is_rising(found.open) { @reports(found) }
+  require found.outcomes.size == found.searched.size
+  claim if positions.is_rising(found.searched) { @reports(found) }
   claim @ledger.books == old @ledger.books and @references == old @references
   claim every at in 0..@verdicts.size { found.covers(at) or @agrees_on(at, old self) }
 
@@ -140,7 +141,7 @@ fn Reconciliation.add_customer(edit self, customer: Customer, found: Findings, e
     @record(at, [], :unexplained(reason))
   }
 
-  for i, at in found.open {
+  for i, at in found.searched {
     Outcome { explanation, is_complete } = found.outcomes[i]
     @record(at, explanation.documents, verdict_on(explanation, is_complete))
   }
@@ -172,7 +173,7 @@ fn Reconciliation.record(edit self, payment: Size, documents: [Size], take verdi
   claim every other in 0..@verdicts.size { other == payment or @agrees_on(other, old self) }
 
   if @ledger.is_matched(payment) or @verdicts[payment] is not :unconfirmed {
-    panic("the search decided a payment twice")
+    panic("the search gave a payment two verdicts")
   }
 
   if not @references[payment].permits(documents) {

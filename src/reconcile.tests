@@ -143,7 +143,7 @@ test "an invoice that was always for zero isn't used up" {
 }
 
 // Either payment could be for either invoice, and nothing has been recorded.
-fn undecided() -> Reconciliation {
+fn nothing_recorded() -> Reconciliation {
   month = books_of(
     ["A,Ash,2027-01-01,85", "B,Ash,2027-01-02,85"],
     ["P1,Ash,2027-01-05,85,", "P2,Ash,2027-01-06,85,"],
@@ -156,21 +156,21 @@ fn undecided() -> Reconciliation {
 }
 
 test "an alternative can't go beyond a reference that quotes a closed number" {
-  var month = undecided()
+  var month = nothing_recorded()
   month.references[0] = Reference { named: [0], quotes_closed: true }
   expect month.accepts(0, :uncertain([0], :finished))
     and not month.accepts(0, :uncertain([1], :finished))
 }
 
 test "an alternative can't take a document from a certain match" {
-  var month = undecided()
+  var month = nothing_recorded()
   month.record(0, [0], :certain)
   expect month.accepts(1, :uncertain([1], :finished))
     and not month.accepts(1, :uncertain([0], :finished))
 }
 
 test "a match can't be certain if an alternative has one of its documents" {
-  var month = undecided()
+  var month = nothing_recorded()
   month.record(0, [0], :uncertain([1], :finished))
   month.record(1, [1], :unconfirmed)
   expect month.accepts(1, :uncertain([0], :finished)) and not month.accepts(1, :certain)

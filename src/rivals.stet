@@ -3,7 +3,7 @@
 import graph { UnionFind }
 import ./account { Pool }
 import ./choice { Contender, Explanation }
-import ./customers { is_rising }
+import ./positions
 
 // `unlisted` is none if the contender has all of the payment's candidates. Otherwise it has the
 // pools that the rest might draw on.
@@ -62,7 +62,7 @@ fn groups(entrants: [Entrant]) -> List<List<Size>> {
   }
 
   claim every group in result {
-    is_rising(group) and every at in group { at < entrants.size }
+    positions.is_rising(group) and every at in group { at < entrants.size }
   }
 
   claim every i, group in result {
@@ -90,7 +90,7 @@ fn groups(entrants: [Entrant]) -> List<List<Size>> {
     }
 
     invariant every key, group in by_label {
-      is_rising(group) and every done in group { done < at and labels[done] == key }
+      positions.is_rising(group) and every done in group { done < at and labels[done] == key }
     }
 
     by_label.get_or_insert(label, []).push(at)
