@@ -3,7 +3,7 @@ import ./helpers { books_of }
 // Lists the candidates for a payment that Ash makes on January 10. Document 4 is named by some
 // payment of Ash's, and 6 is Elm's.
 fn candidates_for(amount: Str, named: [Size]) -> List<Text> {
-  month = books_of(
+  books = books_of(
     [
       "A,Ash,2027-01-01,50",
       "B,Ash,2027-01-02,50",
@@ -15,12 +15,12 @@ fn candidates_for(amount: Str, named: [Size]) -> List<Text> {
     ],
     ["P,Ash,2027-01-10,{amount},"],
   )
-  account = Account(month, [0, 1, 2, 3, 4, 5], Set.of<Size>([4]))
-  account.candidates(month.payments[0], Reference { named }, 1000).list.map(candidate => {
+  account = Account(books, [0, 1, 2, 3, 4, 5], Set.of<Size>([4]))
+  account.candidates(books.payments[0], Reference { named }, 1000).list.map(candidate => {
     candidate
       .map(demand => {
         pool = account.pools[demand.pool][..demand.limit]
-        "{demand.count} of {pool.map(at => month.documents[at].number).join("/")}"
+        "{demand.count} of {pool.map(at => books.documents[at].number).join("/")}"
       })
       .join(", ")
   })

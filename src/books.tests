@@ -1,16 +1,16 @@
 import ./helpers { books_of }
 
 test "rows are put oldest first, and those of one day keep their order" {
-  month = books_of(
+  books = books_of(
     ["C,Ash,2027-01-02,1", "B,Ash,2027-01-02,1", "A,Ash,2027-01-01,1"],
     ["P1,Ash,2027-01-09,1,", "P2,Ash,2027-01-08,1,"],
   )
-  expect month.documents.map(document => document.number) == ["A", "C", "B"]
-  expect month.payments.map(payment => payment.id) == ["P2", "P1"]
+  expect books.documents.map(document => document.number) == ["A", "C", "B"]
+  expect books.payments.map(payment => payment.id) == ["P2", "P1"]
 }
 
 test "a row with just a name lists a customer, and isn't a document" {
-  month = books_of(
+  books = books_of(
     [
       ",Harrington Building Supplies,,",
       "A,Whitmore Brothers Haulage,2027-01-01,1",
@@ -18,8 +18,8 @@ test "a row with just a name lists a customer, and isn't a document" {
     ],
     ["P1,HARRINGTON BUILDIN,2027-01-02,1,", "P2,WHITMORE BROTHERS,2027-01-02,1,"],
   )
-  expect month.documents.map(document => document.number) == ["A"]
-  expect month.payments.map(payment => payment.customer)
+  expect books.documents.map(document => document.number) == ["A"]
+  expect books.payments.map(payment => payment.customer)
     == ["Harrington Building Supplies", "Whitmore Brothers"]
 }
 

@@ -9,8 +9,8 @@ import ./reconcile { Reconciliation }
 pub type Closing { pub readonly posted: Postings, pub readonly proposals: List<Posting> }
   claim postings.can_stand(@posted.books, @posted.rows + @proposals)
 
-// `month` has the matches for `decided.books_to_match()`.
-pub fn Closing.new(decided: Decisions, month: Reconciliation) -> Closing {
+// `reconciled` has the matches for `decided.books_to_match()`.
+pub fn Closing.new(decided: Decisions, reconciled: Reconciliation) -> Closing {
   claim result.posted.books == decided.postings.books
 
   // The decisions are all posted, and nothing else is but a certain match.
@@ -18,8 +18,8 @@ pub fn Closing.new(decided: Decisions, month: Reconciliation) -> Closing {
   claim every row in result.posted.rows[decided.postings.rows.size..] {
     any at, payment in decided.undecided() {
       row.payment == payment
-        and month.verdicts.get(at) is some(:certain)
-        and month.ledger.settled[at].has(row.document)
+        and reconciled.verdicts.get(at) is some(:certain)
+        and reconciled.ledger.settled[at].has(row.document)
     }
   }
 
@@ -30,11 +30,11 @@ pub fn Closing.new(decided: Decisions, month: Reconciliation) -> Closing {
 
   var rows = copy decided.postings.rows, proposals = List<Posting>()
   for at, payment in decided.undecided() {
-    matched = month.ledger.settled[at].map(document => {
-      Posting { payment, document, amount: month.ledger.books.documents[document].amount }
+    matched = reconciled.ledger.settled[at].map(document => {
+      Posting { payment, document, amount: reconciled.ledger.books.documents[document].amount }
     })
 
-    match month.verdicts[at] {
+    match reconciled.verdicts[at] {
       :certain => rows += matched
       :uncertain(_, _) | :unconfirmed => proposals += matched
       :unexplained(_) => {}

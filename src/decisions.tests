@@ -2,14 +2,14 @@ import ./decisions_model
 import ./helpers { books_of, decisions_of }
 
 fn decided(rows: [Text]) -> Decisions {
-  month = books_of(
+  books = books_of(
     [
       "A,Ash,2027-01-01,100", "É,Ash,2027-01-02,50", "CN,Ash,2027-01-03,-20",
       "NIL,Ash,2027-01-04,0", "LATE,Ash,2027-01-31,5",
     ],
     ["P1,Ash,2027-01-10,90,", "P2,Ash,2027-01-11,70,", "P3,Ash,2027-01-12,1,"],
   )
-  decisions_of(month, rows)
+  decisions_of(books, rows)
 }
 
 fn postings_for(rows: [Text]) -> List<Text> {

@@ -8,12 +8,12 @@ import ./postings { Posting, Postings }
 
 pub type Kind = postings | proposals | invoices | payments
 
-pub fn text(kind: Kind, month: Closing) -> Text {
+pub fn text(kind: Kind, closing: Closing) -> Text {
   match kind {
-    :postings => write_rows(lines_for(month.posted.books, month.posted.rows))
-    :proposals => write_rows(lines_for(month.posted.books, month.proposals))
-    :invoices => write_invoices(invoices_left(month.posted))
-    :payments => write_rows(month.posted.payments_left())
+    :postings => write_rows(lines_for(closing.posted.books, closing.posted.rows))
+    :proposals => write_rows(lines_for(closing.posted.books, closing.proposals))
+    :invoices => write_invoices(invoices_left(closing.posted))
+    :payments => write_rows(closing.posted.payments_left())
   }
 }
 

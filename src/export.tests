@@ -12,15 +12,15 @@ fn balance(customer: Str, documents: [Document], payments: [Payment]) -> Money {
 }
 
 // What's exported for each document and payment is what the postings leave, so no cent is lost.
-fn expect_carried_forward(given: Books, posted: [Decision], month: Closing) {
-  documents = read_rows<Document>(text(:invoices, month))
+fn expect_carried_forward(given: Books, posted: [Decision], closing: Closing) {
+  documents = read_rows<Document>(text(:invoices, closing))
   expect documents == given.documents.filter_map(document => {
     cents = taken(given, posted.filter(row => row.number == document.number))
     amount = document.amount - Money.units(cents)
     if amount == 0 { none } else { Document { ..document, amount } }
   })
 
-  payments = read_rows<Payment>(text(:payments, month))
+  payments = read_rows<Payment>(text(:payments, closing))
   expect payments == given.payments.filter_map(payment => {
     cents = taken(given, posted.filter(row => row.payment == payment.id))
     amount = payment.amount - Money.units(cents)

@@ -3,10 +3,10 @@ import random
 import ./helpers { books_of, no_old_matches }
 import ./wide_model
 
-fn finishes(month: Books, references: [Reference]) -> Bool {
-  old_matches = no_old_matches(month)
-  customers.all(month, references)
-    .flat_map(customer => Findings(month, customer, references, old_matches, usual_effort).outcomes)
+fn finishes(books: Books, references: [Reference]) -> Bool {
+  old_matches = no_old_matches(books)
+  customers.all(books, references)
+    .flat_map(customer => Findings(books, customer, references, old_matches, usual_effort).outcomes)
     .all(outcome => outcome.is_complete)
 }
 
@@ -14,8 +14,8 @@ fn finishes(month: Books, references: [Reference]) -> Bool {
 fn finishes_amounts(documents: [Int], payments: [Int]) -> Bool {
   document_rows = List.filled_by(documents.size, i => "D{i},Ash,2027-01-01,{documents[i]}")
   payment_rows = List.filled_by(payments.size, i => "P{i},Ash,2027-01-02,{payments[i]},")
-  month = books_of(document_rows, payment_rows)
-  finishes(month, payments.map(_ => Reference {}))
+  books = books_of(document_rows, payment_rows)
+  finishes(books, payments.map(_ => Reference {}))
 }
 
 test "the usual steps are enough for the drawn months with up to 25 documents" {

@@ -18,8 +18,8 @@ pub fn with_payments(books: Books, payments: [Payment]) -> Books {
   Books(books.documents.map(document => InvoiceRow.document(document)), payments)
 }
 
-pub fn decisions_of(month: Books, rows: [Text]) -> Decisions {
-  Decisions(month, read_rows<Decision>("payment,number,amount\n{rows.join("\n")}"))
+pub fn decisions_of(books: Books, rows: [Text]) -> Decisions {
+  Decisions(books, read_rows<Decision>("payment,number,amount\n{rows.join("\n")}"))
 }
 
 pub const no_steps = Effort { listing_steps: 0, choosing_steps: 0 }

@@ -50,9 +50,9 @@ test "an alternative adds up, is the payer's own, has nothing twice and differs 
 }
 
 test "a document that's used up is refused, though it adds nothing to the sum" {
-  var month = copy empty_ledger().books
-  month.reduce(0, 0)
-  var ledger = Ledger(month)
+  var books = copy empty_ledger().books
+  books.reduce(0, 0)
+  var ledger = Ledger(books)
   expect not ledger.accepts_alternative(0, [0, 4]) and not ledger.settle(0, [0, 4])
   expect ledger.settle(0, [4])
 }

@@ -50,19 +50,20 @@ fn read_rows<T: csv.Csv + Owned>(file: cli.File) -> List<T> {
   read_file(file, text => csv_files.read_rows<T>(text))
 }
 
-fn report_on(decided: Decisions, options: Options) -> Text {
+// Returns the candidates, an export or the report, whichever the options ask for.
+fn output_for(options: Options, decided: Decisions) -> Text {
   // References are read in the books as given, where a credit note that's used up still has its
   // sign.
   named = old_module.named_documents(decided.postings.books)
-  month = decided.books_to_match()
-  quoted = references.all(month, decided.undecided().map(at => named[at]))
+  to_match = decided.books_to_match()
+  quoted = references.all(to_match, decided.undecided().map(at => named[at]))
   effort = findings.usual_effort
   if options.candidates {
-    return report.candidates(month, quoted, effort.listing_steps)
+    return report.candidates(to_match, quoted, effort.listing_steps)
   }
 
-  old_way = old_module.old_matches(month)
-  new_way = Reconciliation(month, quoted, old_way.ledger.settled, effort)
+  old_way = old_module.old_matches(to_match)
+  new_way = Reconciliation(to_match, quoted, old_way.ledger.settled, effort)
   if options.export is some(kind) { return export.text(kind, Closing(decided, new_way)) }
 
   report.decided(decided) + report.matches(new_way) + report.comparison(decided, new_way, old_way)
@@ -71,14 +72,14 @@ fn report_on(decided: Decisions, options: Options) -> Text {
 fn run(options: Options) {
   invoices = read_file(options.invoices, csv_files.read_invoices)
   payments = read_rows<Payment>(options.payments)
-  month = Books(invoices, payments) catch e { fail Failure { stage: :input, message: "{e}" } }
+  given = Books(invoices, payments) catch e { fail Failure { stage: :input, message: "{e}" } }
 
   rows = if options.decisions is some(file) { read_rows<Decision>(file) } else { [] }
-  decided = Decisions(month, rows) catch e {
+  decided = Decisions(given, rows) catch e {
     fail Failure { stage: :input, message: "in the decisions, {e}" }
   }
 
-  text = report_on(decided, options) catch e {
+  text = output_for(options, decided) catch e {
     fail Failure { stage: :python, message: "the Python module failed: {e}" }
   }
 

@@ -5,16 +5,16 @@ import ./helpers { books_of }
 fn payers_among(customers: [Text], payers: [Text]) -> List<Text> {
   documents = List.filled_by(customers.size, n => "D{n},\"{customers[n]}\",2027-01-01,1")
   payments = List.filled_by(payers.size, n => "P{n},\"{payers[n]}\",2027-01-02,1,")
-  month = books_of(documents, payments)
-  month.payments.map(payment => payment.customer)
+  books = books_of(documents, payments)
+  books.payments.map(payment => payment.customer)
 }
 
 test "a customer's name may differ in case, but in nothing else" {
-  month = books_of(
+  books = books_of(
     ["A,Café Noir,2027-01-01,1"],
     ["P1,CAFÉ NOIR,2027-01-02,1,", "P2,Cafe Noir,2027-01-02,1,"],
   )
-  expect month.payments.map(payment => payment.customer) == ["Café Noir", "Cafe Noir"]
+  expect books.payments.map(payment => payment.customer) == ["Café Noir", "Cafe Noir"]
 }
 
 test "a cut has 18 characters as a person counts them, after any outer spaces" {
@@ -65,11 +65,11 @@ test "a name that's only among the payments has no cut" {
 }
 
 test "a row for 0.00 keeps a customer known, so their cut isn't taken for another's" {
-  month = books_of(
+  books = books_of(
     ["A,Harrington Building Supplies,2027-01-01,0", "B,Harrington Building Services,2027-01-01,1"],
     ["P1,HARRINGTON BUILDIN,2027-01-02,1,"],
   )
-  expect month.payments[0].customer == "HARRINGTON BUILDIN"
+  expect books.payments[0].customer == "HARRINGTON BUILDIN"
 }
 
 // A drawn name is a list of characters, so the model below can cut and compare names without

@@ -88,12 +88,12 @@ test "the old module follows a reference, backs up if it must, and looks for no 
 }
 
 test "the old module matches only what's left open, but reads references against every number" {
-  var month = one_payment()
-  month.reduce(0, 0)
-  month.reduce(1, 0.25)
-  _ = old_matches(month)
-  expect OldModule.match_payments.calls[0].args.documents == month.documents[1..]
-  expect named_documents(month) == [[0, 1]]
+  var books = one_payment()
+  books.reduce(0, 0)
+  books.reduce(1, 0.25)
+  _ = old_matches(books)
+  expect OldModule.match_payments.calls[0].args.documents == books.documents[1..]
+  expect named_documents(books) == [[0, 1]]
 }
 
 test "an old match that breaks a rule doesn't count" {
@@ -229,8 +229,8 @@ test "a word for \"number\" is read if it's part of an open number" {
 // Returns the numbers that each of Ash's references names, in books with these rows.
 fn named_among(documents: [Text], references: [Text]) -> List<List<Text>> {
   payments = List.filled_by(references.size, n => "P{n},Ash,2027-01-05,1,\"{references[n]}\"")
-  month = books_of(documents, payments)
-  named_documents(month).map(named => named.map(at => Text(month.documents[at].number)))
+  books = books_of(documents, payments)
+  named_documents(books).map(named => named.map(at => Text(books.documents[at].number)))
 }
 
 test "digits name the same invoices whichever credit notes share them, except after \"less\"" (

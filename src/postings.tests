@@ -2,14 +2,14 @@ import ./helpers { books_of }
 
 // Each row is the positions of a payment and a document, and an amount.
 fn posted(rows: [(Size, Size, Money)]) -> Postings {
-  month = books_of(
+  books = books_of(
     [
       "A,Ash,2027-01-01,100", "B,Ash,2027-01-02,50", "CN,Ash,2027-01-03,-20",
       "E,Elm,2027-01-04,100", "NIL,Ash,2027-01-05,0",
     ],
     ["P1,Ash,2027-01-10,90,", "P2,Ash,2027-01-11,70,"],
   )
-  Postings(month, rows.map(((payment, document, amount)) => Posting { payment, document, amount }))
+  Postings(books, rows.map(((payment, document, amount)) => Posting { payment, document, amount }))
 }
 
 test "what's posted comes off both the document and the payment" {

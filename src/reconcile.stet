@@ -74,20 +74,20 @@ pub fn Reconciliation.new(
   payers = customers.all(books, references)
   found = payers.map(customer => Findings(books, customer, references, old_matches, effort))
   verdicts = List.filled(books.payments.size, Verdict.unconfirmed)
-  var month = Reconciliation { ledger: Ledger(books), verdicts, references }
+  var reconciled = Reconciliation { ledger: Ledger(books), verdicts, references }
   for done, customer in payers {
-    invariant every i in 0..done { month.reports(found[i]) }
+    invariant every i in 0..done { reconciled.reports(found[i]) }
 
     // No two customers share a payment, so this leaves the earlier verdicts alone.
-    spec before = month
-    month.add_customer(customer, found[done], effort)
-    prove every i in 0..done { month.reports(found[i]) } by {
+    spec before = reconciled
+    reconciled.add_customer(customer, found[done], effort)
+    prove every i in 0..done { reconciled.reports(found[i]) } by {
       prove every at in payers[i].payments { not customer.payments.has(at) }
-      still_reports(before, month, found[i])
+      still_reports(before, reconciled, found[i])
     }
   }
 
-  month
+  reconciled
 }
 
 // The matches and verdicts for a customer's payments are just what the search found.

@@ -12,34 +12,34 @@ fn reconciled(
   reconciled_books(books_of(documents, payments), effort)
 }
 
-fn reconciled_books(month: Books, effort: Effort = usual_effort) -> Reconciliation {
-  old_way = old_module.old_matches(month)
-  quoted = references.all(month, old_module.named_documents(month))
-  Reconciliation(month, quoted, old_way.ledger.settled, effort)
+fn reconciled_books(books: Books, effort: Effort = usual_effort) -> Reconciliation {
+  old_way = old_module.old_matches(books)
+  quoted = references.all(books, old_module.named_documents(books))
+  Reconciliation(books, quoted, old_way.ledger.settled, effort)
 }
 
 test "an early payment leaves room for a later one" {
-  month = reconciled(
+  found = reconciled(
     ["A,Ash,2027-01-01,60", "B,Ash,2027-01-02,40", "C,Ash,2027-01-03,100"],
     ["P1,Ash,2027-01-10,100,", "P2,Ash,2027-01-11,60,"],
   )
-  expect month.ledger.settled == [[2], [0]]
+  expect found.ledger.settled == [[2], [0]]
 }
 
 test "a reference holds, even where ignoring it would explain more" {
-  month = reconciled(
+  found = reconciled(
     ["A-1,Ash,2027-01-01,60", "A-2,Ash,2027-01-02,40"],
     ["P1,Ash,2027-01-10,100,", "P2,Ash,2027-01-11,60,A-1"],
   )
-  expect month.ledger.settled == [[], [0]]
+  expect found.ledger.settled == [[], [0]]
 }
 
 test "two combinations that are as good as each other make a match uncertain" {
-  month = reconciled(
+  found = reconciled(
     ["A,Ash,2027-01-01,60", "B,Ash,2027-01-02,40", "C,Ash,2027-01-03,100"],
     ["P1,Ash,2027-01-10,100,"],
   )
-  expect month.ledger.settled == [[2]] and month.verdicts == [:uncertain([0, 1], :finished)]
+  expect found.ledger.settled == [[2]] and found.verdicts == [:uncertain([0, 1], :finished)]
 }
 
 test "equal invoices are a tie, unless their dates tell them apart" {
@@ -51,49 +51,49 @@ test "equal invoices are a tie, unless their dates tell them apart" {
 }
 
 test "an invoice that's paid twice leaves both payments uncertain" {
-  month =
+  found =
     reconciled(["A-1,Ash,2027-01-01,85"], ["P1,Ash,2027-01-05,85,A-1", "P2,Ash,2027-01-06,85,A-1"])
-  expect month.ledger.settled == [[0], []]
-    and month.verdicts == [:uncertain([], :finished), :uncertain([0], :finished)]
+  expect found.ledger.settled == [[0], []]
+    and found.verdicts == [:uncertain([], :finished), :uncertain([0], :finished)]
 }
 
 test "a reference isn't certain however many other payments name its invoice" {
   rows = List.filled_by(each(3, 4), i => "P{i},Ash,2027-01-05,85,A-1")
-  month = reconciled(["A-1,Ash,2027-01-01,85"], rows)
-  expect month.verdicts[0] == :uncertain([], :finished)
-  expect month.verdicts[1..].all(verdict => verdict == :uncertain([0], :finished))
+  found = reconciled(["A-1,Ash,2027-01-01,85"], rows)
+  expect found.verdicts[0] == :uncertain([], :finished)
+  expect found.verdicts[1..].all(verdict => verdict == :uncertain([0], :finished))
 }
 
 test "one invoice of another customer's spoils a reference, even if the rest of it adds up" {
-  month = reconciled(
+  found = reconciled(
     ["A-1,Ash,2027-01-01,60", "E-1,Elm,2027-01-01,40"],
     ["P1,Ash,2027-01-05,{each(60, 100)},A-1 E-1"],
   )
-  expect month.verdicts == [:unexplained(:foreign_reference)]
+  expect found.verdicts == [:unexplained(:foreign_reference)]
 }
 
 test "a payment keeps its match but is uncertain if another's tie frees an equal invoice" {
-  month = reconciled(
+  found = reconciled(
     [
       "A,Ash,2027-01-01,10", "B,Ash,2027-01-01,7", "C,Ash,2027-01-01,8", "D,Ash,2027-01-01,5",
       "E,Ash,2027-01-06,10",
     ],
     ["P1,Ash,2027-01-05,15,", "P2,Ash,2027-01-07,10,"],
   )
-  expect month.ledger.settled == [[0, 3], [4]]
-  expect month.verdicts == [:uncertain([1, 2], :finished), :uncertain([0], :finished)]
+  expect found.ledger.settled == [[0, 3], [4]]
+  expect found.verdicts == [:uncertain([1, 2], :finished), :uncertain([0], :finished)]
 }
 
 test "a tie that frees an equal invoice is found even when its own payment is already uncertain" {
   amounts = [100, 17, 9, 8, 41, 39, 37]
   rows = amounts.map(amount => "N{amount},Ash,2027-01-01,{amount}") + ["LATE,Ash,2027-01-06,100"]
-  month = reconciled(rows, ["P1,Ash,2027-01-05,117,", "P2,Ash,2027-01-07,100,"])
-  expect month.ledger.settled == [[0, 1], [7]]
-  expect month.verdicts == [:uncertain([0, 2, 3], :finished), :uncertain([0], :finished)]
+  found = reconciled(rows, ["P1,Ash,2027-01-05,117,", "P2,Ash,2027-01-07,100,"])
+  expect found.ledger.settled == [[0, 1], [7]]
+  expect found.verdicts == [:uncertain([0, 2, 3], :finished), :uncertain([0], :finished)]
 }
 
 test "each unexplained payment has its reason" {
-  var open = books_of(
+  var books = books_of(
     [
       "A-1,Ash,2027-01-01,60", "A-2,Ash,2027-01-01,40", "A-3,Ash,2027-01-01,7",
       "E-1,Elm,2027-01-01,40", "A-4,Ash,2027-01-01,40",
@@ -110,18 +110,18 @@ test "each unexplained payment has its reason" {
       "P8,Ash,2027-01-05,100,",
     ],
   )
-  open.reduce(4, 0)
-  month = reconciled_books(open)
-  expect month.verdicts == Reason.all.map(reason => Verdict.unexplained(reason)) + [Verdict.certain]
+  books.reduce(4, 0)
+  found = reconciled_books(books)
+  expect found.verdicts == Reason.all.map(reason => Verdict.unexplained(reason)) + [Verdict.certain]
 }
 
 // A-1 and all of Elm's invoices are used up.
 fn after_decisions(payments: [Text]) -> List<Verdict> {
-  var open =
+  var books =
     books_of(["A-1,Ash,2027-01-01,60", "A-2,Ash,2027-01-02,40", "E-1,Elm,2027-01-03,40"], payments)
-  open.reduce(0, 0)
-  open.reduce(2, 0)
-  reconciled_books(open).verdicts
+  books.reduce(0, 0)
+  books.reduce(2, 0)
+  reconciled_books(books).verdicts
 }
 
 test "a payment that names what's used up has no match, even if the rest of it adds up" {
@@ -137,61 +137,61 @@ test "what's used up still belongs to its customer" {
 }
 
 test "an invoice that was always for zero isn't used up" {
-  month =
+  found =
     reconciled(["A-1,Ash,2027-01-01,0", "A-2,Ash,2027-01-02,40"], ["P1,Ash,2027-01-05,40,A-1"])
-  expect month.ledger.settled == [[0, 1]] and month.verdicts == [:certain]
+  expect found.ledger.settled == [[0, 1]] and found.verdicts == [:certain]
 }
 
 // Either payment could be for either invoice, and nothing has been recorded.
 fn nothing_recorded() -> Reconciliation {
-  month = books_of(
+  books = books_of(
     ["A,Ash,2027-01-01,85", "B,Ash,2027-01-02,85"],
     ["P1,Ash,2027-01-05,85,", "P2,Ash,2027-01-06,85,"],
   )
   Reconciliation {
-    ledger: Ledger(month),
+    ledger: Ledger(books),
     verdicts: [:unconfirmed, :unconfirmed],
     references: [Reference {}, Reference {}],
   }
 }
 
 test "an alternative can't go beyond a reference that quotes a closed number" {
-  var month = nothing_recorded()
-  month.references[0] = Reference { named: [0], quotes_closed: true }
-  expect month.accepts(0, :uncertain([0], :finished))
-    and not month.accepts(0, :uncertain([1], :finished))
+  var found = nothing_recorded()
+  found.references[0] = Reference { named: [0], quotes_closed: true }
+  expect found.accepts(0, :uncertain([0], :finished))
+    and not found.accepts(0, :uncertain([1], :finished))
 }
 
 test "an alternative can't take a document from a certain match" {
-  var month = nothing_recorded()
-  month.record(0, [0], :certain)
-  expect month.accepts(1, :uncertain([1], :finished))
-    and not month.accepts(1, :uncertain([0], :finished))
+  var found = nothing_recorded()
+  found.record(0, [0], :certain)
+  expect found.accepts(1, :uncertain([1], :finished))
+    and not found.accepts(1, :uncertain([0], :finished))
 }
 
 test "a match can't be certain if an alternative has one of its documents" {
-  var month = nothing_recorded()
-  month.record(0, [0], :uncertain([1], :finished))
-  month.record(1, [1], :unconfirmed)
-  expect month.accepts(1, :uncertain([0], :finished)) and not month.accepts(1, :certain)
+  var found = nothing_recorded()
+  found.record(0, [0], :uncertain([1], :finished))
+  found.record(1, [1], :unconfirmed)
+  expect found.accepts(1, :uncertain([0], :finished)) and not found.accepts(1, :certain)
 }
 
 test "a reference that adds up is certain, even if the customer's search is cut short" {
-  month = reconciled(
+  found = reconciled(
     ["A-1,Ash,2027-01-01,60", "A-2,Ash,2027-01-02,40"],
     ["P1,Ash,2027-01-10,40,", "P2,Ash,2027-01-11,60,A-1"],
     no_steps,
   )
-  expect month.verdicts == [:unconfirmed, :certain]
+  expect found.verdicts == [:unconfirmed, :certain]
 }
 
 test "a search that's cut short doesn't take the old module's match for a closed number" {
-  month = reconciled(
+  found = reconciled(
     ["A-1,Ash,2027-01-01,60", "A-2,Ash,2027-01-02,40"],
     ["P1,Ash,2027-01-10,100,A-1 and A-9", "P2,Ash,2027-01-11,40,"],
     no_steps,
   )
-  expect month.verdicts == [:unexplained(:closed_number), :unconfirmed]
+  expect found.verdicts == [:unexplained(:closed_number), :unconfirmed]
 }
 
 test "the reason is that nothing adds up if there are too many combinations to find a named one" {
@@ -204,13 +204,13 @@ test "the reason is that nothing adds up if there are too many combinations to f
 // There are steps enough to list a payment for one invoice, but not P1's candidates.
 fn beside_a_crowded_payment(documents: [Text], payments: [Text]) -> List<Verdict> {
   crowd: List<Text> = List.filled_by(20, i => "N{i},Ash,2027-01-01,{100 + 2 * i}")
-  month = reconciled(crowd + documents, ["P1,Ash,2027-01-10,1101,"] + payments, Effort {
+  found = reconciled(crowd + documents, ["P1,Ash,2027-01-10,1101,"] + payments, Effort {
     ..usual_effort,
     listing_steps: 100,
   })
 
-  expect month.verdicts[0] == :unconfirmed
-  month.verdicts[1..]
+  expect found.verdicts[0] == :unconfirmed
+  found.verdicts[1..]
 }
 
 test "a payment whose candidates weren't all listed competes for whatever it might use" {
@@ -243,35 +243,35 @@ test "doubt reaches a payment through another that competes with both" {
 test "a payment for a long statement is matched, but isn't called certain" {
   amounts = List.filled_by(60, i => 1000 + i * i * 7919 % 90_000)
   rows = List.filled_by(60, i => "N{i},Ash,2027-01-01,{amounts[i]}")
-  month = reconciled(rows, ["P1,Ash,2027-01-10,{amounts[..40].sum()},"], Effort {
+  found = reconciled(rows, ["P1,Ash,2027-01-10,{amounts[..40].sum()},"], Effort {
     ..usual_effort,
     listing_steps: 1000,
   })
 
-  expect month.ledger.settled == [List.filled_by(40, i => Size(i))]
-  expect month.verdicts == [:unconfirmed]
+  expect found.ledger.settled == [List.filled_by(40, i => Size(i))]
+  expect found.verdicts == [:unconfirmed]
 }
 
 test "a search that's cut short falls back on the old module's matches" {
-  month = reconciled(
+  found = reconciled(
     ["A,Ash,2027-01-01,60", "B,Ash,2027-01-02,7", "C,Ash,2027-01-03,40"],
     ["P1,Ash,2027-01-10,100,"],
     no_steps,
   )
-  expect month.ledger.settled == [[0, 2]] and month.verdicts == [:unconfirmed]
+  expect found.ledger.settled == [[0, 2]] and found.verdicts == [:unconfirmed]
 }
 
 test "an old match that ties with a cut-short search's is an alternative" {
-  month = reconciled(
+  found = reconciled(
     ["A,Ash,2027-01-01,60", "B,Ash,2027-01-02,100", "C,Ash,2027-01-03,40"],
     ["P1,Ash,2027-01-10,100,"],
     no_steps,
   )
-  expect month.ledger.settled == [[1]] and month.verdicts == [:uncertain([0, 2], :cut_short)]
+  expect found.ledger.settled == [[1]] and found.verdicts == [:uncertain([0, 2], :cut_short)]
 }
 
 test "falling back on the old module's matches loses no tie or match that doesn't clash with them" {
-  month = reconciled(
+  found = reconciled(
     [
       "A,Ash,2027-01-01,60", "B,Ash,2027-01-02,7", "C,Ash,2027-01-03,40", "X,Ash,2027-01-04,20",
       "Y,Ash,2027-01-05,20", "Z,Ash,2027-01-06,35", "CN,Ash,2027-01-07,-2",
@@ -279,8 +279,8 @@ test "falling back on the old module's matches loses no tie or match that doesn'
     ["P1,Ash,2027-01-10,100,", "P2,Ash,2027-01-11,20,", "P3,Ash,2027-01-12,33,"],
     no_steps,
   )
-  expect month.verdicts == [:unconfirmed, :uncertain([4], :cut_short), :unconfirmed]
-  expect month.ledger.settled == [[0, 2], [3], [5, 6]]
+  expect found.verdicts == [:unconfirmed, :uncertain([4], :cut_short), :unconfirmed]
+  expect found.ledger.settled == [[0, 2], [3], [5, 6]]
 }
 
 test "however early a search stops, old matches that are as good make a payment uncertain" {

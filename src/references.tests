@@ -3,14 +3,14 @@ import ./old_module
 
 // Reads a reference of Ash's. Elm has paid nothing, but its numbers are in the invoices file.
 fn quotes_closed(reference: Str) -> Bool {
-  month = books_of(
+  books = books_of(
     [
       "INV-1001,Ash,2027-01-01,1", "CN-0031,Ash,2027-01-01,-1", "R2026/15,Ash,2027-01-01,1",
       "77-X-8,Ash,2027-01-01,1", "ÚČ-5,Elm,2027-01-01,1", "बिल-6,Elm,2027-01-01,1",
     ],
     ["P1,Ash,2027-01-05,1,\"{reference}\""],
   )
-  all(month, old_module.named_documents(month))[0].quotes_closed
+  all(books, old_module.named_documents(books))[0].quotes_closed
 }
 
 test "a closed number is recognized in any case, after any spaces or punctuation" {

@@ -28,11 +28,11 @@ pub fn decided(decisions: Decisions) -> Text {
   section("Decided", rows)
 }
 
-pub fn matches(month: Reconciliation) -> Text {
-  books = month.ledger.books
+pub fn matches(reconciled: Reconciliation) -> Text {
+  books = reconciled.ledger.books
   var matched = List<Row>(), set_aside = List<Row>(), unexplained = List<Row>()
-  for at, verdict in month.verdicts {
-    settled = sum_of(books, month.ledger.settled[at])
+  for at, verdict in reconciled.verdicts {
+    settled = sum_of(books, reconciled.ledger.settled[at])
     match verdict {
       :certain => matched.push(payment_row(books, at, [settled]))
       :uncertain(alternative, ending) => {
@@ -49,26 +49,26 @@ pub fn matches(month: Reconciliation) -> Text {
   }
 
   var text = section("Matched", matched) + section("Set aside", set_aside)
-  if month.verdicts.has(:unconfirmed) {
+  if reconciled.verdicts.has(:unconfirmed) {
     text += "Unconfirmed means that there were too many combinations to try them all.\n\n"
   }
 
   text + section("Unexplained", unexplained)
 }
 
-// `month` and `old_way` only have the payments that aren't decided.
-pub fn comparison(decisions: Decisions, month: Reconciliation, old_way: OldMatches) -> Text {
+// `reconciled` and `old_way` only have the payments that aren't decided.
+pub fn comparison(decisions: Decisions, reconciled: Reconciliation, old_way: OldMatches) -> Text {
   var differences = List<Row>()
-  books = month.ledger.books
+  books = reconciled.ledger.books
   for at, documents in old_way.ledger.settled {
-    if documents != month.ledger.settled[at] {
+    if documents != reconciled.ledger.settled[at] {
       differences.push(payment_row(books, at, [sum_of(books, documents)]))
     }
   }
 
   before = tally(books, at => old_way.ledger.is_matched(at))
-  after = tally(books, at => month.ledger.is_matched(at))
-  certain = tally(books, at => month.verdicts[at] is :certain)
+  after = tally(books, at => reconciled.ledger.is_matched(at))
+  certain = tally(books, at => reconciled.verdicts[at] is :certain)
   received = tally(decisions.postings.books, _ => true)
   by_hand = tally(decisions.postings.books, at => decisions.is_decided[at])
   var rows: List<Row> = [["Comparison", "payments", "money"], received.row("Received")]

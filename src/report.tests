@@ -67,11 +67,11 @@ test "the printed candidates are the model's, unless they say that there may be 
 }
 
 test "a list of candidates that's cut short says so, even if it's empty" {
-  month = books_of(
+  books = books_of(
     ["A,Ash,2027-01-01,60", "B,Ash,2027-01-02,100", "C,Ash,2027-01-03,40", "D,Ash,2027-01-04,7"],
     ["P1,Ash,2027-01-10,100,", "P2,Ash,2027-01-11,107,"],
   )
-  expect candidates(month, [Reference {}, Reference {}], 1) == """
+  expect candidates(books, [Reference {}, Reference {}], 1) == """
     P1  2027-01-10  Ash  100.00
       B
       (there may be more)
@@ -191,12 +191,12 @@ const stopped_early = "(the search stopped early, so there may be a better match
 test "a tie from a search that was cut short says so" {
   // The search stops before it lists A + B + D for P2, which is worth more than either match for
   // P1.
-  month = books_of(
+  books = books_of(
     ["A,Ash,2027-01-01,100", "B,Ash,2027-01-02,100", "C,Ash,2027-01-03,7", "D,Ash,2027-01-04,3"],
     ["P1,Ash,2027-01-10,100,", "P2,Ash,2027-01-11,203,"],
   )
   effort = Effort { listing_steps: 1, choosing_steps: 1000 }
-  text = matches(by_amounts_alone(month, effort))
+  text = matches(by_amounts_alone(books, effort))
   expect lines_below(text, "P1") == ["or           B", stopped_early]
 }
 
