@@ -1,5 +1,5 @@
 // Random decisions for a small month, and a slow model of what they mean. It's written from the
-// rules in README.md, and calls none of the program's posting.
+// rules in README.md and NOTES.md, and calls none of the program's posting.
 import random
 import ./books { Books, Money }
 import ./decisions { Decision }

@@ -1,5 +1,5 @@
 // Small random months, and a slow model that tries every way to match them. It's written from the
-// rules in README.md, and calls none of the program's matching.
+// rules in README.md and NOTES.md, and calls none of the program's matching.
 import random
 import ./books { Books }
 import ./helpers { books_of, with_payments }
