@@ -435,6 +435,13 @@ test "the reader misreads what README.md says that it can" {
   ) == [["DEP-900"], ["2027/001"], ["INV-2026"], ["INV-250"], ["INV-250"], ["INV-2"]]
 }
 
+test "a range names only its ends, and an exception or a longer number names the open one in it" {
+  expect read_all(
+    ["INV-1001 to INV-1003", "All except INV-1003", "INV-1002A"],
+    ["INV-1001", "INV-1002", "INV-1003"],
+  ) == [["INV-1001", "INV-1003"], ["INV-1003"], ["INV-1002"]]
+}
+
 test "the reader passes over what README.md says that it does" {
   expect read_short(each("£250 1002", "Invoice 9 Dec 2026", "Invoices 1/2/42", "Invoices 40 42"))
     == ""

@@ -1,6 +1,8 @@
 // What the command matches, sets aside or leaves unexplained, and the candidates that it lists.
 import system { FakeEnv, FakeLog, FakeStdout }
-import ../main { paid, sample_disk, set_invoices, set_payments }
+import ../main {
+  exported, paid, sample_disk, set_decisions, set_invoices, set_payments, start_next_month,
+}
 
 with Env = FakeEnv.new(),
   Fs, Disk = sample_disk(),
@@ -247,4 +249,25 @@ test "a candidate shows how many of the equal invoices it takes, and leaves out 
       2 of (INV-1, INV-2, INV-3)
 
     """
+}
+
+test "amounts that agree by chance give a certain match, as README.md warns" {
+  // Ashby pays INV-2 in advance, and Birch pays an invoice that was cancelled.
+  set_invoices("""
+    INV-1,Ashby,2026-12-01,250.00
+    INV-2,Ashby,2026-12-11,250.00
+    INV-3,Birch,2026-12-01,100.00
+    CN-1,Birch,2026-12-02,-100.00
+    """)
+  set_payments("P1,Ashby,2026-12-10,250.00,\nP2,Birch,2026-12-10,100.00,\n")
+  expect exported("postings").lines()[1..]
+    == ["P1,2026-12-10,Ashby,INV-1,250.00", "P2,2026-12-10,Birch,INV-3,100.00"]
+}
+
+test "a payment that was held back is matched next month, as README.md warns" {
+  set_invoices("INV-1,Ashby,2026-12-01,250.00")
+  set_payments("P1,Ashby,2026-12-10,250.00,")
+  set_decisions("P1,,")
+  start_next_month("--decisions decisions")
+  expect exported("postings").lines()[1..] == ["P1,2026-12-10,Ashby,INV-1,250.00"]
 }
