@@ -141,6 +141,8 @@ class Remarks:
 
         A number may have a date in it, as FV 15/2026 does, but not part of one: "2026-12-14" doesn't name 2026/012.
         """
+        if not self.outside_list:  # Most references have no remark.
+            return True
         if self.run_across(tokens[0].start) or (self.run_across(tokens[-1].end) and self.cover(tokens[-1], is_listed)):
             return False
         for token in tokens:
@@ -192,9 +194,10 @@ def is_in_list(token, before, remarks):
     if token.key in OPENING_WORDS or previous.key in OPENING_WORDS:
         return token.key != "AND"
     has_joiner = previous.key == "AND" or token.key == "AND" or not LIST_MARKS.isdisjoint(token.gap)
-    is_next_in_list = has_joiner and bool(LIST_GAP.fullmatch(token.gap))
+    if has_joiner and LIST_GAP.fullmatch(token.gap):
+        return before.leaves_list_open(remarks)
     is_rest_of_remark = remarks.run_across(token.start) and remarks.cover(token, is_listed=True)
-    return (is_next_in_list or is_rest_of_remark) and before.leaves_list_open(remarks)
+    return is_rest_of_remark and before.leaves_list_open(remarks)
 
 
 def follows_unknown_digits(token, before, is_listed, remarks):
@@ -222,11 +225,12 @@ def could_be_number(token, previous, is_listed, follows_unknown, remarks):
     return is_listed and not token.is_ordinal() and (token.gap == "," or not is_in_thousands)
 
 
-def could_be_short_for(keys, word, follows_unknown):
+def could_be_short_for(number, word, follows_unknown):
     """Says whether a number's last digits stand for it, when they come after `word` and perhaps unknown digits.
 
     They may belong to a number that's no longer open: "INV-31" isn't CN-31, and "2025/015" isn't 2026/015.
     """
+    keys = keys_of(number)
     if follows_unknown and len(keys) > 1 and keys[-2].isdigit():
         return False
     is_credit_note = not CREDIT_WORDS.isdisjoint(keys)
@@ -243,13 +247,12 @@ class ReferenceReader:
 
     def __init__(self, numbers, credit_notes):
         credit_notes = set(credit_notes)
-        self.keys = {}  # Each number's.
         self.by_keys = defaultdict(list)
         self.by_last_digits = defaultdict(list)
         self.invoices_by_last_digits = defaultdict(list)
         self.endings = set()  # The key that each number ends in.
         for number in numbers:
-            keys = self.keys[number] = keys_of(number)
+            keys = keys_of(number)
             self.endings.update(keys[-1:])
             if len(keys) > 1:
                 self.by_keys[keys].append(number)
@@ -304,7 +307,7 @@ class ReferenceReader:
         numbers = self.by_last_digits[token.key]
         if token.word != "LESS" and token.word not in CREDIT_WORDS:
             numbers = self.invoices_by_last_digits.get(token.key, numbers)
-        if len(numbers) == 1 and not could_be_short_for(self.keys[numbers[0]], token.word, follows_unknown):
+        if len(numbers) == 1 and not could_be_short_for(numbers[0], token.word, follows_unknown):
             return []
         return numbers
 
