@@ -129,7 +129,7 @@ class Remarks:
         return positions_in(REMARK_INSIDE_LIST, self.reference) | self.currency_amounts | self.full_dates
 
     def cover(self, token, is_listed=False):
-        """Says whether a token is part of a remark. Less counts as one in a list of invoices."""
+        """Says whether a token is part of a remark. In a list of invoices, fewer forms count."""
         return token.start in (self.inside_list if is_listed else self.outside_list)
 
     def run_across(self, position):
